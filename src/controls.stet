@@ -1,0 +1,55 @@
+// What each key on the keyboard does.
+import extra/term_ui as ui
+import extra/tui { Event, Key }
+import ./app { App }
+import ./operation { Verb }
+
+// Returns whether the event was taken. Ctrl-C, Ctrl-Z and Ctrl-L are left to the event loop.
+pub fn handle(edit app: App, event: Event) -> Bool {
+  match event {
+    :key(key, :plain) => {
+      app.notice.clear()
+      if app.prompt is none { press(edit app, key) } else { press_at_prompt(edit app, key) }
+    }
+    :paste(text) => type_text(edit app, text)
+    else => return false
+  }
+
+  true
+}
+
+fn press(edit app: App, key: Key) {
+  match key {
+    :char('q') => ui.quit()
+    :char(digit) if digit is '0'..='9' | '-' => type_text(edit app, "{digit}")
+    :char(letter) => if verb_for(letter) is some(verb) { app.ask(verb) }
+    else => {}
+  }
+}
+
+fn press_at_prompt(edit app: App, key: Key) {
+  edit prompt = app.prompt else return
+  match key {
+    :enter => app.submit()
+    :escape => app.prompt = none
+    :backspace => prompt.backspace()
+    :char(char) => match verb_for(char) {
+      some(verb) => prompt.verb = verb
+      none => prompt.append("{char}")
+    }
+    else => {}
+  }
+}
+
+// A number that's typed or pasted with no prompt open starts an addition.
+fn type_text(edit app: App, text: Str) {
+  if app.prompt is none { app.ask(:add) }
+  if edit app.prompt is some(prompt) { prompt.append(text) }
+}
+
+table verb_for(letter: Char) -> Verb? {
+  'a'        => :add
+  'f'        => :find
+  'r' or 'd' => :remove
+  else       => none
+}

@@ -1,0 +1,46 @@
+// What the screen shows.
+import extra/term_ui as ui
+import extra/tui { Frame, Run, Style }
+import ./app { App }
+import ./controls
+import ./prompt { Prompt }
+
+const bold = Style { bold: true }
+const dim = Style { dim: true }
+
+pub fn show(edit app: App) {
+  ui.intercept_keys(event => controls.handle(edit app, event))
+  ui.label(app.operations.map(operation => "{operation.verb.sign}{operation.key}").join(" "))
+  ui.spacer()
+  if app.prompt is some(prompt) {
+    ui.canvas(height: :fixed(1), (edit frame) => draw_prompt(edit frame, prompt))
+  }
+
+  if app.notice.is_empty() { key_hints(app) } else { ui.label(app.notice, Style { color: :red }) }
+}
+
+// A line that's too long scrolls, so that its end stays in view.
+fn draw_prompt(edit frame: Frame, prompt: Prompt) {
+  title = " {prompt.verb.title}: "
+  typed = prompt.text.last_bytes(max(frame.columns - title.size - 1, 0))
+  frame.put_row(0, 0, [Run { text: title, style: bold }, Run { text: typed }])
+  frame.cursor = (title.size + tui.display_width(typed), 0)
+}
+
+const prompt_hints: List<(Text, Text)> = [
+  ("Enter", "go"),
+  ("Space", "another key"),
+  ("a f r", "add, find or remove"),
+  ("Esc", "cancel"),
+]
+
+const main_hints: List<(Text, Text)> = [("a", "add"), ("f", "find"), ("r", "remove"), ("q", "quit")]
+
+fn key_hints(app: App) {
+  var runs = List<Run>()
+  for (key, meaning) in if app.prompt is none { main_hints } else { prompt_hints } {
+    runs.extend([Run { text: " {key} ", style: bold }, Run { text: "{meaning} ", style: dim }])
+  }
+
+  ui.styled_text(runs, wraps: false)
+}
