@@ -1,0 +1,58 @@
+fn grown(keys: [Int]) -> Tree {
+  var tree = Tree.empty
+  for key in keys { tree = tree.run(Operation { verb: :add, key }).end }
+  tree
+}
+
+// Writes a tree as "(left key right)", with a leaf as its key and a missing child as a dot.
+fn sketch(tree: Tree) -> Text {
+  :node(node) = tree else return "."
+  if node.left is :empty and node.right is :empty { return "{node.key}" }
+  "({sketch(node.left)} {node.key} {sketch(node.right)})"
+}
+
+fn moves(film: Film) -> List<(List<Side>, Action)> {
+  film.scenes.map(scene => (scene.path, scene.action))
+}
+
+fn sketches(film: Film) -> List<Text> {
+  film.scenes.map(scene => sketch(scene.tree)) + [sketch(film.end)]
+}
+
+// Measures the tree afresh, and expects each node to be in balance on the way.
+fn checked_height(tree: Tree) -> Int {
+  :node(node) = tree else return 0
+  (left, right) = (checked_height(node.left), checked_height(node.right))
+  expect (left - right).abs() <= 1
+  1 + max(left, right)
+}
+
+fn listed(tree: Tree) -> List<Int> {
+  :node(node) = tree else return []
+  listed(node.left) + [node.key] + listed(node.right)
+}
+
+test "a straight line takes one rotation" {
+  film = grown([1, 2]).run(Operation { verb: :add, key: 3 })
+  expect moves(film) == [([:right, :right], :attach(3)), ([], :rotate(:left))]
+  expect sketches(film) == ["(. 1 2)", "(. 1 (. 2 3))", "(1 2 3)"]
+}
+
+test "a zigzag takes two rotations, with a pause at each" {
+  film = grown([5, 3, 6, 1]).run(Operation { verb: :add, key: 2 })
+  expect moves(film)[1..] == [([:left], :begin_double(:left)), ([:left], :end_double(:right))]
+  expect sketches(film)[1..] == ["(((. 1 2) 3 .) 5 6)", "(((1 2 .) 3 .) 5 6)", "((1 2 3) 5 6)"]
+}
+
+test "a search, or adding a key again, only looks" {
+  tree = grown([2, 1, 3])
+  film = tree.run(Operation { verb: each(:find, :add), key: 3 })
+  expect moves(film) == [([:right], :look)] and film.end == tree
+  expect moves(tree.run(Operation { verb: :find, key: 0 })) == [([:left, :left], :look)]
+}
+
+test "any keys make a balanced tree, in sorted order" (keys: List<Int>) {
+  tree = grown(keys)
+  expect listed(tree) == Set.of(keys).keys().sorted()
+  expect checked_height(tree) == tree.height()
+}
