@@ -14,11 +14,13 @@ pub type Node {
 
 // A rotation holds the direction that it turns in.
 pub type Action =
-  | look                // changes nothing
-  | attach(Int)         // puts a new leaf in an empty place
-  | rotate(Side)        // a single rotation
-  | begin_double(Side)  // rotates the node's taller child
-  | end_double(Side)    // then rotates the node itself
+  | look                 // changes nothing
+  | attach(Int)          // puts a new leaf in an empty place
+  | unlink               // replaces a node by its only child, if it has one
+  | copy_successor(Int)  // overwrites a key with the next larger one
+  | rotate(Side)         // a single rotation
+  | begin_double(Side)   // rotates the node's taller child
+  | end_double(Side)     // then rotates the node itself
 
 // A pause: the whole tree, the way from its root to one place, and what's about to happen there.
 pub data Scene { tree: Tree, path: List<Side>, action: Action }
@@ -54,6 +56,11 @@ fn Tree.top(self) -> Frozen<Node> {
   node
 }
 
+fn Tree.least(self) -> Int {
+  node = @top()
+  if node.left is :empty { node.key } else { node.left.least() }
+}
+
 // The top node goes down on the side `toward`, and its child on the other side takes its place.
 fn Tree.rotated(self, toward: Side) -> Tree {
   node = @top()
@@ -71,6 +78,16 @@ pub fn Tree.run(self, operation: Operation) -> Film {
       side: Side = if key < node.key { :left } else { :right }
       film.continue_below(side, node.child(side).run(operation))
       film.rebalance()
+    }
+    :node(node) if operation.verb is :remove => {
+      if node.left is :empty or node.right is :empty {
+        film.record(:unlink, if node.left is :empty { node.right } else { node.left })
+      } else {
+        successor = node.right.least()
+        film.record(:copy_successor(successor), join(node.left, successor, node.right))
+        film.continue_below(:right, node.right.run(Operation { verb: :remove, key: successor }))
+        film.rebalance()
+      }
     }
     else => film.record(:look, self)
   }
