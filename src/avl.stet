@@ -1,8 +1,8 @@
 // An AVL tree that films each operation, one change at a time. Trees are never edited, so the
 // scenes of a film share every branch that didn't change.
 import ./operation { Operation }
+import ./side { Side }
 
-pub type Side = left | right
 pub type Tree = empty | node(Frozen<Node>)
 
 pub type Node {
@@ -27,10 +27,6 @@ pub data Scene { tree: Tree, path: List<Side>, action: Action }
 
 // Each scene's action leads to the next scene's tree, and the last one's leads to `end`.
 pub type Film { pub readonly scenes: List<Scene> = [], pub readonly end: Tree }
-
-pub fn Side.other(self) -> Side {
-  if self is :left { :right } else { :left }
-}
 
 pub fn Tree.height(self) -> Size {
   if self is :node(node) { node.height } else { 0 }

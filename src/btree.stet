@@ -1,6 +1,7 @@
 // A B-tree that films each operation, one change at a time. Trees are never edited, so the scenes
 // of a film share every branch that didn't change.
 import ./operation { Operation }
+import ./side { Side }
 
 // The most children that a node may have.
 pub type Order = Int where it >= 3
@@ -15,11 +16,16 @@ pub data Entry { left: Tree, key: Int }
 // `at` is the position of a key in the node that's acted on. For a repair, it's the position of the
 // child that needs it.
 pub type Action =
-  | look                        // changes nothing
-  | plant(key: Int)             // gives an empty tree its first node
-  | insert(at: Size, key: Int)  // puts a key in a leaf
+  | look                                // changes nothing
+  | plant(key: Int)                     // gives an empty tree its first node
+  | insert(at: Size, key: Int)          // puts a key in a leaf
+  | remove(at: Size)                    // takes a key out of a leaf
+  | copy_successor(at: Size, key: Int)  // overwrites a key with the next larger one
   | split(at: Size)
+  | borrow(at: Size, sibling: Side)
+  | merge(at: Size, sibling: Side)
   | split_root
+  | drop_root  // replaces a root that has no keys by its only child, if it has one
 
 // A pause: the whole tree, the way from its root to one node, and what's about to happen there.
 pub data Scene { tree: Tree, path: List<Size>, action: Action }
@@ -28,6 +34,9 @@ pub data Scene { tree: Tree, path: List<Size>, action: Action }
 pub type Film { pub readonly scenes: List<Scene> = [], pub readonly end: Tree }
 
 pub fn max_keys(order: Order) -> Int { order - 1 }
+
+// The root is the exception, and may have just one key.
+pub fn min_keys(order: Order) -> Int { (order - 1) / 2 }
 
 pub fn Node.is_leaf(self) -> Bool { @last is :empty }
 
@@ -44,6 +53,18 @@ pub fn Node.position(self, key: Int) -> Size {
 pub fn Tree.top(self) -> Frozen<Node> {
   :node(node) = self else panic("an empty tree has no top node")
   node
+}
+
+// Returns the position of the key that separates the child `at` from its sibling.
+pub fn separator(at: Size, sibling: Side) -> Size {
+  if sibling is :left { at - 1 } else { at }
+}
+
+fn Node.keys_in_child(self, at: Size) -> Size { @child(at).top().entries.size }
+
+fn Tree.least(self) -> Int {
+  first = @top().entries[0]
+  if first.left is :empty { first.key } else { first.left.least() }
 }
 
 fn tree_of(take entries: List<Entry>, last: Tree) -> Tree {
@@ -64,6 +85,27 @@ fn Node.cut(self, at: Size) -> (Entry, Tree) {
   middle = @entries[at]
   left = tree_of(@entries[..at], middle.left)
   (Entry { left, key: middle.key }, tree_of(@entries[at + 1..], @last))
+}
+
+// Makes one node of the key `at` and the children on both sides of it.
+fn Node.joined(self, at: Size) -> Node {
+  (left, right) = (@child(at).top(), @child(at + 1).top())
+  middle = Entry { left: left.last, key: @entries[at].key }
+  Node { entries: left.entries + [middle] + right.entries, last: right.last }
+}
+
+// Moves the boundary between two siblings by one key, in favor of the child `at`. So the separator
+// comes down into that child, and the sibling's nearest key goes up in its place.
+fn Node.after_borrow(self, at: Size, sibling: Side) -> Tree {
+  gap = separator(at, sibling)
+  left_keys = @keys_in_child(gap) + if sibling is :left { -1 } else { 1 }
+  (entry, right) = @joined(gap).cut(left_keys)
+  @spliced(gap, gap + 1, [entry], right)
+}
+
+fn Node.after_merge(self, at: Size, sibling: Side) -> Tree {
+  gap = separator(at, sibling)
+  @spliced(gap, gap + 1, [], :node(Frozen.of(@joined(gap))))
 }
 
 // Returns the film of an operation, which ends with the valid B-tree that it leaves.
@@ -96,8 +138,16 @@ fn Tree.descend(self, operation: Operation, order: Order) -> Film {
     film.repair_child(at, order)
   } else if not is_here and operation.verb is :add {
     film.record(:insert(at, key), node.spliced(at, at, [Entry { left: :empty, key }], :empty))
-  } else {
+  } else if not is_here or operation.verb is not :remove {
     film.record(:look, self)
+  } else if node.is_leaf() {
+    film.record(:remove(at), node.spliced(at, at + 1, [], :empty))
+  } else {
+    right = node.child(at + 1)
+    entry = Entry { left: node.child(at), key: right.least() }
+    film.record(:copy_successor(at, entry.key), node.spliced(at, at + 1, [entry], right))
+    film.continue_below(at + 1, right.descend(Operation { verb: :remove, key: entry.key }, order))
+    film.repair_child(at + 1, order)
   }
 
   film
@@ -120,21 +170,36 @@ fn Film.continue_below(edit self, at: Size, branch: Film) {
   @end = root.with_child(at, branch.end)
 }
 
-// Repairs one of the root's children, if it's too full.
+// Repairs one of the root's children, if it's too full or too empty.
 fn Film.repair_child(edit self, at: Size, order: Order) {
   root = @end.top()
-  child = root.child(at).top()
-  if child.entries.size > max_keys(order) {
-    (entry, right) = child.cut(order / 2)
+  if root.keys_in_child(at) > max_keys(order) {
+    (entry, right) = root.child(at).top().cut(order / 2)
     @record(:split(at), root.spliced(at, at, [entry], right))
+  } else if root.keys_in_child(at) < min_keys(order) {
+    if root.lender(at, order) is some(sibling) {
+      @record(:borrow(at, sibling), root.after_borrow(at, sibling))
+    } else {
+      sibling: Side = if at > 0 { :left } else { :right }
+      @record(:merge(at, sibling), root.after_merge(at, sibling))
+    }
   }
 }
 
-// The tree only ever grows taller at its root, which keeps all the leaves at one depth.
+// Returns the side on which the child `at` has a sibling with a key to spare.
+fn Node.lender(self, at: Size, order: Order) -> Side? {
+  if at > 0 and @keys_in_child(at - 1) > min_keys(order) { return :left }
+  if at < @entries.size and @keys_in_child(at + 1) > min_keys(order) { return :right }
+  none
+}
+
+// The tree's height only ever changes at its root, which keeps all the leaves at one depth.
 fn Film.repair_root(edit self, order: Order) {
   root = @end.top()
   if root.entries.size > max_keys(order) {
     (entry, right) = root.cut(order / 2)
     @record(:split_root, tree_of([entry], right))
+  } else if root.entries.is_empty() {
+    @record(:drop_root, root.last)
   }
 }

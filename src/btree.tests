@@ -1,3 +1,6 @@
+import random
+import ./operation { Verb }
+
 type SmallOrder = Int where 3 <= it <= 8
 
 fn grown(keys: [Int], order: Order = 3) -> Tree {
@@ -68,4 +71,65 @@ test "any keys make a valid tree, in sorted order" (keys: List<Int>, order: Smal
   tree = grown(keys, order)
   expect listed(tree) == Set.of(keys).keys().sorted()
   _ = checked_height(tree, order)
+}
+
+fn removal(keys: [Int], key: Int, order: Order = 3) -> Film {
+  grown(keys, order).run(Operation { verb: :remove, key }, order)
+}
+
+test "a leaf that's too empty borrows, from its left sibling if both could lend" {
+  film = removal([2, 3, 4, 5, 6, 7, 1], 4)
+  expect moves(film) == [([1], :remove(0)), ([], :borrow(1, :left))]
+  expect sketches(film) == ["[[1 2] 3 [4] 5 [6 7]]", "[[1 2] 3 [] 5 [6 7]]", "[[1] 2 [3] 5 [6 7]]"]
+}
+
+test "it borrows from the right rather than merge with the left" {
+  film = removal([1, 2, 3, 4, 5, 6], 3)
+  expect moves(film).last() == ([], :borrow(1, :right))
+  expect sketch(film.end) == "[[1] 2 [4] 5 [6]]"
+}
+
+test "a merge can climb all the way to the root, with a pause at each level" {
+  film = removal([1, 2, 3, 4, 5, 6, 7], 3)
+  expect moves(film)[1..] == [([0], :merge(1, :left)), ([], :merge(0, :right)), ([], :drop_root)]
+  expect sketches(film)[1..] == [
+    "[[[1] 2 []] 4 [[5] 6 [7]]]",
+    "[[[1 2]] 4 [[5] 6 [7]]]",
+    "[[[1 2] 4 [5] 6 [7]]]",
+    "[[1 2] 4 [5] 6 [7]]",
+  ]
+}
+
+test "an inner node that borrows takes a branch along with the key" {
+  film = removal([1, 2, 3, 4, 5, 6, 7, 8, 9], 1)
+  expect moves(film).last() == ([], :borrow(0, :right))
+  expect sketch(film.end) == "[[[2 3] 4 [5]] 6 [[7] 8 [9]]]"
+}
+
+test "a key in an inner node is overwritten by its successor" {
+  film = removal([1, 2, 3, 4, 5, 6], 3, order: 5)
+  expect moves(film) == [([], :copy_successor(0, 4)), ([1], :remove(0))]
+  expect sketches(film) == ["[[1 2] 3 [4 5 6]]", "[[1 2] 4 [4 5 6]]", "[[1 2] 4 [5 6]]"]
+}
+
+test "removing the last key leaves an empty tree" {
+  expect sketches(removal([7], 7)) == ["[7]", "[]", ""]
+}
+
+test "removing an absent key changes nothing" {
+  keys = each<List<Int>>([], [2, 4, 6])
+  film = removal(keys, each(1, 3, 7))
+  expect film.end == grown(keys) and film.scenes.map(scene => scene.action) == [:look]
+}
+
+test "the tree agrees with a set, and stays valid" (seed: u8, order: SmallOrder) {
+  var rng = random.new(seed), tree = Tree.empty, model = Set<Int>()
+  for _ in 0..200 {
+    operation = Operation { verb: Verb.all[rng.below(3)], key: rng.below(60) }
+    tree = tree.run(operation, order).end
+    if operation.verb is :add { _ = model.add(operation.key) }
+    if operation.verb is :remove { _ = model.swap_remove(operation.key) }
+    expect listed(tree) == model.keys().sorted()
+    _ = checked_height(tree, order)
+  }
 }
