@@ -14,7 +14,8 @@ pub type Node {
 
 // A rotation holds the direction that it turns in.
 pub type Action =
-  | look                 // changes nothing
+  | found                // changes nothing
+  | missing              // changes nothing
   | attach(Int)          // puts a new leaf in an empty place
   | unlink               // replaces a node by its only child, if it has one
   | copy_successor(Int)  // overwrites a key with the next larger one
@@ -85,7 +86,8 @@ pub fn Tree.run(self, operation: Operation) -> Film {
         film.rebalance()
       }
     }
-    else => film.record(:look, self)
+    :node(_) => film.record(:found, self)
+    :empty => film.record(:missing, self)
   }
 
   film

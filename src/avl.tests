@@ -50,8 +50,8 @@ test "a zigzag takes two rotations, with a pause at each" {
 test "a search, or adding a key again, only looks" {
   tree = grown([2, 1, 3])
   film = tree.run(Operation { verb: each(:find, :add), key: 3 })
-  expect moves(film) == [([:right], :look)] and film.end == tree
-  expect moves(tree.run(Operation { verb: :find, key: 0 })) == [([:left, :left], :look)]
+  expect moves(film) == [([:right], :found)] and film.end == tree
+  expect moves(tree.run(Operation { verb: :find, key: 0 })) == [([:left, :left], :missing)]
 }
 
 test "a node with one child is replaced by it" {
@@ -80,7 +80,7 @@ test "one removal can need a repair at each of several levels" {
 test "removing an absent key changes nothing" {
   tree = grown(each<List<Int>>([], [2, 4, 6]))
   film = tree.run(Operation { verb: :remove, key: each(1, 3, 7) })
-  expect film.end == tree and film.scenes.map(scene => scene.action) == [:look]
+  expect film.end == tree and film.scenes.map(scene => scene.action) == [:missing]
 }
 
 test "any keys make a balanced tree, in sorted order" (keys: List<Int>) {

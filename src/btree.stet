@@ -16,7 +16,8 @@ pub data Entry { left: Tree, key: Int }
 // `at` is the position of a key in the node that's acted on. For a repair, it's the position of the
 // child that needs it.
 pub type Action =
-  | look                                // changes nothing
+  | found                               // changes nothing
+  | missing                             // changes nothing
   | plant(key: Int)                     // gives an empty tree its first node
   | insert(at: Size, key: Int)          // puts a key in a leaf
   | remove(at: Size)                    // takes a key out of a leaf
@@ -116,7 +117,7 @@ pub fn Tree.run(self, operation: Operation, order: Order) -> Film {
     if operation.verb is :add {
       film.record(:plant(operation.key), first)
     } else {
-      film.record(:look, self)
+      film.record(:missing, self)
     }
 
     return film
@@ -139,7 +140,7 @@ fn Tree.descend(self, operation: Operation, order: Order) -> Film {
   } else if not is_here and operation.verb is :add {
     film.record(:insert(at, key), node.spliced(at, at, [Entry { left: :empty, key }], :empty))
   } else if not is_here or operation.verb is not :remove {
-    film.record(:look, self)
+    film.record(if is_here { :found } else { :missing }, self)
   } else if node.is_leaf() {
     film.record(:remove(at), node.spliced(at, at + 1, [], :empty))
   } else {

@@ -62,9 +62,9 @@ test "of two middle keys, the larger goes up" {
 test "a search, or adding a key again, only looks" {
   tree = grown([1, 2, 3])
   film = tree.run(Operation { verb: each(:find, :add), key: 3 }, 3)
-  expect moves(film) == [([1], :look)] and film.end == tree
-  expect moves(tree.run(Operation { verb: :find, key: 2 }, 3)) == [([], :look)]
-  expect moves(tree.run(Operation { verb: :find, key: 0 }, 3)) == [([0], :look)]
+  expect moves(film) == [([1], :found)] and film.end == tree
+  expect moves(tree.run(Operation { verb: :find, key: 2 }, 3)) == [([], :found)]
+  expect moves(tree.run(Operation { verb: :find, key: 0 }, 3)) == [([0], :missing)]
 }
 
 test "any keys make a valid tree, in sorted order" (keys: List<Int>, order: SmallOrder) {
@@ -119,7 +119,7 @@ test "removing the last key leaves an empty tree" {
 test "removing an absent key changes nothing" {
   keys = each<List<Int>>([], [2, 4, 6])
   film = removal(keys, each(1, 3, 7))
-  expect film.end == grown(keys) and film.scenes.map(scene => scene.action) == [:look]
+  expect film.end == grown(keys) and film.scenes.map(scene => scene.action) == [:missing]
 }
 
 test "the tree agrees with a set, and stays valid" (seed: u8, order: SmallOrder) {
