@@ -1,7 +1,10 @@
 // An AVL tree that films each operation, one change at a time. Trees are never edited, so the
 // scenes of a film share every branch that didn't change.
+import ./keys as sorted { has_no_effect, is_sorted, keys_after }
 import ./operation { Operation }
 import ./side { Side }
+
+part avl_spec
 
 pub type Tree = empty | node(Frozen<Node>)
 
@@ -11,6 +14,7 @@ pub type Node {
   pub readonly right: Tree,
   height: Size,
 }
+  claim @height == 1 + max(levels(@left), levels(@right))
 
 // A rotation holds the direction that it turns in.
 pub type Action =
@@ -26,10 +30,13 @@ pub type Action =
 // A pause: the whole tree, the way from its root to one place, and what's about to happen there.
 pub data Scene { tree: Tree, path: List<Side>, action: Action }
 
-// Each scene's action leads to the next scene's tree, and the last one's leads to `end`.
 pub type Film { pub readonly scenes: List<Scene> = [], pub readonly end: Tree }
+  // The action that a scene names is called for, and is all that happens before the next scene.
+  claim leads_to(@scenes, @end)
 
 pub fn Tree.height(self) -> Size {
+  claim result == levels(self)
+
   if self is :node(node) { node.height } else { 0 }
 }
 
@@ -54,6 +61,8 @@ fn Tree.top(self) -> Frozen<Node> {
 }
 
 fn Tree.least(self) -> Int {
+  claim keys(self).first() == result
+
   node = @top()
   if node.left is :empty { node.key } else { node.left.least() }
 }
@@ -67,6 +76,21 @@ fn Tree.rotated(self, toward: Side) -> Tree {
 
 // Returns the film of an operation, which ends with the balanced tree that it leaves.
 pub fn Tree.run(self, operation: Operation) -> Film {
+  proved require is_sorted(keys(self)) and is_balanced(self)
+  claim keys(result.end) == keys_after(keys(self), operation)
+  claim is_balanced(result.end)
+  claim result.start() == self and result.scenes.size > 0
+
+  // An operation that has no effect leaves the very same tree, and says whether the key is there.
+  claim if has_no_effect(keys(self), operation) {
+    result.end == self
+      and result.scenes.size == 1
+      and result.scenes[0].action == if keys(self).has(operation.key) { :found } else { :missing }
+  }
+
+  claim -1 <= levels(result.end) - levels(self) <= 1
+
+  proof search_step(self, operation)
   var film = Film { end: self }
   key = operation.key
   match self {
@@ -81,6 +105,7 @@ pub fn Tree.run(self, operation: Operation) -> Film {
         film.record(:unlink, if node.left is :empty { node.right } else { node.left })
       } else {
         successor = node.right.least()
+        proof sorted.removes_first(keys(node.right), Operation { verb: :remove, key: successor })
         film.record(:copy_successor(successor), join(node.left, successor, node.right))
         film.continue_below(:right, node.right.run(Operation { verb: :remove, key: successor }))
         film.rebalance()
@@ -93,25 +118,53 @@ pub fn Tree.run(self, operation: Operation) -> Film {
   film
 }
 
+// Returns the tree that a scene's action leaves.
+fn Film.tree_after(self, scene: Size) -> Tree {
+  if scene + 1 == @scenes.size { @end } else { @scenes[scene + 1].tree }
+}
+
 // Adds a scene in which an action at the root turns the tree into `after`.
 fn Film.record(edit self, action: Action, after: Tree) {
+  proved require performs(@end, action, after)
+  claim @start() == (old self).start() and @end == after
+  claim @scenes == old @scenes + [Scene { tree: old @end, path: [], action }]
+
   @scenes.push(Scene { tree: @end, path: [], action })
   @end = after
 }
 
 // Adds the film of one of the root's branches, with the rest of the tree around each scene.
 fn Film.continue_below(edit self, side: Side, branch: Film) {
-  root = @end.top()
-  for scene in branch.scenes {
-    tree = root.with_child(side, scene.tree)
-    @scenes.push(Scene { tree, path: [side] + scene.path, action: scene.action })
-  }
+  proved require @end is :node(top) and top.child(side) == branch.start()
+  claim @start() == (old self).start()
+  claim replaces_branch(old @end, side, branch.end, @end)
+  claim @scenes.size == old @scenes.size + branch.scenes.size
+  claim every i, scene in branch.scenes { @scenes[old @scenes.size + i].action == scene.action }
 
-  @end = root.with_child(side, branch.end)
+  root = @end.top()
+  for i, scene in branch.scenes {
+    invariant @scenes.size == old @scenes.size + i
+    invariant every j in 0..i {
+      @scenes[old @scenes.size + j].action == branch.scenes[j].action
+    }
+
+    invariant leads_to(@scenes, @end) and @start() == (old self).start()
+    invariant replaces_branch(old @end, side, tree_at(branch.scenes, branch.end, i), @end)
+
+    @scenes.push(Scene { tree: @end, path: [side] + scene.path, action: scene.action })
+    @end = root.with_child(side, branch.tree_after(i))
+  }
 }
 
 // Repairs the root if it's out of balance. Its branches have been repaired already.
 fn Film.rebalance(edit self) {
+  proved require @end is :node(top) and is_balanced(top.left) and is_balanced(top.right)
+  proved require -2 <= tilt(@end) <= 2
+  claim @start() == (old self).start() and @scenes.size >= old @scenes.size
+  claim keys(@end) == keys(old @end) and is_balanced(@end)
+  claim -1 <= levels(@end) - levels(old @end) <= 0
+  claim if is_balanced(old @end) { self == old self }
+
   root = @end.top()
   tall: Side = if root.lean(:left) > 0 { :left } else { :right }
   if root.lean(tall) < 2 { return }
