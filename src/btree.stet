@@ -1,7 +1,10 @@
 // A B-tree that films each operation, one change at a time. Trees are never edited, so the scenes
 // of a film share every branch that didn't change.
+import ./keys as sorted { has_no_effect, is_sorted, keys_after }
 import ./operation { Operation }
 import ./side { Side }
+
+part btree_spec, btree_lemmas
 
 // The most children that a node may have.
 pub type Order = Int where it >= 3
