@@ -34,8 +34,13 @@ pub type Action =
 // A pause: the whole tree, the way from its root to one node, and what's about to happen there.
 pub data Scene { tree: Tree, path: List<Size>, action: Action }
 
-// Each scene's action leads to the next scene's tree, and the last one's leads to `end`.
-pub type Film { pub readonly scenes: List<Scene> = [], pub readonly end: Tree }
+pub type Film {
+  pub readonly scenes: List<Scene> = [],
+  pub readonly end: Tree,
+  pub readonly order: Order,
+}
+  // The action that a scene names is called for, and is all that happens before the next scene.
+  claim leads_to(@scenes, @end, @order)
 
 pub fn max_keys(order: Order) -> Int { order - 1 }
 
@@ -67,7 +72,11 @@ pub fn separator(at: Size, sibling: Side) -> Size {
 fn Node.keys_in_child(self, at: Size) -> Size { @child(at).top().entries.size }
 
 fn Tree.least(self) -> Int {
-  first = @top().entries[0]
+  claim keys(self).first() == result
+
+  node = @top()
+  first = node.entries[0]
+  proof around_key(node, 0)
   if first.left is :empty { first.key } else { first.left.least() }
 }
 
@@ -77,6 +86,12 @@ fn tree_of(take entries: List<Entry>, last: Tree) -> Tree {
 
 // Replaces the children `from..=to`, and the keys between them, with `entries` and then `last`.
 fn Node.spliced(self, from: Size, to: Size, entries: [Entry], last: Tree) -> Tree {
+  require from <= to <= @entries.size
+  claim result is :node(now)
+    and keeps_outside(self, from, to, now, from + entries.size)
+    and now.entries[from..from + entries.size] == entries
+    and branch(now, from + entries.size) == last
+
   if to == @entries.size { return tree_of(@entries[..from] + entries, last) }
   closing = Entry { left: last, key: @entries[to].key }
   tree_of(@entries[..from] + entries + [closing] + @entries[to + 1..], @last)
@@ -86,6 +101,8 @@ fn Node.with_child(self, at: Size, child: Tree) -> Tree { @spliced(at, at, [], c
 
 // Cuts a node in two at one of its keys. Returns that key with the left part, and the right part.
 fn Node.cut(self, at: Size) -> (Entry, Tree) {
+  claim is_join(result.0.left, result.0.key, result.1, self) and count(result.0.left) == at
+
   middle = @entries[at]
   left = tree_of(@entries[..at], middle.left)
   (Entry { left, key: middle.key }, tree_of(@entries[at + 1..], @last))
@@ -98,9 +115,21 @@ fn Node.joined(self, at: Size) -> Node {
   Node { entries: left.entries + [middle] + right.entries, last: right.last }
 }
 
+fn Node.after_split(self, at: Size, middle: Size) -> Tree {
+  claim result is :node(now) and is_merge(now, at, self) and count(branch(now, at)) == middle
+
+  (entry, right) = @child(at).top().cut(middle)
+  @spliced(at, at, [entry], right)
+}
+
 // Moves the boundary between two siblings by one key, in favor of the child `at`. So the separator
 // comes down into that child, and the sibling's nearest key goes up in its place.
 fn Node.after_borrow(self, at: Size, sibling: Side) -> Tree {
+  claim result is :node(now) and match sibling {
+    :left => is_shift_right(self, at - 1, now)
+    :right => is_shift_right(now, at, self)
+  }
+
   gap = separator(at, sibling)
   left_keys = @keys_in_child(gap) + if sibling is :left { -1 } else { 1 }
   (entry, right) = @joined(gap).cut(left_keys)
@@ -108,14 +137,20 @@ fn Node.after_borrow(self, at: Size, sibling: Side) -> Tree {
 }
 
 fn Node.after_merge(self, at: Size, sibling: Side) -> Tree {
+  claim result is :node(now) and is_merge(self, if sibling is :left { at - 1 } else { at }, now)
+
   gap = separator(at, sibling)
   @spliced(gap, gap + 1, [], :node(Frozen.of(@joined(gap))))
 }
 
-// Returns the film of an operation, which ends with the valid B-tree that it leaves.
+// Returns the film of an operation, which ends with the balanced tree that it leaves.
 pub fn Tree.run(self, operation: Operation, order: Order) -> Film {
+  proved require is_sorted(keys(self)) and is_balanced(self, order)
+  claim is_film_of(result, self, operation, order)
+  claim is_balanced(result.end, order)
+
   if self is :empty {
-    var film = Film { end: self }
+    var film = Film { end: self, order }
     first = tree_of([Entry { left: :empty, key: operation.key }], :empty)
     if operation.verb is :add {
       film.record(:plant(operation.key), first)
@@ -127,65 +162,116 @@ pub fn Tree.run(self, operation: Operation, order: Order) -> Film {
   }
 
   var film = @descend(operation, order)
-  film.repair_root(order)
+  film.repair_root()
   film
 }
 
 // Like `run`, but it leaves the top node's own number of keys for its parent to repair.
 fn Tree.descend(self, operation: Operation, order: Order) -> Film {
-  var film = Film { end: self }
+  proved require is_sorted(keys(self)) and is_sound_below(self, order) and count(self) >= 1
+  claim is_film_of(result, self, operation, order)
+  claim is_mended(self, result.end, order)
+
+  var film = Film { end: self, order }
   (node, key) = (@top(), operation.key)
   at = node.position(key)
   is_here = at < node.entries.size and node.entries[at].key == key
+  proof sound_by_children(self, order, levels(self) - 1)
+  prove fits(branch(node, at), order, levels(self) - 1)
+  proof if is_here { search_key(node, at, operation) } else { search_child(node, at, operation) }
   if not is_here and not node.is_leaf() {
-    film.continue_below(at, node.child(at).descend(operation, order))
-    film.repair_child(at, order)
+    below = node.child(at).descend(operation, order)
+    film.continue_below(at, below)
+    proof branch_replaced(self, at, below.end, film.end, order)
+    film.repair_child(at)
   } else if not is_here and operation.verb is :add {
     film.record(:insert(at, key), node.spliced(at, at, [Entry { left: :empty, key }], :empty))
+    proof extra_key(self, at, film.end, order)
   } else if not is_here or operation.verb is not :remove {
     film.record(if is_here { :found } else { :missing }, self)
+    proof around_child(node, at)
   } else if node.is_leaf() {
     film.record(:remove(at), node.spliced(at, at + 1, [], :empty))
+    proof extra_key(film.end, at, self, order)
   } else {
     right = node.child(at + 1)
+    prove fits(right, order, levels(self) - 1)
     entry = Entry { left: node.child(at), key: right.least() }
+    removal = Operation { verb: :remove, key: entry.key }
     film.record(:copy_successor(at, entry.key), node.spliced(at, at + 1, [entry], right))
-    film.continue_below(at + 1, right.descend(Operation { verb: :remove, key: entry.key }, order))
-    film.repair_child(at + 1, order)
+    proof successor_copied(self, at, removal.key, film.end, order)
+    proof sorted.removes_first(keys(right), removal)
+    spec copied = film.end
+    below = right.descend(removal, order)
+    film.continue_below(at + 1, below)
+    proof branch_replaced(copied, at + 1, below.end, film.end, order)
+    film.repair_child(at + 1)
   }
 
   film
 }
 
+// Returns the tree that a scene's action leaves.
+fn Film.tree_after(self, scene: Size) -> Tree {
+  if scene + 1 == @scenes.size { @end } else { @scenes[scene + 1].tree }
+}
+
 // Adds a scene in which an action at the root turns the tree into `after`.
 fn Film.record(edit self, action: Action, after: Tree) {
+  proved require performs(@end, action, after, @order)
+  claim @start() == (old self).start() and @end == after and @order == old @order
+  claim @scenes == old @scenes + [Scene { tree: old @end, path: [], action }]
+
   @scenes.push(Scene { tree: @end, path: [], action })
   @end = after
 }
 
 // Adds the film of one of the root's branches, with the rest of the tree around each scene.
-fn Film.continue_below(edit self, at: Size, branch: Film) {
-  root = @end.top()
-  for scene in branch.scenes {
-    tree = root.with_child(at, scene.tree)
-    @scenes.push(Scene { tree, path: [at] + scene.path, action: scene.action })
-  }
+fn Film.continue_below(edit self, at: Size, below: Film) {
+  proved require @end is :node(top) and at <= top.entries.size and branch(top, at) == below.start()
+  proved require below.order == @order
+  claim @start() == (old self).start() and @order == old @order
+  claim replaces_branch(old @end, at, below.end, @end)
+  claim @scenes.size == old @scenes.size + below.scenes.size
+  claim every i, scene in below.scenes { @scenes[old @scenes.size + i].action == scene.action }
 
-  @end = root.with_child(at, branch.end)
+  root = @end.top()
+  for i, scene in below.scenes {
+    invariant @scenes.size == old @scenes.size + i and @order == old @order
+    invariant every j in 0..i {
+      @scenes[old @scenes.size + j].action == below.scenes[j].action
+    }
+
+    invariant leads_to(@scenes, @end, @order) and @start() == (old self).start()
+    invariant replaces_branch(old @end, at, tree_at(below.scenes, below.end, i), @end)
+
+    after = root.with_child(at, below.tree_after(i))
+    prove performs_at(@end, [at] + scene.path, scene.action, after, @order)
+    @scenes.push(Scene { tree: @end, path: [at] + scene.path, action: scene.action })
+    @end = after
+  }
 }
 
 // Repairs one of the root's children, if it's too full or too empty.
-fn Film.repair_child(edit self, at: Size, order: Order) {
+fn Film.repair_child(edit self, at: Size) {
+  proved require awaits_repair(@end, at, @order)
+  claim @start() == (old self).start() and @scenes.size >= old @scenes.size and @order == old @order
+  claim keys(@end) == keys(old @end) and is_mended(old @end, @end, @order)
+  claim if is_sound_below(old @end, @order) { self == old self }
+
   root = @end.top()
-  if root.keys_in_child(at) > max_keys(order) {
-    (entry, right) = root.child(at).top().cut(order / 2)
-    @record(:split(at), root.spliced(at, at, [entry], right))
-  } else if root.keys_in_child(at) < min_keys(order) {
-    if root.lender(at, order) is some(sibling) {
+  proof sound_by_children(@end, @order, levels(@end) - 1)
+  if root.keys_in_child(at) > max_keys(@order) {
+    @record(:split(at), root.after_split(at, @order / 2))
+    proof repair_cures(old @end, at, :split(at), @end, @order)
+  } else if root.keys_in_child(at) < min_keys(@order) {
+    if root.lender(at, @order) is some(sibling) {
       @record(:borrow(at, sibling), root.after_borrow(at, sibling))
+      proof repair_cures(old @end, at, :borrow(at, sibling), @end, @order)
     } else {
       sibling: Side = if at > 0 { :left } else { :right }
       @record(:merge(at, sibling), root.after_merge(at, sibling))
+      proof repair_cures(old @end, at, :merge(at, sibling), @end, @order)
     }
   }
 }
@@ -198,10 +284,16 @@ fn Node.lender(self, at: Size, order: Order) -> Side? {
 }
 
 // The tree's height only ever changes at its root, which keeps all the leaves at one depth.
-fn Film.repair_root(edit self, order: Order) {
+fn Film.repair_root(edit self) {
+  proved require is_sound_below(@end, @order) and count(@end) <= @order
+  claim @start() == (old self).start() and @scenes.size >= old @scenes.size and @order == old @order
+  claim keys(@end) == keys(old @end) and is_balanced(@end, @order)
+  claim if is_balanced(old @end, @order) { self == old self }
+
   root = @end.top()
-  if root.entries.size > max_keys(order) {
-    (entry, right) = root.cut(order / 2)
+  if root.entries.size > max_keys(@order) {
+    (entry, right) = root.cut(@order / 2)
+    proof join_keeps(entry.left, entry.key, right, @end, @order)
     @record(:split_root, tree_of([entry], right))
   } else if root.entries.is_empty() {
     @record(:drop_root, root.last)

@@ -55,7 +55,7 @@ proof fn around_key(node: Node, at: Int) {
   prove node.entries[..at + 1] == node.entries[..at] + [node.entries[at]]
 }
 
-proof fn outside_is_kept(was: Node, from: Int, to: Int, now: Node, new_to: Int, order: Int) {
+proof fn outside_is_kept(was: Node, from: Int, to: Int, now: Node, new_to: Int) {
   require keeps_outside(was, from, to, now, new_to)
   claim keys_before(now, from) == keys_before(was, from)
   claim keys_past(now, new_to) == keys_past(was, to)
@@ -125,4 +125,167 @@ proof fn search_key(node: Node, at: Int, operation: Operation) {
   sorted.acts_on_key(front, back, operation)
   sorted.sorted_parts(front + [operation.key], back)
   sorted.sorted_parts(keys_in(node, at + 1), keys_past(node, at + 1))
+}
+
+// An operation has run in the child `at`, which may have left it one key over or under its limits.
+spec fn awaits_repair(tree: Tree, at: Int, order: Int) -> Bool {
+  tree is :node(node)
+    and 0 <= at <= node.entries.size
+    and node.entries.size >= 1
+    and levels(tree) >= 2
+    and fits_outside(node, at, at, order, levels(tree) - 1)
+    and levels(branch(node, at)) == levels(tree) - 1
+    and is_sound_below(branch(node, at), order)
+    and count(branch(node, at)) <= order
+    and 2 * (count(branch(node, at)) + 2) >= order
+}
+
+// `after` has as many levels as `before`, and only its top node may need a repair.
+spec fn is_mended(before: Tree, after: Tree, order: Int) -> Bool {
+  levels(after) == levels(before)
+    and is_sound_below(after, order)
+    and -1 <= count(after) - count(before) <= 1
+}
+
+proof fn shift_keeps(was: Node, gap: Int, now: Node, order: Int) {
+  require is_shift_right(was, gap, now)
+
+  spec (left, right) = (branch(was, gap), branch(was, gap + 1))
+  spec (new_left, new_right) = (branch(now, gap), branch(now, gap + 1))
+  claim node_keys(now) == node_keys(was)
+  claim count(new_left) == count(left) - 1 and count(new_right) == count(right) + 1
+  claim levels(new_right) == levels(right)
+  claim (is_sound_below(left, order)
+      and is_sound_below(right, order)
+      and levels(left) == levels(right))
+    == (is_sound_below(new_left, order)
+      and is_sound_below(new_right, order)
+      and levels(new_left) == levels(new_right))
+
+  around_key(was, gap)
+  around_key(now, gap)
+  outside_is_kept(was, gap, gap + 1, now, gap + 1)
+  prove keys(left) + [was.entries[gap].key] + keys(right)
+    == keys(new_left) + [now.entries[gap].key] + keys(new_right)
+}
+
+proof fn merge_keeps(was: Node, gap: Int, now: Node) {
+  require is_merge(was, gap, now)
+  claim node_keys(now) == node_keys(was)
+
+  around_key(was, gap)
+  around_child(now, gap)
+  outside_is_kept(was, gap, gap + 1, now, gap)
+  join_keeps(branch(was, gap), was.entries[gap].key, branch(was, gap + 1), branch(now, gap), 0)
+}
+
+// A node whose other children are kept is sound if its new children fit.
+proof fn refits(before: Tree, from: Int, to: Int, after: Tree, new_to: Int, order: Int) {
+  require before is :node(was)
+    and after is :node(now)
+    and keeps_outside(was, from, to, now, new_to)
+    and fits_outside(was, from, to, order, levels(before) - 1)
+    and every i in from..=new_to { fits(branch(now, i), order, levels(before) - 1) }
+  claim levels(after) == levels(before) and is_sound_below(after, order)
+
+  if before is :node(was) and after is :node(now) { outside_is_kept(was, from, to, now, new_to) }
+  sound_by_children(after, order, levels(before) - 1)
+}
+
+// One split, borrow or merge is enough to cure a child, and it keeps the keys.
+proof fn repair_cures(before: Tree, at: Int, action: Action, after: Tree, order: Int) {
+  require order >= 3 and awaits_repair(before, at, order)
+  require (action is :split(child) | :borrow(child, _) | :merge(child, _)) and child == at
+  require performs(before, action, after, order)
+  claim keys(after) == keys(before) and is_mended(before, after, order)
+
+  :node(was) = before else return
+  :node(now) = after else return
+  gap = if action is :borrow(_, :left) | :merge(_, :left) { at - 1 } else { at }
+  match action {
+    :split(_) => {
+      merge_keeps(now, at, was)
+      join_keeps(branch(now, at), now.entries[at].key, branch(now, at + 1), branch(was, at), order)
+      refits(before, at, at, after, at + 1, order)
+    }
+    :merge(_, _) => {
+      merge_keeps(was, gap, now)
+      join_keeps(
+        branch(was, gap),
+        was.entries[gap].key,
+        branch(was, gap + 1),
+        branch(now, gap),
+        order,
+      )
+      refits(before, gap, gap + 1, after, gap, order)
+    }
+    :borrow(_, sibling) => {
+      if sibling is :left {
+        shift_keeps(was, gap, now, order)
+      } else {
+        shift_keeps(now, gap, was, order)
+      }
+
+      refits(before, gap, gap + 1, after, gap + 1, order)
+    }
+    else => {}
+  }
+}
+
+// Putting the branch that an operation has left in a child's place.
+proof fn branch_replaced(before: Tree, at: Int, child: Tree, after: Tree, order: Int) {
+  require replaces_branch(before, at, child, after)
+  require is_sound_below(before, order) and count(before) >= 1 and levels(before) >= 2
+  require before is :node(was) and is_mended(branch(was, at), child, order)
+  claim awaits_repair(after, at, order) and levels(after) == levels(before)
+  claim before is :node(was)
+    and keys(after) == keys_before(was, at) + keys(child) + keys_past(was, at)
+  claim before is :node(was) and if child == branch(was, at) { after == before }
+
+  :node(was) = before else return
+  :node(now) = after else return
+  sound_by_children(before, order, levels(before) - 1)
+  outside_is_kept(was, at, at, now, at)
+  around_child(now, at)
+  prove fits(branch(was, at), order, levels(before) - 1)
+  prove if child == branch(was, at) { now.entries == was.entries }
+}
+
+// Putting a key in a leaf or taking one out.
+proof fn extra_key(small: Tree, at: Int, large: Tree, order: Int) {
+  require small is :node(smaller) and large is :node(larger) and has_extra_key(smaller, at, larger)
+  claim small is :node(smaller)
+    and large is :node(larger)
+    and keys_before(smaller, at) == keys_before(larger, at)
+    and keys_past(smaller, at) == keys_past(larger, at + 1)
+    and keys(small) == keys_before(smaller, at) + keys_past(smaller, at)
+    and keys(large) == keys_before(smaller, at) + [larger.entries[at].key] + keys_past(smaller, at)
+  claim if is_sound_below(small, order) { is_mended(small, large, order) }
+  claim if is_sound_below(large, order) { is_mended(large, small, order) }
+
+  :node(smaller) = small else return
+  :node(larger) = large else return
+  around_child(smaller, at)
+  around_key(larger, at)
+  outside_is_kept(smaller, at, at, larger, at + 1)
+  sound_by_children(small, order, levels(small) - 1)
+  sound_by_children(large, order, levels(large) - 1)
+  if is_sound_below(small, order) { refits(small, at, at, large, at + 1, order) }
+  if is_sound_below(large, order) { refits(large, at, at + 1, small, at, order) }
+}
+
+proof fn successor_copied(before: Tree, at: Size, key: Int, after: Tree, order: Int) {
+  require performs(before, :copy_successor(at, key), after, order) and is_sound_below(before, order)
+  claim is_mended(before, after, order)
+  claim before is :node(was)
+    and after is :node(now)
+    and keys_before(now, at + 1) == keys_before(was, at) + keys_in(was, at) + [key]
+    and keys_past(now, at + 1) == keys_past(was, at + 1)
+
+  :node(was) = before else return
+  :node(now) = after else return
+  around_key(now, at)
+  outside_is_kept(was, at, at + 1, now, at + 1)
+  sound_by_children(before, order, levels(before) - 1)
+  refits(before, at, at + 1, after, at + 1, order)
 }

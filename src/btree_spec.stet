@@ -79,3 +79,134 @@ spec fn is_join(left: Tree, key: Int, right: Tree, whole: Node) -> Bool {
     and whole.entries == front.entries + [Entry { left: front.last, key }] + back.entries
     and whole.last == back.last
 }
+
+// The last key of the child `gap` goes up to the parent, whose key `gap` comes down to the front of
+// the next child. The branch between those two keys moves across too.
+spec fn is_shift_right(was: Node, gap: Int, now: Node) -> Bool {
+  keeps_outside(was, gap, gap + 1, now, gap + 1)
+    and branch(was, gap) is :node(left)
+    and branch(was, gap + 1) is :node(right)
+    and branch(now, gap) is :node(new_left)
+    and branch(now, gap + 1) is :node(new_right)
+    and left.entries
+      == new_left.entries + [Entry { left: new_left.last, key: now.entries[gap].key }]
+    and new_right.entries == [Entry { left: left.last, key: was.entries[gap].key }] + right.entries
+    and new_right.last == right.last
+}
+
+// The children on both sides of the key `gap`, and that key, become one child.
+spec fn is_merge(was: Node, gap: Int, now: Node) -> Bool {
+  keeps_outside(was, gap, gap + 1, now, gap)
+    and branch(now, gap) is :node(whole)
+    and is_join(branch(was, gap), was.entries[gap].key, branch(was, gap + 1), whole)
+}
+
+// There's a child at this position, and it would still be half full with one key less.
+spec fn can_spare(node: Node, at: Int, order: Int) -> Bool {
+  0 <= at <= node.entries.size and 2 * count(branch(node, at)) >= order
+}
+
+// The repair is called for by a child of `was`, and doing it gives `now`.
+spec fn repairs(was: Node, action: Action, now: Node, order: Int) -> Bool {
+  match action {
+    :split(at) => is_too_full(branch(was, at), order)
+      and is_merge(now, at, was)
+      and count(branch(now, at)) == order / 2
+    :borrow(at, :left) => is_too_empty(branch(was, at), order)
+      and can_spare(was, at - 1, order)
+      and is_shift_right(was, at - 1, now)
+    :borrow(at, :right) => is_too_empty(branch(was, at), order)
+      and can_spare(was, at + 1, order)
+      and is_shift_right(now, at, was)
+    :merge(at, sibling) => is_too_empty(branch(was, at), order)
+      and not can_spare(was, at - 1, order)
+      and not can_spare(was, at + 1, order)
+      and is_merge(was, if sibling is :left { at - 1 } else { at }, now)
+    else => false
+  }
+}
+
+// `larger` is the leaf `smaller` with one more key, at the position `at`.
+spec fn has_extra_key(smaller: Node, at: Int, larger: Node) -> Bool {
+  keeps_outside(smaller, at, at, larger, at + 1)
+    and branch(smaller, at) is :empty
+    and branch(larger, at) is :empty
+    and branch(larger, at + 1) is :empty
+}
+
+// The action is called for at the top of `before`, and doing it there gives `after`.
+spec fn performs(before: Tree, action: Action, after: Tree, order: Int) -> Bool {
+  :node(was) = before else {
+    return match action {
+      :missing => after is :empty
+      :plant(key) => after is :node(root)
+        and root.entries == [Entry { left: :empty, key }]
+        and root.last is :empty
+      else => false
+    }
+  }
+
+  match action {
+    :found | :missing => after == before
+    :plant(_) => false
+    :insert(at, key) =>
+      after is :node(now) and has_extra_key(was, at, now) and now.entries[at].key == key
+    :remove(at) => after is :node(now) and has_extra_key(now, at, was)
+    :copy_successor(at, key) => after is :node(now)
+      and keeps_outside(was, at, at + 1, now, at + 1)
+      and keys(branch(was, at + 1)).first() == key
+      and now.entries[at].key == key
+      and branch(now, at) == branch(was, at)
+      and branch(now, at + 1) == branch(was, at + 1)
+    :split(_) | :borrow(_, _) | :merge(_, _) =>
+      after is :node(now) and repairs(was, action, now, order)
+    :split_root => is_too_full(before, order)
+      and after is :node(root)
+      and root.entries.size == 1
+      and is_join(root.entries[0].left, root.entries[0].key, root.last, was)
+      and count(root.entries[0].left) == order / 2
+    :drop_root => count(before) == 0 and after == was.last
+  }
+}
+
+// The action is performed at the end of the path, and the rest of the tree stays as it was.
+spec fn performs_at(before: Tree, path: [Size], action: Action, after: Tree, order: Int) -> Bool {
+  at = path.first() else return performs(before, action, after, order)
+  before is :node(was)
+    and after is :node(now)
+    and keeps_outside(was, at, at, now, at)
+    and performs_at(branch(was, at), path[1..], action, branch(now, at), order)
+}
+
+// Each scene's action leads to the next scene's tree, and the last one's leads to `end`.
+spec fn leads_to(scenes: [Scene], end: Tree, order: Int) -> Bool {
+  every i in 0..scenes.size {
+    performs_at(
+      scenes[i].tree,
+      scenes[i].path,
+      scenes[i].action,
+      tree_at(scenes, end, i + 1),
+      order,
+    )
+  }
+}
+
+spec fn tree_at(scenes: [Scene], end: Tree, i: Int) -> Tree {
+  if 0 <= i < scenes.size { scenes[i].tree } else { end }
+}
+
+pub spec fn Film.start(self) -> Tree { tree_at(@scenes, @end, 0) }
+
+// The film begins with `tree`, and ends with the right keys. If the operation has no effect, it
+// ends with the very same tree, and its one scene says whether the key is there.
+pub spec fn is_film_of(film: Film, tree: Tree, operation: Operation, order: Int) -> Bool {
+  film.start() == tree
+    and film.order == order
+    and film.scenes.size > 0
+    and keys(film.end) == keys_after(keys(tree), operation)
+    and if has_no_effect(keys(tree), operation) {
+      film.end == tree
+        and film.scenes.size == 1
+        and film.scenes[0].action == if keys(tree).has(operation.key) { :found } else { :missing }
+    }
+}
