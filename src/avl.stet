@@ -61,6 +61,7 @@ fn Tree.top(self) -> Frozen<Node> {
 }
 
 fn Tree.least(self) -> Int {
+  proved require self is :node(_)
   claim keys(self).first() == result
 
   node = @top()
@@ -77,6 +78,10 @@ fn Tree.rotated(self, toward: Side) -> Tree {
 // Returns the film of an operation, which ends with the balanced tree that it leaves.
 pub fn Tree.run(self, operation: Operation) -> Film {
   proved require is_sorted(keys(self)) and is_balanced(self)
+  claim terminates
+
+  // `join` could only overflow in a tree that's 2^56 levels tall.
+  claim never panics except [join, "deep recursion"]
   claim keys(result.end) == keys_after(keys(self), operation)
   claim is_balanced(result.end)
   claim result.start() == self and result.scenes.size > 0

@@ -72,6 +72,7 @@ pub fn separator(at: Size, sibling: Side) -> Size {
 fn Node.keys_in_child(self, at: Size) -> Size { @child(at).top().entries.size }
 
 fn Tree.least(self) -> Int {
+  proved require has_keys_on_left(self)
   claim keys(self).first() == result
 
   node = @top()
@@ -101,6 +102,7 @@ fn Node.with_child(self, at: Size, child: Tree) -> Tree { @spliced(at, at, [], c
 
 // Cuts a node in two at one of its keys. Returns that key with the left part, and the right part.
 fn Node.cut(self, at: Size) -> (Entry, Tree) {
+  proved require at < @entries.size
   claim is_join(result.0.left, result.0.key, result.1, self) and count(result.0.left) == at
 
   middle = @entries[at]
@@ -116,6 +118,7 @@ fn Node.joined(self, at: Size) -> Node {
 }
 
 fn Node.after_split(self, at: Size, middle: Size) -> Tree {
+  proved require at <= @entries.size and middle < count(branch(self, at))
   claim result is :node(now) and is_merge(now, at, self) and count(branch(now, at)) == middle
 
   (entry, right) = @child(at).top().cut(middle)
@@ -125,6 +128,8 @@ fn Node.after_split(self, at: Size, middle: Size) -> Tree {
 // Moves the boundary between two siblings by one key, in favor of the child `at`. So the separator
 // comes down into that child, and the sibling's nearest key goes up in its place.
 fn Node.after_borrow(self, at: Size, sibling: Side) -> Tree {
+  proved require has_sibling(self, at, sibling)
+  proved require count(branch(self, if sibling is :left { at - 1 } else { at + 1 })) > 0
   claim result is :node(now) and match sibling {
     :left => is_shift_right(self, at - 1, now)
     :right => is_shift_right(now, at, self)
@@ -137,6 +142,7 @@ fn Node.after_borrow(self, at: Size, sibling: Side) -> Tree {
 }
 
 fn Node.after_merge(self, at: Size, sibling: Side) -> Tree {
+  proved require has_sibling(self, at, sibling)
   claim result is :node(now) and is_merge(self, if sibling is :left { at - 1 } else { at }, now)
 
   gap = separator(at, sibling)
@@ -146,6 +152,8 @@ fn Node.after_merge(self, at: Size, sibling: Side) -> Tree {
 // Returns the film of an operation, which ends with the balanced tree that it leaves.
 pub fn Tree.run(self, operation: Operation, order: Order) -> Film {
   proved require is_sorted(keys(self)) and is_balanced(self, order)
+  claim terminates
+  claim never panics except ["deep recursion"]
   claim is_film_of(result, self, operation, order)
   claim is_balanced(result.end, order)
 
@@ -196,6 +204,7 @@ fn Tree.descend(self, operation: Operation, order: Order) -> Film {
   } else {
     right = node.child(at + 1)
     prove fits(right, order, levels(self) - 1)
+    proof sound_has_keys(right, order)
     entry = Entry { left: node.child(at), key: right.least() }
     removal = Operation { verb: :remove, key: entry.key }
     film.record(:copy_successor(at, entry.key), node.spliced(at, at + 1, [entry], right))

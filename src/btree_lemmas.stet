@@ -289,3 +289,27 @@ proof fn successor_copied(before: Tree, at: Size, key: Int, after: Tree, order: 
   sound_by_children(before, order, levels(before) - 1)
   refits(before, at, at + 1, after, at + 1, order)
 }
+
+spec fn has_sibling(node: Node, at: Int, side: Side) -> Bool {
+  other = if side is :left { at - 1 } else { at + 1 }
+  0 <= at <= node.entries.size
+    and 0 <= other <= node.entries.size
+    and branch(node, at) is :node(_)
+    and branch(node, other) is :node(_)
+}
+
+// Every node down the left edge has a key.
+spec fn has_keys_on_left(tree: Tree) -> Bool {
+  :node(node) = tree else return false
+  node.entries.size > 0
+    and (node.entries[0].left is :empty or has_keys_on_left(node.entries[0].left))
+}
+
+proof fn sound_has_keys(tree: Tree, order: Int) {
+  require order >= 3 and count(tree) > 0 and is_sound_below(tree, order)
+  claim has_keys_on_left(tree)
+
+  if tree is :node(node) and node.entries[0].left is :node(_) {
+    sound_has_keys(node.entries[0].left, order)
+  }
+}
