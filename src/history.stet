@@ -1,0 +1,53 @@
+// Every operation so far, and the trees that each one left.
+import ./btree { Order }
+import ./keys { keys_after }
+import ./operation { Operation }
+import ./trees { Films, Trees }
+
+// `states[i]` is the trees just before `operations[i]`. The states share most of their nodes.
+pub type History { pub readonly operations: List<Operation> = [], states: List<Trees> }
+  // However it's been edited, it has the trees that its operations give when they're run in order.
+  claim is_replay(@operations, @states)
+
+spec fn is_replay(operations: [Operation], states: [Trees]) -> Bool {
+  states.size == operations.size + 1
+    and states[0] == Trees.new(states[0].order)
+    and every i, operation in operations {
+      states[i + 1] == states[i].after(operation)
+        and states[i + 1].keys() == keys_after(states[i].keys(), operation)
+    }
+}
+
+pub fn History.new(order: Order) -> History { History { states: [Trees.new(order)] } }
+
+pub fn History.size(self) -> Size { @operations.size }
+
+pub fn History.order(self) -> Order { @states[0].order }
+
+pub fn History.films(self, at: Size) -> Films {
+  require at < @operations.size
+
+  // The films of an operation begin where the last one's ended.
+  claim result.operation == @operations[at]
+  claim result.avl.start() == @states[at].avl and result.avl.end == @states[at + 1].avl
+  claim result.btree.start() == @states[at].btree and result.btree.end == @states[at + 1].btree
+
+  @states[at].films(@operations[at])
+}
+
+// Puts `replacements` in place of the operations `from..to`, and runs all the later ones again.
+pub fn History.replaced(self, from: Size, to: Size, replacements: [Operation]) -> History {
+  require from <= to <= @operations.size
+  claim result.operations == @operations[..from] + replacements + @operations[to..]
+  claim result.order() == @order()
+
+  operations = @operations[..from] + replacements + @operations[to..]
+  var states = copy @states[..from + 1]
+  for at in from..operations.size {
+    invariant is_replay(operations[..at], states) and states[0] == @states[0]
+
+    states.push(states[at].after(operations[at]))
+  }
+
+  History { operations, states }
+}
