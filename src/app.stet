@@ -1,15 +1,16 @@
 // The state of the interface, and what a student can do to it. It knows nothing about the screen.
-import ./operation { Operation, Verb }
+import ./operation { Verb }
+import ./player { Player }
 import ./prompt { Prompt }
 
 pub type App {
-  pub readonly operations: List<Operation> = [],
+  pub player: Player,
   pub prompt: Prompt? = none,
   // Why the last key press was refused, if it was.
   pub notice: Text = "",
 }
 
-pub fn App.new() -> App { App {} }
+pub fn App.new() -> App { App { player: Player.new() } }
 
 pub fn App.ask(edit self, verb: Verb, text: Str = "") { @prompt = Prompt.new(verb, text) }
 
@@ -22,5 +23,6 @@ pub fn App.submit(edit self) {
   }
 
   @prompt = none
-  @operations.append(operations)
+  end = @player.history.size()
+  if not operations.is_empty() { @player.replace(end, end, operations) }
 }

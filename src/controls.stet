@@ -4,6 +4,9 @@ import extra/tui { Event, Key }
 import ./app { App }
 import ./operation { Verb }
 
+// The number of operations that Page Up and Page Down skip.
+const page_size = 10
+
 // Returns whether the event was taken. Ctrl-C, Ctrl-Z and Ctrl-L are left to the event loop.
 pub fn handle(edit app: App, event: Event) -> Bool {
   match event {
@@ -20,6 +23,15 @@ pub fn handle(edit app: App, event: Event) -> Bool {
 
 fn press(edit app: App, key: Key) {
   match key {
+    :char(' ') | :right => app.player.step_forward()
+    :backspace | :left => app.player.step_back()
+    :enter => app.player.finish()
+    :up => app.player.go_to(app.player.at - 1)
+    :down => app.player.go_to(app.player.at + 1)
+    :page_up => app.player.go_to(app.player.at - page_size)
+    :page_down => app.player.go_to(app.player.at + page_size)
+    :home => app.player.go_to(0)
+    :end => app.player.go_to(app.player.history.size())
     :char('q') => ui.quit()
     :char(digit) if digit is '0'..='9' | '-' => type_text(edit app, "{digit}")
     :char(letter) => if verb_for(letter) is some(verb) { app.ask(verb) }

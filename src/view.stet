@@ -3,20 +3,44 @@ import extra/term_ui as ui
 import extra/tui { Frame, Run, Style }
 import ./app { App }
 import ./controls
+import ./player { Player }
 import ./prompt { Prompt }
+import ./timeline
 
 const bold = Style { bold: true }
 const dim = Style { dim: true }
 
 pub fn show(edit app: App) {
   ui.intercept_keys(event => controls.handle(edit app, event))
-  ui.label(app.operations.map(operation => "{operation.verb.sign}{operation.key}").join(" "))
+  heading(app.player)
+  ui.canvas(height: :fixed(1), (edit frame) => {
+    timeline.draw(edit frame, app.player.history.operations, app.player.at)
+  })
+
   ui.spacer()
   if app.prompt is some(prompt) {
     ui.canvas(height: :fixed(1), (edit frame) => draw_prompt(edit frame, prompt))
   }
 
   if app.notice.is_empty() { key_hints(app) } else { ui.label(app.notice, Style { color: :red }) }
+}
+
+fn heading(player: Player) {
+  films = player.films() else return ui.label(" Search Trees in Slow Motion", bold)
+  progress = if player.is_finished() {
+    "done"
+  } else {
+    "step {player.scene + 1} of {films.scene_count()}"
+  }
+
+  ui.styled_text(
+    runs: [
+      Run { text: " {films.operation.verb.title} {films.operation.key}", style: bold },
+      Run { text: " · {progress}" },
+      Run { text: " · operation {player.at + 1} of {player.history.size()}", style: dim },
+    ],
+    wraps: false,
+  )
 }
 
 // A line that's too long scrolls, so that its end stays in view.
@@ -34,7 +58,14 @@ const prompt_hints: List<(Text, Text)> = [
   ("Esc", "cancel"),
 ]
 
-const main_hints: List<(Text, Text)> = [("a", "add"), ("f", "find"), ("r", "remove"), ("q", "quit")]
+const main_hints: List<(Text, Text)> = [
+  ("a", "add"),
+  ("f", "find"),
+  ("r", "remove"),
+  ("←→", "step"),
+  ("↑↓", "revisit"),
+  ("q", "quit"),
+]
 
 fn key_hints(app: App) {
   var runs = List<Run>()

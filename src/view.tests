@@ -1,6 +1,14 @@
 // A Session runs the view with no terminal.
 
 const escape = "\x1b"
+const up = "\x1b[A"
+const down = "\x1b[B"
+const right = "\x1b[C"
+const left = "\x1b[D"
+const home = "\x1b[H"
+const end = "\x1b[F"
+const page_up = "\x1b[5~"
+const page_down = "\x1b[6~"
 
 // Returns the screen after these keys are typed.
 fn frame_after(keys: Str, size: (Int, Int) = (80, 24)) -> Frame {
@@ -12,16 +20,16 @@ fn frame_after(keys: Str, size: (Int, Int) = (80, 24)) -> Frame {
 fn screen_after(keys: Str) -> Text { frame_after(keys).text() }
 
 test "a letter chooses the verb, and each key on the line is an operation" {
-  expect screen_after("a1 2\rf2\rr1\rd-3\r").contains("+1 +2 ?2 ×1 ×-3")
+  expect screen_after("a1 2\rf2\rr1\rd-3\r").contains("+1  +2  ?2  ×1 [×-3]")
 }
 
 test "a number by itself is added, unless a letter changes that" {
-  expect screen_after("12\r12r\r").contains("+12 ×12")
+  expect screen_after("12\r12r\r").contains("+12 [×12]")
 }
 
 test "the prompt can be corrected or canceled" {
   expect screen_after("a123\x7f").contains("Add: 12")
-  expect screen_after("a1\ra2{escape}a3\r").contains("+1 +3")
+  expect screen_after("a1\ra2{escape}a3\r").contains("+1 [+3]")
 }
 
 test "a mistake is named, and stays on the prompt" {
@@ -31,9 +39,35 @@ test "a mistake is named, and stays on the prompt" {
 }
 
 test "keys can be pasted" {
-  expect screen_after("{escape}[200~3,\n4{escape}[201~\r").contains("+3 +4")
+  expect screen_after("{escape}[200~3,\n4{escape}[201~\r").contains("[+3] +4")
 }
 
 test "the end of a long line stays in view" {
   expect screen_after("a{"10 ".repeat(50)}987").contains("10 987")
+}
+
+// The keys that add the numbers from 1 to `count`.
+fn adding(count: Int) -> Text { "a{List.filled_by(count, i => "{i + 1}").join(" ")}\r" }
+
+test "the keys move through the steps and the operations" {
+  (keys, expected) = each(
+    ("", "Add 1 · step 1 of 1 · operation 1 of 30"),
+    (" {right}", "Add 2 · step 1 of 1"),
+    ("{down}{down} ", "Add 3 · step 2 of 2"),
+    ("{down}{down}\r", "Add 3 · done"),
+    ("{down}{left}", "Add 1 · done"),
+    ("{end}", "Add 30 · done"),
+    ("{end}{up}{page_up}", "Add 19 · step 1"),
+    ("{end}{home}{page_down}", "Add 11 · step 1"),
+  )
+  expect screen_after(adding(30) + keys).contains(expected)
+}
+
+test "the timeline follows the operation on show" {
+  row = screen_after(adding(40) + page_down + page_down).lines()[1]
+  expect row.starts_with("…") and row.contains("+20 [+21] +22") and row.ends_with("…")
+}
+
+test "a new operation goes at the end, even from an earlier one" {
+  expect screen_after("a1 2\r{home}r1\r").contains("+1  +2 [×1]")
 }

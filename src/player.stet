@@ -1,0 +1,58 @@
+// A place in the history, and the ways to move it.
+import ./history { History }
+import ./operation { Operation }
+import ./trees { Films }
+
+const first_order = 3
+
+pub type Player {
+  // The event loop copies the state for each key press, so the history is shared.
+  pub readonly history: Frozen<History>,
+  // The operation on show.
+  pub readonly at: Size = 0,
+  // How many of its scenes have been played. After the last, the screen shows the finished trees.
+  pub readonly scene: Size = 0,
+}
+  claim @at < @history.operations.size or @at == 0
+
+pub fn Player.new() -> Player { Player { history: Frozen.of(History.new(first_order)) } }
+
+// Returns none if there are no operations yet.
+pub fn Player.films(self) -> Films? {
+  if @history.size() == 0 { none } else { @history.films(@at) }
+}
+
+fn Player.scene_count(self) -> Size { @films().map(films => films.scene_count()) else 0 }
+
+pub fn Player.is_finished(self) -> Bool { @scene == @scene_count() }
+
+fn Player.has_later_operation(self) -> Bool { @at + 1 < @history.size() }
+
+pub fn Player.step_forward(edit self) {
+  if not @is_finished() { @scene += 1 } else if @has_later_operation() { @go_to(@at + 1) }
+}
+
+pub fn Player.step_back(edit self) {
+  if @scene > 0 {
+    @scene -= 1
+  } else if @at > 0 {
+    @go_to(@at - 1)
+    @finish()
+  }
+}
+
+pub fn Player.finish(edit self) { @scene = @scene_count() }
+
+// Goes to the start of an operation. Going past either end of the history stops at that end.
+pub fn Player.go_to(edit self, operation: Int) {
+  (@at, @scene) = (max(min(operation, @history.size() - 1), 0), 0)
+  if operation >= @history.size() { @finish() }
+}
+
+// Puts `operations` in place of those in `from..to`, and goes to the first of them.
+pub fn Player.replace(edit self, from: Size, to: Size, operations: [Operation]) {
+  require from <= to <= @history.operations.size
+
+  self = Player { history: Frozen.of(@history.replaced(from, to, operations)) }
+  @go_to(from)
+}
