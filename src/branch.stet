@@ -1,0 +1,48 @@
+// One way to walk and label both kinds of tree, for the code that draws them.
+import ./avl
+import ./btree
+
+pub type Branch = avl(avl.Tree) | btree(btree.Tree)
+
+// The position of the child to take at each level, from the root. In an AVL tree, 0 is the left.
+pub type Route = List<Size>
+
+pub fn Branch.is_empty(self) -> Bool { self is :avl(:empty) | :btree(:empty) }
+
+// The keys in the top node.
+pub fn Branch.own_keys(self) -> List<Int> {
+  match self {
+    :avl(:node(node)) => [node.key]
+    :btree(:node(node)) => node.entries.map(entry => entry.key)
+    :avl(:empty) | :btree(:empty) => []
+  }
+}
+
+// The top node's children, including the empty ones.
+pub fn Branch.children(self) -> List<Branch> {
+  match self {
+    :avl(:node(node)) => [:avl(node.left), :avl(node.right)]
+    :btree(:node(node)) => List.filled_by(node.entries.size + 1, at => Branch.btree(node.child(at)))
+    :avl(:empty) | :btree(:empty) => []
+  }
+}
+
+// Writes the top node: "7" in an AVL tree, and "[3 7]" in a B-tree.
+pub fn Branch.label(self) -> Text {
+  if @is_empty() { return "○" }
+  keys = @own_keys().map(key => "{key}").join(" ")
+  if self is :avl(_) { keys } else if keys.is_empty() { "[ ]" } else { "[{keys}]" }
+}
+
+// An AVL node's balance factor, to go after its label. It's left out when it's 0.
+pub fn Branch.superscript(self) -> Str {
+  :avl(:node(node)) = self else return ""
+  match node.lean(:right) {
+    -2 => "⁻²"
+    -1 => "⁻¹"
+    0 => ""
+    1 => "⁺¹"
+    2 => "⁺²"
+    else => panic("one operation can't tilt a node by more than two levels")
+  }
+}

@@ -1,0 +1,97 @@
+// Places a tree's nodes in columns, packing its branches as closely as their outlines allow.
+import extra/tui
+import ./branch { Branch, Route }
+
+// A level takes a row for its nodes, and one for the lines to their children.
+pub const rows_per_level = 2
+
+// How far to one side an AVL node's only child goes, so that you can tell which child it is.
+const lone_child_offset = 2
+
+// A node as it's drawn. Its *stem* is the column where lines meet it.
+pub data Sprig {
+  branch: Branch,
+  route: Route,
+  label: Text,
+  superscript: Text,
+  children: List<Sprig> = [],
+  // The column of its stem, counted from its parent's.
+  offset: Int = 0,
+}
+
+// The first and last columns that something covers, counted from a stem.
+pub data Span { first: Int, last: Int }
+
+// The columns and the number of rows that a whole sprig covers.
+pub data Extent { span: Span, rows: Size }
+
+pub fn Span.width(self) -> Int { @last - @first + 1 }
+
+fn Span.shifted(self, by: Int) -> Span { Span { first: @first + by, last: @last + by } }
+
+fn Span.joined(self, other: Span) -> Span {
+  Span { first: min(@first, other.first), last: max(@last, other.last) }
+}
+
+pub fn Sprig.whole(branch: Branch, route: Route) -> Sprig {
+  var sprig = Sprig { branch, route, label: branch.label(), superscript: branch.superscript() }
+  for at, child in branch.children() {
+    if not child.is_empty() { sprig.children.push(Sprig.whole(child, copy route + [at])) }
+  }
+
+  sprig
+}
+
+// The columns that the node's own text covers.
+pub fn Sprig.span(self) -> Span {
+  width = tui.display_width(@label)
+  first = -(width / 2)
+  Span { first, last: first + width + tui.display_width(@superscript) - 1 }
+}
+
+// Sets every node's offset, leaving `gap` blank columns between neighbors.
+pub fn Sprig.arrange(edit self, gap: Size) -> Extent {
+  rows = @outline(gap)
+  var span = rows[0]
+  for row in rows { span = span.joined(row) }
+  Extent { span, rows: rows.size }
+}
+
+// Like `arrange`, but returns the span of each row.
+fn Sprig.outline(edit self, gap: Size) -> List<Span> {
+  if @children.is_empty() { return [@span()] }
+
+  var below = List<Span>()
+  for edit child in @children {
+    rows = child.outline(gap)
+    child.offset = 0
+    for row in 0..min(rows.size, below.size) {
+      child.offset = max(child.offset, below[row].last + 1 + gap - rows[row].first)
+    }
+
+    for row, span in rows {
+      placed = span.shifted(child.offset)
+      if row < below.size { below[row] = below[row].joined(placed) } else { below.push(placed) }
+    }
+  }
+
+  stem = @stem_over_children()
+  for edit child in @children { child.offset -= stem }
+  var lines = Span { first: 0, last: 0 }
+  for child in @children {
+    lines = lines.joined(Span { first: child.offset, last: child.offset })
+  }
+
+  [@span(), lines] + below.map(span => span.shifted(-stem))
+}
+
+// Returns the column for this node's stem, counted from its first child's.
+fn Sprig.stem_over_children(self) -> Int {
+  if @branch is :avl(_) and @children is [child] {
+    return if child.route.last() == 0 { lone_child_offset } else { -lone_child_offset }
+  }
+
+  // With an odd number of children, it's straight above the middle one.
+  count = @children.size
+  (@children[(count - 1) / 2].offset + @children[count / 2].offset) / 2
+}
