@@ -40,6 +40,11 @@ pub fn Tree.height(self) -> Size {
   if self is :node(node) { node.height } else { 0 }
 }
 
+pub fn Tree.key_count(self) -> Int {
+  :node(node) = self else return 0
+  node.left.key_count() + 1 + node.right.key_count()
+}
+
 pub fn Node.child(self, side: Side) -> Tree {
   if side is :left { @left } else { @right }
 }

@@ -9,6 +9,13 @@ pub type Route = List<Size>
 
 pub fn Branch.is_empty(self) -> Bool { self is :avl(:empty) | :btree(:empty) }
 
+pub fn Branch.key_count(self) -> Int {
+  match self {
+    :avl(tree) => tree.key_count()
+    :btree(tree) => tree.key_count()
+  }
+}
+
 // The keys in the top node.
 pub fn Branch.own_keys(self) -> List<Int> {
   match self {
@@ -25,6 +32,10 @@ pub fn Branch.children(self) -> List<Branch> {
     :btree(:node(node)) => List.filled_by(node.entries.size + 1, at => Branch.btree(node.child(at)))
     :avl(:empty) | :btree(:empty) => []
   }
+}
+
+pub fn Branch.at(self, route: [Size]) -> Branch {
+  if route is [first, ..] { @children()[first].at(route[1..]) } else { self }
 }
 
 // Writes the top node: "7" in an AVL tree, and "[3 7]" in a B-tree.

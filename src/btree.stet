@@ -59,6 +59,11 @@ pub fn Node.position(self, key: Int) -> Size {
   @entries.find_where(entry => entry.key >= key) else @entries.size
 }
 
+pub fn Tree.key_count(self) -> Int {
+  :node(node) = self else return 0
+  node.entries.sum(entry => entry.left.key_count() + 1) + node.last.key_count()
+}
+
 pub fn Tree.top(self) -> Frozen<Node> {
   :node(node) = self else panic("an empty tree has no top node")
   node

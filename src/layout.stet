@@ -13,7 +13,8 @@ pub data Sprig {
   branch: Branch,
   route: Route,
   label: Text,
-  superscript: Text,
+  superscript: Text = "",
+  is_folded: Bool = true,
   children: List<Sprig> = [],
   // The column of its stem, counted from its parent's.
   offset: Int = 0,
@@ -33,13 +34,47 @@ fn Span.joined(self, other: Span) -> Span {
   Span { first: min(@first, other.first), last: max(@last, other.last) }
 }
 
+// A whole branch as one triangle, with its number of keys.
+pub fn Sprig.folded(branch: Branch, take route: Route) -> Sprig {
+  Sprig { branch, route, label: "△{branch.key_count()}" }
+}
+
 pub fn Sprig.whole(branch: Branch, route: Route) -> Sprig {
-  var sprig = Sprig { branch, route, label: branch.label(), superscript: branch.superscript() }
-  for at, child in branch.children() {
-    if not child.is_empty() { sprig.children.push(Sprig.whole(child, copy route + [at])) }
+  var sprig = Sprig.folded(branch, route)
+  sprig.open_all()
+  sprig
+}
+
+// Shows the top node, with its children folded.
+fn Sprig.open(edit self) {
+  if not @is_folded { return }
+  (@is_folded, @label, @superscript) = (false, @branch.label(), @branch.superscript())
+  for at, child in @branch.children() {
+    if not child.is_empty() { @children.push(Sprig.folded(child, @route + [at])) }
+  }
+}
+
+fn Sprig.open_all(edit self) {
+  @open()
+  for edit child in @children { child.open_all() }
+}
+
+// Shows every node on a route from the tree's root, even if it ends at an empty place.
+pub fn Sprig.open_way_to(edit self, route: Route) {
+  @open()
+  if route.size == @route.size { return }
+
+  next = route[..@route.size + 1]
+  at = @children.count(child => child.route[..] < next)
+  if at == @children.size or @children[at].route != next {
+    @children.insert(at, Sprig.folded(@branch.at(next[@route.size..]), copy next))
   }
 
-  sprig
+  @children[at].open_way_to(route)
+}
+
+pub fn Sprig.folded_routes(self) -> List<Route> {
+  if @is_folded { [@route] } else { @children.flat_map(child => child.folded_routes()) }
 }
 
 // The columns that the node's own text covers.

@@ -1,14 +1,45 @@
 // Draws a tree on the cells of a frame.
 import extra/tui { Frame, Style }
-import ./branch { Branch }
+import ./branch { Branch, Route }
+import ./folding
 import ./layout { Sprig, rows_per_level }
 
 const dim = Style { dim: true }
 
-pub fn draw(edit frame: Frame, tree: Branch) {
-  var sprig = Sprig.whole(tree, [])
+// The node at `focus` stays in view, however small the frame is.
+pub fn draw(edit frame: Frame, tree: Branch, focus: Route) {
+  var sprig = folding.fold(tree, [focus], frame.columns, frame.rows)
   span = arrange_within(edit sprig, frame.columns).span
-  draw_sprig(edit frame, sprig, (frame.columns - span.width()) / 2 - span.first, 0)
+  (focus_column, focus_row) = position(sprig, focus)
+  stem = if span.width() <= frame.columns {
+    (frame.columns - span.width()) / 2 - span.first
+  } else {
+    frame.columns / 2 - focus_column
+  }
+
+  is_cut = not sprig.route.is_empty()
+  top = min(if is_cut { 1 } else { 0 }, frame.rows - 1 - focus_row)
+  if is_cut {
+    draw_cut(edit frame, tree.key_count() - sprig.branch.key_count(), stem, top - 1)
+  }
+
+  draw_sprig(edit frame, sprig, stem, top)
+}
+
+// Returns the column of a node's stem and its row, counted from the sprig's own.
+fn position(sprig: Sprig, route: Route) -> (Int, Int) {
+  if route == sprig.route { return (0, 0) }
+  child = sprig.children.first_where(child => child.route == route[..child.route.size])
+    else panic("the focus was folded away")
+  (column, row) = position(child, route)
+  (child.offset + column, rows_per_level + row)
+}
+
+// Says that the top of the tree is left out, on whichever side of the stem has more room.
+fn draw_cut(edit frame: Frame, hidden_keys: Int, stem: Int, row: Int) {
+  note = "{hidden_keys} more"
+  frame.put(stem, row, "⋮", dim)
+  frame.put(if stem > frame.columns / 2 { stem - 1 - note.size } else { stem + 2 }, row, note, dim)
 }
 
 // Spreads the nodes out if there's room.
@@ -22,7 +53,7 @@ fn arrange_within(edit sprig: Sprig, columns: Size) -> layout.Extent {
 }
 
 fn draw_sprig(edit frame: Frame, sprig: Sprig, stem: Int, row: Int) {
-  frame.put(stem + sprig.span().first, row, sprig.label, Style {})
+  frame.put(stem + sprig.span().first, row, sprig.label, Style { dim: sprig.is_folded })
   frame.put(stem + sprig.span().first + tui.display_width(sprig.label), row, sprig.superscript, dim)
   draw_lines(edit frame, sprig, stem, row + 1)
   for child in sprig.children {

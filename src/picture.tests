@@ -7,9 +7,9 @@ fn grown(keys: [Int]) -> Trees {
   trees
 }
 
-fn drawn(tree: Branch, size: (Int, Int)) -> Text {
+fn drawn(tree: Branch, size: (Int, Int), focus: Route = []) -> Text {
   var frame = Frame.new(size)
-  draw(edit frame, tree)
+  draw(edit frame, tree, focus)
   frame.text().trim_end()
 }
 
@@ -39,4 +39,23 @@ test "no key hides another" (keys: List<Int>) {
   words = text.replace("[", " ").replace("]", " ").replace("⁺", " ").replace("⁻", " ").words()
   expect words.filter_map(word => word.to_int()).sorted()
     == Set.of(keys.first_items(40)).keys().sorted()
+}
+
+test "far branches fold away, and so do the top levels if they have to" {
+  tree = Branch.avl(grown(List.filled_by(63, i => i + 1)).avl)
+  expect drawn(tree, (22, 8), focus: [0, 1, 1, 0, 1]) == """
+              ⋮ 48 more
+             24
+         ┌────┴────┐
+        20        28
+       ┌─┴─┐   ┌───┴───┐
+      18  △3  26      30
+     ┌─┴─┐   ┌─┴─┐   ┌─┴─┐
+    17  19  25  27  29  31
+    """
+}
+
+test "the focus is in view in the smallest frame that can hold it" {
+  tree = Branch.btree(grown(List.filled_by(31, i => i + 100)).btree)
+  expect drawn(tree, (5, 1), focus: [1, 0]) == "[119]"
 }

@@ -61,7 +61,7 @@ fn tree_panel(title: Str, tree: Branch) {
     title,
     width: :fill,
     height: :fill,
-    () => ui.canvas((edit frame) => picture.draw(edit frame, tree)),
+    () => ui.canvas((edit frame) => picture.draw(edit frame, tree, [])),
   )
 }
 

@@ -1,0 +1,54 @@
+import random
+import ./operation { Operation }
+import ./trees { Trees }
+
+fn grown(count: Int) -> Trees {
+  var trees = Trees.new(3)
+  for key in 0..count {
+    trees = trees.after(Operation { verb: :add, key: key * 389 % 1009 })
+  }
+
+  trees
+}
+
+fn all_sprigs(sprig: Sprig) -> List<Sprig> {
+  [sprig] + sprig.children.flat_map(child => all_sprigs(child))
+}
+
+// Counts the keys that can be read, and those that the labels of folded branches stand for.
+fn keys_accounted_for(sprig: Sprig) -> Int {
+  all_sprigs(sprig).sum(part => match part.label.strip_prefix("△") {
+    some(count) => count.to_int() else panic("a folded branch has no count")
+    none => part.label.words().count()
+  })
+}
+
+test "a tree that fits isn't folded" {
+  tree = Branch.avl(grown(15).avl)
+  expect fold(tree, [[]], 70, 12).folded_routes().is_empty()
+}
+
+test "a large tree fits, shows the wanted node and loses no key" (seed: u8) {
+  var rng = random.new(seed)
+  trees = grown(rng.between(1, 300))
+  tree = each<Branch>(:avl(trees.avl), :btree(trees.btree))
+  (columns, rows) = (rng.between(20, 60), rng.between(4, 20))
+  var route = Route()
+  while rng.below(8) > 0 {
+    children = tree.at(route).children()
+    at = rng.below(children.size)
+    if children[at].is_empty() { break }
+    route.push(at)
+  }
+
+  var sprig = fold(tree, [route], columns, rows)
+  extent = sprig.arrange(gap: 1)
+  expect extent.span.width() <= columns and extent.rows <= rows
+  expect all_sprigs(sprig).any(part => part.route == route and part.label == tree.at(route).label())
+  expect keys_accounted_for(sprig) == tree.at(sprig.route).key_count()
+}
+
+test "an empty place is shown if it's wanted" {
+  sprig = fold(:avl(grown(1).avl), [[1]], 20, 5)
+  expect sprig.children.map(child => child.label) == ["○"]
+}
