@@ -60,7 +60,7 @@ fn Node.with_child(self, side: Side, child: Tree) -> Tree {
   if side is :left { join(child, @key, @right) } else { join(@left, @key, child) }
 }
 
-fn Tree.top(self) -> Frozen<Node> {
+pub fn Tree.top(self) -> Frozen<Node> {
   :node(node) = self else panic("an empty tree has no top node")
   node
 }

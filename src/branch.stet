@@ -16,6 +16,14 @@ pub fn Branch.key_count(self) -> Int {
   }
 }
 
+pub fn Branch.height(self) -> Int {
+  match self {
+    :avl(tree) => tree.height()
+    :btree(:node(node)) => 1 + Branch.btree(node.last).height()
+    :btree(:empty) => 0
+  }
+}
+
 // The keys in the top node.
 pub fn Branch.own_keys(self) -> List<Int> {
   match self {
