@@ -1,16 +1,23 @@
 // Draws a tree on the cells of a frame.
-import extra/tui { Frame, Style }
-import ./branch { Branch, Route }
+import extra/tui { Color, Frame, Style }
+import ./branch { Route }
 import ./folding
 import ./layout { Sprig, rows_per_level }
+import ./still { Mood, Still }
 
 const dim = Style { dim: true }
 
-// The node at `focus` stays in view, however small the frame is.
-pub fn draw(edit frame: Frame, tree: Branch, focus: Route) {
-  var sprig = folding.fold(tree, [focus], frame.columns, frame.rows)
+pub table color(mood: Mood) -> Color {
+  :searching => :cyan
+  :repairing => :red
+  :settled   => :green
+}
+
+// The focus stays in view, however small the frame is.
+pub fn draw(edit frame: Frame, still: Still) {
+  var sprig = folding.fold(still.tree, [still.focus] + still.partners, frame.columns, frame.rows)
   span = arrange_within(edit sprig, frame.columns).span
-  (focus_column, focus_row) = position(sprig, focus)
+  (focus_column, focus_row) = position(sprig, still.focus)
   stem = if span.width() <= frame.columns {
     (frame.columns - span.width()) / 2 - span.first
   } else {
@@ -20,19 +27,23 @@ pub fn draw(edit frame: Frame, tree: Branch, focus: Route) {
   is_cut = not sprig.route.is_empty()
   top = min(if is_cut { 1 } else { 0 }, frame.rows - 1 - focus_row)
   if is_cut {
-    draw_cut(edit frame, tree.key_count() - sprig.branch.key_count(), stem, top - 1)
+    draw_cut(edit frame, still.tree.key_count() - sprig.branch.key_count(), stem, top - 1)
   }
 
-  draw_sprig(edit frame, sprig, stem, top)
+  draw_sprig(edit frame, still, sprig, stem, top)
 }
 
 // Returns the column of a node's stem and its row, counted from the sprig's own.
 fn position(sprig: Sprig, route: Route) -> (Int, Int) {
   if route == sprig.route { return (0, 0) }
-  child = sprig.children.first_where(child => child.route == route[..child.route.size])
+  child = sprig.children.first_where(child => leads_to(child, route))
     else panic("the focus was folded away")
   (column, row) = position(child, route)
   (child.offset + column, rows_per_level + row)
+}
+
+fn leads_to(sprig: Sprig, route: Route) -> Bool {
+  route.first_items(sprig.route.size) == sprig.route
 }
 
 // Says that the top of the tree is left out, on whichever side of the stem has more room.
@@ -52,22 +63,63 @@ fn arrange_within(edit sprig: Sprig, columns: Size) -> layout.Extent {
   sprig.arrange(1)
 }
 
-fn draw_sprig(edit frame: Frame, sprig: Sprig, stem: Int, row: Int) {
-  frame.put(stem + sprig.span().first, row, sprig.label, Style { dim: sprig.is_folded })
-  frame.put(stem + sprig.span().first + tui.display_width(sprig.label), row, sprig.superscript, dim)
-  draw_lines(edit frame, sprig, stem, row + 1)
+fn draw_sprig(edit frame: Frame, still: Still, sprig: Sprig, stem: Int, row: Int) {
+  column = stem + sprig.span().first
+  draw_label(edit frame, still, sprig, column, row)
+  is_troubled = still.mood is :repairing and sprig.route == still.focus
+  factor_style = if is_troubled { Style { color: color(:repairing), bold: true } } else { dim }
+  frame.put(column + tui.display_width(sprig.label), row, sprig.superscript, factor_style)
+  draw_lines(edit frame, still, sprig, stem, row + 1)
   for child in sprig.children {
-    draw_sprig(edit frame, child, stem + child.offset, row + rows_per_level)
+    draw_sprig(edit frame, still, child, stem + child.offset, row + rows_per_level)
   }
 }
 
-fn draw_lines(edit frame: Frame, sprig: Sprig, stem: Int, row: Int) {
+// The highlights use reverse video and underlining, so that they show without color too.
+fn draw_label(edit frame: Frame, still: Still, sprig: Sprig, column: Int, row: Int) {
+  if sprig.is_folded { return frame.put(column, row, sprig.label, dim) }
+  if sprig.route == still.focus and still.mood is not :settled {
+    style = Style { color: color(still.mood), bold: true, reverse: true }
+    return frame.put(column, row, sprig.label, style)
+  }
+
+  if still.partners.has(sprig.route) {
+    return frame.put(column, row, sprig.label, Style {
+      color: :yellow,
+      bold: true,
+      underline: true,
+    })
+  }
+
+  frame.put(column, row, sprig.label, Style {})
+
+  // A B-tree's keys come after a bracket.
+  var key_column = column + if sprig.branch is :btree(_) { 1 } else { 0 }
+  for key in sprig.branch.own_keys() {
+    if still.moved_keys.has(key) {
+      frame.put(key_column, row, "{key}", Style { color: :green, bold: true })
+    }
+
+    key_column += "{key} ".size
+  }
+}
+
+// The lines that a search went down are drawn in its color.
+fn draw_lines(edit frame: Frame, still: Still, sprig: Sprig, stem: Int, row: Int) {
   leftmost = sprig.children.first() else return
   (first, last) = (min(leftmost.offset, 0), max(sprig.children[sprig.children.size - 1].offset, 0))
+  searched =
+    sprig.children.first_where(child => still.mood is :searching and leads_to(child, still.focus))
   for column in first..=last {
     has_child = sprig.children.any(child => child.offset == column)
     glyph = junction(up: column == 0, down: has_child, left: column > first, right: column < last)
-    frame.put(stem + column, row, glyph, dim)
+    is_lit = searched is some(child) and min(child.offset, 0) <= column <= max(child.offset, 0)
+    frame.put(
+      stem + column,
+      row,
+      glyph,
+      if is_lit { Style { color: color(:searching) } } else { dim },
+    )
   }
 }
 

@@ -1,3 +1,4 @@
+import ./branch { Branch }
 import ./operation { Operation }
 import ./trees { Trees }
 
@@ -9,7 +10,7 @@ fn grown(keys: [Int]) -> Trees {
 
 fn drawn(tree: Branch, size: (Int, Int), focus: Route = []) -> Text {
   var frame = Frame.new(size)
-  draw(edit frame, tree, focus)
+  draw(edit frame, Still { tree, mood: :settled, focus, headline: "", sentence: "" })
   frame.text().trim_end()
 }
 

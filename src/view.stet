@@ -2,13 +2,11 @@
 import extra/term_ui as ui
 import extra/tui { Frame, Run, Style }
 import ./app { App }
-import ./branch { Branch }
 import ./controls
-import ./picture
+import ./panels
 import ./player { Player }
 import ./prompt { Prompt }
 import ./timeline
-import ./trees { Films }
 
 const bold = Style { bold: true }
 const dim = Style { dim: true }
@@ -20,7 +18,7 @@ pub fn show(edit app: App) {
     timeline.draw(edit frame, app.player.history.operations, app.player.at)
   })
 
-  if app.player.films() is some(films) { tree_panels(films, app.player.scene) } else { ui.spacer() }
+  if app.player.films() is some(films) { panels.show(films, app.player.scene) } else { ui.spacer() }
   if app.prompt is some(prompt) {
     ui.canvas(height: :fixed(1), (edit frame) => draw_prompt(edit frame, prompt))
   }
@@ -43,25 +41,6 @@ fn heading(player: Player) {
       Run { text: " · operation {player.at + 1} of {player.history.size()}", style: dim },
     ],
     wraps: false,
-  )
-}
-
-fn tree_panels(films: Films, scene: Size) {
-  ui.row(height: :fill, () => {
-    tree_panel("AVL tree", :avl(films.avl.scenes.get(scene)?.tree else films.avl.end))
-    tree_panel(
-      "B-tree of order {films.btree.order}",
-      :btree(films.btree.scenes.get(scene)?.tree else films.btree.end),
-    )
-  })
-}
-
-fn tree_panel(title: Str, tree: Branch) {
-  ui.panel(
-    title,
-    width: :fill,
-    height: :fill,
-    () => ui.canvas((edit frame) => picture.draw(edit frame, tree, [])),
   )
 }
 

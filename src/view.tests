@@ -71,3 +71,39 @@ test "the timeline follows the operation on show" {
 test "a new operation goes at the end, even from an earlier one" {
   expect screen_after("a1 2\r{home}r1\r").contains("+1  +2 [×1]")
 }
+
+// The pieces of text that are drawn in a color, from the top of the screen down.
+fn colored(frame: Frame, color: tui.Color, reverse: Bool = false) -> List<Text> {
+  runs = frame.runs().flat_map(row => row)
+  runs
+    .filter(run => run.style.color == color and run.style.reverse == reverse)
+    .map(run => "{run.text.trim_end()}")
+}
+
+test "a pause highlights the node in trouble, and names its cure" {
+  frame = frame_after("a1 2 3\r{down}{down} ")
+  expect colored(frame, :red, reverse: true) == ["1", "[1 2 3]"]
+  expect colored(frame, :yellow) == ["2"]
+  expect frame.text().contains("Rotate left at 1") and frame.text().contains("Split at 2")
+}
+
+test "the keys that just moved are marked" {
+  expect colored(frame_after("a1 2 3\r{end}"), :green) == ["2", "2", "1", "Balanced", "Balanced"]
+}
+
+test "a search lights up its way and its end" {
+  frame = frame_after("a1 2 3\rf4\r")
+  expect colored(frame, :cyan, reverse: true) == ["[3]", "○"]
+  expect colored(frame, :cyan).has("└─┐")
+}
+
+test "a tree that finishes first waits for the other" {
+  screen = screen_after("{adding(3)}r1\r ")
+  expect screen.contains("Removed 1 with no repairs") and screen.contains("Merge with the right")
+}
+
+test "the panels are stacked on a narrow or a tall screen" {
+  (size, is_stacked) = each(((80, 24), false), ((50, 30), true), ((120, 50), true))
+  screen = frame_after("a1\r", size).text()
+  expect screen.lines().any(line => line.contains("AVL") and line.contains("B-tree")) != is_stacked
+}
