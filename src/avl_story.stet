@@ -47,7 +47,8 @@ fn describe(scene: Scene, operation: Operation) -> Still {
   }
 
   mood: Mood = if is_repair(scene.action) { :repairing } else { :searching }
-  partners = turning_nodes(scene).map(path => route_of(path)).filter(route => route != focus)
+  var partners = turning_nodes(scene).map(path => route_of(path)).filter(route => route != focus)
+  if scene.action is :copy_successor(_) { partners.push(tree.leftmost_below(focus + [1])) }
   Still { tree, mood, focus, partners, headline, sentence }
 }
 

@@ -46,6 +46,12 @@ pub fn Branch.at(self, route: [Size]) -> Branch {
   if route is [first, ..] { @children()[first].at(route[1..]) } else { self }
 }
 
+// Returns the route to the node that has the successor of a key, given the branch on its right.
+pub fn Branch.leftmost_below(self, take route: Route) -> Route {
+  while not @at(route).at([0]).is_empty() { route.push(0) }
+  route
+}
+
 // Writes the top node: "7" in an AVL tree, and "[3 7]" in a B-tree.
 pub fn Branch.label(self) -> Text {
   if @is_empty() { return "○" }

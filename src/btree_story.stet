@@ -64,6 +64,10 @@ fn describe(scene: Scene, operation: Operation, order: Order) -> Still {
     partners.push(scene.path + [neighbor(at, sibling)])
   }
 
+  if scene.action is :copy_successor(at, _) {
+    partners.push(tree.leftmost_below(scene.path + [at + 1]))
+  }
+
   mood: Mood = if is_repair(scene.action) { :repairing } else { :searching }
   Still { tree, mood, focus, partners, headline, sentence }
 }

@@ -52,3 +52,8 @@ test "an empty place is shown if it's wanted" {
   sprig = fold(:avl(grown(1).avl), [[1]], 20, 5)
   expect sprig.children.map(child => child.label) == ["○"]
 }
+
+test "a far partner gives way, so that the first wanted node's surroundings can be seen" {
+  var sprig = fold(:avl(grown(200).avl), [[], [1, 0, 0, 0, 0]], 30, 5)
+  expect fits(edit sprig, 30, 5) and sprig.children.all(child => not child.is_folded)
+}

@@ -2,10 +2,11 @@
 import extra/tui { Color, Frame, Style }
 import ./branch { Route }
 import ./folding
-import ./layout { Sprig, rows_per_level }
+import ./layout { Extent, Sprig, rows_per_level }
 import ./still { Mood, Still }
 
 const dim = Style { dim: true }
+const legend = "△n: n keys folded away"
 
 pub table color(mood: Mood) -> Color {
   :searching => :cyan
@@ -15,8 +16,8 @@ pub table color(mood: Mood) -> Color {
 
 // The focus stays in view, however small the frame is.
 pub fn draw(edit frame: Frame, still: Still) {
-  var sprig = folding.fold(still.tree, [still.focus] + still.partners, frame.columns, frame.rows)
-  span = arrange_within(edit sprig, frame.columns).span
+  var sprig = folding.fold(still.tree, wanted_routes(still), frame.columns, frame.rows)
+  Extent { span, rows } = arrange_within(edit sprig, frame.columns)
   (focus_column, focus_row) = position(sprig, still.focus)
   stem = if span.width() <= frame.columns {
     (frame.columns - span.width()) / 2 - span.first
@@ -31,6 +32,21 @@ pub fn draw(edit frame: Frame, still: Still) {
   }
 
   draw_sprig(edit frame, still, sprig, stem, top)
+  if not sprig.folded_routes().is_empty() and top + rows + 2 < frame.rows {
+    frame.put((frame.columns - tui.display_width(legend)) / 2, top + rows + 1, legend, dim)
+  }
+}
+
+// Once an operation is over, the result of its last repair is in the focus and its children.
+fn wanted_routes(still: Still) -> List<Route> {
+  var routes = [still.focus] + still.partners
+  if still.mood is :settled {
+    for at, child in still.tree.at(still.focus).children() {
+      if not child.is_empty() { routes.push(copy still.focus + [at]) }
+    }
+  }
+
+  routes
 }
 
 // Returns the column of a node's stem and its row, counted from the sprig's own.
@@ -54,7 +70,7 @@ fn draw_cut(edit frame: Frame, hidden_keys: Int, stem: Int, row: Int) {
 }
 
 // Spreads the nodes out if there's room.
-fn arrange_within(edit sprig: Sprig, columns: Size) -> layout.Extent {
+fn arrange_within(edit sprig: Sprig, columns: Size) -> Extent {
   for gap in [3, 2] {
     extent = sprig.arrange(gap)
     if extent.span.width() <= columns { return extent }

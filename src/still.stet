@@ -11,7 +11,7 @@ pub data Still {
   tree: Branch,
   mood: Mood,
   focus: Route,
-  // The other nodes that a repair will use.
+  // The other nodes that this step will use.
   partners: List<Route> = [],
   // The keys that the previous step put in new places.
   moved_keys: List<Int> = [],

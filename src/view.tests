@@ -107,3 +107,12 @@ test "the panels are stacked on a narrow or a tall screen" {
   screen = frame_after("a1\r", size).text()
   expect screen.lines().any(line => line.contains("AVL") and line.contains("B-tree")) != is_stacked
 }
+
+test "a successor is marked before it's copied" {
+  expect colored(frame_after("{adding(7)}r4\r"), :yellow) == ["5", "[5]"]
+}
+
+test "folded branches are explained, if there's room" {
+  expect screen_after("{adding(30)}{end}").contains("△n: n keys folded away")
+  expect not screen_after("{adding(5)}{end}").contains("△")
+}
