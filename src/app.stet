@@ -1,18 +1,34 @@
 // The state of the interface, and what a student can do to it. It knows nothing about the screen.
-import ./operation { Verb }
+import ./operation { Operation, Verb }
 import ./player { Player }
 import ./prompt { Prompt }
+
+// Where the operations on the prompt will go in the history.
+pub type Place = last | before_current | instead_of_current
+
+// An edit of the history, which puts `operations` in place of those in `from..to`.
+data Change { from: Size, to: Size, operations: Frozen<List<Operation>> }
 
 pub type App {
   pub player: Player,
   pub prompt: Prompt? = none,
+  pub readonly place: Place = :last,
   // Why the last key press was refused, if it was.
   pub notice: Text = "",
+  // The opposite of each change so far.
+  undos: List<Change> = [],
 }
 
 pub fn App.new() -> App { App { player: Player.new() } }
 
-pub fn App.ask(edit self, verb: Verb, text: Str = "") { @prompt = Prompt.new(verb, text) }
+pub fn App.ask(edit self, verb: Verb) { (@prompt, @place) = (Prompt.new(verb), :last) }
+
+pub fn App.ask_to_insert(edit self) { (@prompt, @place) = (Prompt.new(:add), :before_current) }
+
+pub fn App.ask_to_change(edit self) {
+  current = @player.history.operations.get(@player.at) else return @refuse("change")
+  (@prompt, @place) = (Prompt.new(current.verb, "{current.key}"), :instead_of_current)
+}
 
 // Carries out what's on the prompt. A mistake leaves the prompt open, to be corrected.
 pub fn App.submit(edit self) {
@@ -23,6 +39,33 @@ pub fn App.submit(edit self) {
   }
 
   @prompt = none
-  end = @player.history.size()
-  if not operations.is_empty() { @player.replace(end, end, operations) }
+  if operations.is_empty() { return }
+  match @place {
+    :last => @append(operations)
+    :before_current => @change(@player.at, @player.at, operations)
+    :instead_of_current => @change(@player.at, @player.at + 1, operations)
+  }
 }
+
+pub fn App.cut_current(edit self) {
+  if @player.history.size() == 0 { return @refuse("cut") }
+  @change(@player.at, @player.at + 1, [])
+}
+
+pub fn App.undo(edit self) {
+  undo = @undos.pop() else return @refuse("undo")
+  @player.replace(undo.from, undo.to, undo.operations.value)
+}
+
+fn App.append(edit self, operations: [Operation]) {
+  end = @player.history.size()
+  @change(end, end, operations)
+}
+
+fn App.change(edit self, from: Size, to: Size, operations: [Operation]) {
+  replaced = Frozen.of(copy @player.history.operations[from..to])
+  @undos.push(Change { from, to: from + operations.size, operations: replaced })
+  @player.replace(from, to, operations)
+}
+
+fn App.refuse(edit self, verb: Str) { @notice = "There's nothing to {verb} yet." }

@@ -32,6 +32,10 @@ fn press(edit app: App, key: Key) {
     :page_down => app.player.go_to(app.player.at + page_size)
     :home => app.player.go_to(0)
     :end => app.player.go_to(app.player.history.size())
+    :char('e') => app.ask_to_change()
+    :char('i') => app.ask_to_insert()
+    :char('x') | :delete => app.cut_current()
+    :char('u') => app.undo()
     :char('q') => ui.quit()
     :char(digit) if digit is '0'..='9' | '-' => type_text(edit app, "{digit}")
     :char(letter) => if verb_for(letter) is some(verb) { app.ask(verb) }

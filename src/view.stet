@@ -20,10 +20,17 @@ pub fn show(edit app: App) {
 
   if app.player.films() is some(films) { panels.show(films, app.player.scene) } else { ui.spacer() }
   if app.prompt is some(prompt) {
-    ui.canvas(height: :fixed(1), (edit frame) => draw_prompt(edit frame, prompt))
+    ui.canvas(
+      height: :fixed(1),
+      (edit frame) => draw_prompt(edit frame, prompt_title(app, prompt), prompt.text),
+    )
   }
 
-  if app.notice.is_empty() { key_hints(app) } else { ui.label(app.notice, Style { color: :red }) }
+  if app.notice.is_empty() {
+    key_hints(app)
+  } else {
+    ui.label(" {app.notice}", Style { color: :red })
+  }
 }
 
 fn heading(player: Player) {
@@ -44,10 +51,17 @@ fn heading(player: Player) {
   )
 }
 
+fn prompt_title(app: App, prompt: Prompt) -> Text {
+  match app.place {
+    :last => " {prompt.verb.title}: "
+    :before_current => " Before operation {app.player.at + 1}, {prompt.verb.name}: "
+    :instead_of_current => " In place of operation {app.player.at + 1}, {prompt.verb.name}: "
+  }
+}
+
 // A line that's too long scrolls, so that its end stays in view.
-fn draw_prompt(edit frame: Frame, prompt: Prompt) {
-  title = " {prompt.verb.title}: "
-  typed = prompt.text.last_bytes(max(frame.columns - title.size - 1, 0))
+fn draw_prompt(edit frame: Frame, title: Str, text: Str) {
+  typed = text.last_bytes(max(frame.columns - title.size - 1, 0))
   frame.put_row(0, 0, [Run { text: title, style: bold }, Run { text: typed }])
   frame.cursor = (title.size + tui.display_width(typed), 0)
 }
@@ -65,6 +79,7 @@ const main_hints: List<(Text, Text)> = [
   ("r", "remove"),
   ("←→", "step"),
   ("↑↓", "revisit"),
+  ("e", "edit"),
   ("q", "quit"),
 ]
 

@@ -116,3 +116,41 @@ test "folded branches are explained, if there's room" {
   expect screen_after("{adding(30)}{end}").contains("△n: n keys folded away")
   expect not screen_after("{adding(5)}{end}").contains("△")
 }
+
+fn timeline_after(keys: Str) -> Text { screen_after(keys).lines()[1].trim() }
+
+test "an earlier operation can be given another key or verb, or become several" {
+  expect screen_after("a1 2 3\r{down}e").contains("In place of operation 2, add: 2")
+  expect timeline_after("a1 2 3\r{down}e\x7f9\r") == "+1 [+9] +3"
+  expect timeline_after("a1 2 3\r{down}er 1\r") == "+1 [×2] ×1  +3"
+}
+
+test "after a change, the later screens are as if it had been typed that way" {
+  steps = " ".repeat(each(0..14))
+  expect screen_after("a1 2 3 4\rr2\r{home}e\x7f9\r{steps}")
+    == screen_after("a9 2 3 4\rr2\r{home}{steps}")
+}
+
+test "an operation can be inserted or cut" {
+  expect timeline_after("a1 2\r{down}if1\r") == "+1 [?1] +2"
+  expect timeline_after("i5\r") == "[+5]"
+  expect timeline_after("a1 2 3\r{down}x") == "+1 [+3]"
+  expect screen_after("a1 2\r{down}x").contains("Add 1 · done · operation 1 of 1")
+  expect screen_after("a1\rx") == screen_after("")
+}
+
+test "an edit that's canceled or emptied changes nothing" {
+  expect screen_after("a1 2\r {each("e7{escape}", "e\x7f\r", "i\r")}") == screen_after("a1 2\r ")
+}
+
+test "each change can be undone, latest first" {
+  changes = "a1 2 3\r{down}xe4 5\ri6\r"
+  (undos, expected) =
+    each(("", "+1 [+6] +34  +5"), ("u", "+1 [+34] +5"), ("uuu", "+1 [+2] +3"), ("uuuu", ""))
+  expect timeline_after(changes + undos) == expected
+}
+
+test "it says when there's nothing to work on" {
+  (key, verb) = each(("e", "change"), ("x", "cut"), ("u", "undo"))
+  expect screen_after(key).contains("There's nothing to {verb} yet.")
+}
