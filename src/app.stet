@@ -6,11 +6,14 @@ import ./prompt { Prompt }
 // Where the operations on the prompt will go in the history.
 pub type Place = last | before_current | instead_of_current
 
+pub type Zoom = both | avl | btree
+
 // An edit of the history, which puts `operations` in place of those in `from..to`.
 data Change { from: Size, to: Size, operations: Frozen<List<Operation>> }
 
 pub type App {
   pub player: Player,
+  pub readonly zoom: Zoom = :both,
   pub prompt: Prompt? = none,
   pub readonly place: Place = :last,
   // Why the last key press was refused, if it was.
@@ -20,6 +23,8 @@ pub type App {
 }
 
 pub fn App.new() -> App { App { player: Player.new() } }
+
+pub fn App.next_zoom(edit self) { @zoom = Zoom.all[(Int(@zoom) + 1) % Zoom.all.size] }
 
 pub fn App.ask(edit self, verb: Verb) { (@prompt, @place) = (Prompt.new(verb), :last) }
 

@@ -36,6 +36,8 @@ fn press(edit app: App, key: Key) {
     :char('i') => app.ask_to_insert()
     :char('x') | :delete => app.cut_current()
     :char('u') => app.undo()
+    :char('o') => app.player.next_order()
+    :tab => app.next_zoom()
     :char('q') => ui.quit()
     :char(digit) if digit is '0'..='9' | '-' => type_text(edit app, "{digit}")
     :char(letter) => if verb_for(letter) is some(verb) { app.ask(verb) }

@@ -1,11 +1,14 @@
 // The two trees' panels, each with a picture and a caption.
 import extra/term_ui as ui
 import extra/tui { Style }
+import ./app { Zoom }
 import ./avl_story
+import ./branch { Branch }
+import ./btree { Order, max_keys, min_keys }
 import ./btree_story
 import ./picture
+import ./player { Player }
 import ./still { Still }
-import ./trees { Films }
 
 // Two panels side by side need this many columns to be worth reading.
 const narrowest_pair = 70
@@ -13,22 +16,41 @@ const narrowest_pair = 70
 // From this many rows, stacked panels are deep enough, and each tree gets the whole width.
 const roomy_stack = 36
 
-pub fn show(films: Films, played: Size) {
+pub fn show(player: Player, zoom: Zoom) {
   ui.with_size((columns, rows) => {
     if columns < narrowest_pair or rows >= roomy_stack {
-      ui.column(height: :fill, () => both(films, played))
+      ui.column(height: :fill, () => panels(player, zoom))
     } else {
-      ui.row(height: :fill, () => both(films, played))
+      ui.row(height: :fill, () => panels(player, zoom))
     }
   })
 }
 
-fn both(films: Films, played: Size) {
-  panel("AVL tree", avl_story.still_at(films.avl, films.operation, played))
-  panel(
-    "B-tree of order {films.btree.order}",
-    btree_story.still_at(films.btree, films.operation, played),
-  )
+fn panels(player: Player, zoom: Zoom) {
+  (avl_still, btree_still) = match player.films() {
+    some(films) => (
+      avl_story.still_at(films.avl, films.operation, player.scene),
+      btree_story.still_at(films.btree, films.operation, player.scene),
+    )
+    none => (
+      introduction(:avl(:empty), "A node's two sides may differ in height by 1 level at most."),
+      introduction(:btree(:empty), btree_rule(player.history.order())),
+    )
+  }
+
+  if zoom is not :btree { panel("AVL tree", avl_still) }
+  if zoom is not :avl {
+    panel("B-tree of order {player.history.order()}", btree_still)
+  }
+}
+
+fn introduction(tree: Branch, rule: Str) -> Still {
+  Still { tree, mood: :settled, focus: [], headline: "The rule to keep", sentence: rule }
+}
+
+fn btree_rule(order: Order) -> Text {
+  exception = if min_keys(order) > 1 { ", though the root may hold 1" } else { "" }
+  "A node holds {min_keys(order)} to {max_keys(order)} keys{exception}. All leaves are on one level."
 }
 
 fn panel(title: Str, still: Still) {

@@ -3,7 +3,9 @@ import ./history { History }
 import ./operation { Operation }
 import ./trees { Films }
 
+// The B-tree's orders that are on offer. Nodes of higher orders are too wide to watch.
 const first_order = 3
+const last_order = 6
 
 pub type Player {
   // The event loop copies the state for each key press, so the history is shared.
@@ -55,4 +57,11 @@ pub fn Player.replace(edit self, from: Size, to: Size, operations: [Operation]) 
 
   self = Player { history: Frozen.of(@history.replaced(from, to, operations)) }
   @go_to(from)
+}
+
+// Runs the whole history again in a B-tree of the next order, and restarts the operation on show.
+pub fn Player.next_order(edit self) {
+  order = if @history.order() == last_order { first_order } else { @history.order() + 1 }
+  history = History.new(order).replaced(0, 0, @history.operations)
+  self = Player { history: Frozen.of(history), at: @at }
 }

@@ -18,7 +18,7 @@ pub fn show(edit app: App) {
     timeline.draw(edit frame, app.player.history.operations, app.player.at)
   })
 
-  if app.player.films() is some(films) { panels.show(films, app.player.scene) } else { ui.spacer() }
+  panels.show(app.player, app.zoom)
   if app.prompt is some(prompt) {
     ui.canvas(
       height: :fixed(1),

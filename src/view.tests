@@ -154,3 +154,20 @@ test "it says when there's nothing to work on" {
   (key, verb) = each(("e", "change"), ("x", "cut"), ("u", "undo"))
   expect screen_after(key).contains("There's nothing to {verb} yet.")
 }
+
+test "before the first operation, each panel gives its tree's rule" {
+  expect screen_after("").contains("differ in") and screen_after("").contains("holds 1 to 2 keys.")
+  expect screen_after("oo").contains("holds 2 to 4 keys, though")
+}
+
+test "the history is run again for each order of B-tree" {
+  screen = screen_after("{adding(4)}{end}oo\r")
+  expect screen.contains("order 5") and screen.contains("[1 2 3 4]") and screen.contains("[+4]")
+  expect screen_after("{adding(4)}oooo") == screen_after(adding(4))
+}
+
+test "Tab gives each tree the whole screen in turn" {
+  (tabs, titles) = each((1, (true, false)), (2, (false, true)), (3, (true, true)))
+  screen = screen_after(adding(4) + "\t".repeat(tabs))
+  expect (screen.contains("AVL"), screen.contains("B-tree")) == titles
+}
