@@ -1,7 +1,9 @@
 // The state of the interface, and what a student can do to it. It knows nothing about the screen.
+import random
 import ./operation { Operation, Verb }
-import ./player { Player }
+import ./player { Player, first_order }
 import ./prompt { Prompt }
+import ./samples
 
 // Where the operations on the prompt will go in the history.
 pub type Place = last | before_current | instead_of_current
@@ -20,9 +22,10 @@ pub type App {
   pub notice: Text = "",
   // The opposite of each change so far.
   undos: List<Change> = [],
+  rng: random.Rng,
 }
 
-pub fn App.new() -> App { App { player: Player.new() } }
+pub fn App.new(seed: u64) -> App { App { player: Player.new(), rng: random.new(seed) } }
 
 pub fn App.next_zoom(edit self) { @zoom = Zoom.all[(Int(@zoom) + 1) % Zoom.all.size] }
 
@@ -55,6 +58,17 @@ pub fn App.submit(edit self) {
 pub fn App.cut_current(edit self) {
   if @player.history.size() == 0 { return @refuse("cut") }
   @change(@player.at, @player.at + 1, [])
+}
+
+// The point is a larger tree, so this skips to the end. The additions can still be revisited.
+pub fn App.grow(edit self) {
+  @append(samples.random_additions(@player.history.value, edit @rng))
+  @player.go_to(@player.history.size())
+}
+
+pub fn App.start_tour(edit self) {
+  @change(0, @player.history.size(), samples.tour())
+  @player.set_order(first_order)
 }
 
 pub fn App.undo(edit self) {

@@ -36,6 +36,8 @@ fn press(edit app: App, key: Key) {
     :char('i') => app.ask_to_insert()
     :char('x') | :delete => app.cut_current()
     :char('u') => app.undo()
+    :char('g') => app.grow()
+    :char('t') => app.start_tour()
     :char('o') => app.player.next_order()
     :tab => app.next_zoom()
     :char('q') => ui.quit()

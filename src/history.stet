@@ -35,6 +35,12 @@ pub fn History.films(self, at: Size) -> Films {
   @states[at].films(@operations[at])
 }
 
+pub fn History.ends_with_key(self, key: Int) -> Bool {
+  claim result == @states[@operations.size].keys().has(key)
+
+  @states[@operations.size].avl.run(Operation { verb: :find, key }).scenes[0].action is :found
+}
+
 // Puts `replacements` in place of the operations `from..to`, and runs all the later ones again.
 pub fn History.replaced(self, from: Size, to: Size, replacements: [Operation]) -> History {
   require from <= to <= @operations.size

@@ -28,7 +28,7 @@ fn run_on_screen(edit app: App) -> ui.Ending {
 
 fn main() -> u8 {
   _ = cli.read<Options>("slowtrees") catch e { return cli.report(e) }
-  var app = App.new()
+  var app = App.new(seed: u64(Random.below(Int.max_value())))
   ending = run_on_screen(edit app) catch e {
     return io.report(1, "slowtrees: can't use the terminal: {e}")
   }

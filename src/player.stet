@@ -1,10 +1,11 @@
 // A place in the history, and the ways to move it.
+import ./btree { Order }
 import ./history { History }
 import ./operation { Operation }
 import ./trees { Films }
 
 // The B-tree's orders that are on offer. Nodes of higher orders are too wide to watch.
-const first_order = 3
+pub const first_order = 3
 const last_order = 6
 
 pub type Player {
@@ -59,9 +60,12 @@ pub fn Player.replace(edit self, from: Size, to: Size, operations: [Operation]) 
   @go_to(from)
 }
 
-// Runs the whole history again in a B-tree of the next order, and restarts the operation on show.
 pub fn Player.next_order(edit self) {
-  order = if @history.order() == last_order { first_order } else { @history.order() + 1 }
+  @set_order(if @history.order() == last_order { first_order } else { @history.order() + 1 })
+}
+
+// Runs the whole history again in a B-tree of this order, and restarts the operation on show.
+pub fn Player.set_order(edit self, order: Order) {
   history = History.new(order).replaced(0, 0, @history.operations)
   self = Player { history: Frozen.of(history), at: @at }
 }

@@ -12,7 +12,7 @@ const page_down = "\x1b[6~"
 
 // Returns the screen after these keys are typed.
 fn frame_after(keys: Str, size: (Int, Int) = (80, 24)) -> Frame {
-  var app = App.new(), session = ui.Session.new(size)
+  var app = App.new(seed: 1), session = ui.Session.new(size)
   session.send_keys(keys, uses_alt: false)
   session.render((edit provider) => with ui.View = edit provider { show(edit app) })
 }
@@ -170,4 +170,14 @@ test "Tab gives each tree the whole screen in turn" {
   (tabs, titles) = each((1, (true, false)), (2, (false, true)), (3, (true, true)))
   screen = screen_after(adding(4) + "\t".repeat(tabs))
   expect (screen.contains("AVL"), screen.contains("B-tree")) == titles
+}
+
+test "g grows the trees by ten keys" {
+  expect screen_after("gg").contains("done · operation 20 of 20")
+    and screen_after("gg").contains("20 keys")
+}
+
+test "the tour takes the place of the history, until it's undone" {
+  expect screen_after("a1 2\rot") == screen_after("t")
+  expect timeline_after("t").starts_with("[+90] +50") and timeline_after("a1 2\rtu") == "[+1] +2"
 }
