@@ -16,6 +16,7 @@ data Change { from: Size, to: Size, operations: Frozen<List<Operation>> }
 pub type App {
   pub player: Player,
   pub readonly zoom: Zoom = :both,
+  pub is_playing: Bool = false,
   pub prompt: Prompt? = none,
   pub readonly place: Place = :last,
   // Why the last key press was refused, if it was.
@@ -28,6 +29,11 @@ pub type App {
 pub fn App.new(seed: u64) -> App { App { player: Player.new(), rng: random.new(seed) } }
 
 pub fn App.next_zoom(edit self) { @zoom = Zoom.all[(Int(@zoom) + 1) % Zoom.all.size] }
+
+pub fn App.play_one_step(edit self) {
+  @player.step_forward()
+  @is_playing = not @player.is_at_end()
+}
 
 pub fn App.ask(edit self, verb: Verb) { (@prompt, @place) = (Prompt.new(verb), :last) }
 

@@ -34,6 +34,8 @@ pub type Film { pub readonly scenes: List<Scene> = [], pub readonly end: Tree }
   // The action that a scene names is called for, and is all that happens before the next scene.
   claim leads_to(@scenes, @end)
 
+pub fn Action.is_repair(self) -> Bool { self is :rotate(_) | :begin_double(_) | :end_double(_) }
+
 pub fn Tree.height(self) -> Size {
   claim result == levels(self)
 

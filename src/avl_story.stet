@@ -1,5 +1,5 @@
 // Puts the AVL tree's scenes into words.
-import ./avl { Action, Film, Node, Scene }
+import ./avl { Film, Node, Scene }
 import ./branch { Branch, Route }
 import ./operation { Operation }
 import ./side { Side }
@@ -18,12 +18,8 @@ pub fn still_at(film: Film, operation: Operation, played: Size) -> Still {
   shown
 }
 
-pub fn is_repair(action: Action) -> Bool {
-  action is :rotate(_) | :begin_double(_) | :end_double(_)
-}
-
 fn ending(film: Film, operation: Operation) -> Still {
-  rotations = film.scenes.count(scene => is_repair(scene.action))
+  rotations = film.scenes.count(scene => scene.action.is_repair())
   near = route_of(film.scenes[film.scenes.size - 1].path)
   still.settled(:avl(film.scenes[0].tree), :avl(film.end), near, operation, [
     (rotations, "rotation"),
@@ -46,7 +42,7 @@ fn describe(scene: Scene, operation: Operation) -> Still {
     :end_double(toward) => second_of_two(site(scene), toward)
   }
 
-  mood: Mood = if is_repair(scene.action) { :repairing } else { :searching }
+  mood: Mood = if scene.action.is_repair() { :repairing } else { :searching }
   var partners = turning_nodes(scene).map(path => route_of(path)).filter(route => route != focus)
   if scene.action is :copy_successor(_) { partners.push(tree.leftmost_below(focus + [1])) }
   Still { tree, mood, focus, partners, headline, sentence }

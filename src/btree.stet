@@ -42,6 +42,10 @@ pub type Film {
   // The action that a scene names is called for, and is all that happens before the next scene.
   claim leads_to(@scenes, @end, @order)
 
+pub fn Action.is_repair(self) -> Bool {
+  self is :split(_) | :borrow(_, _) | :merge(_, _) | :split_root | :drop_root
+}
+
 pub fn max_keys(order: Order) -> Int { order - 1 }
 
 // The root is the exception, and may have just one key.

@@ -1,6 +1,6 @@
 // Puts the B-tree's scenes into words.
 import ./branch { Branch, Route }
-import ./btree { Action, Film, Order, Scene, max_keys, min_keys, separator }
+import ./btree { Film, Order, Scene, max_keys, min_keys, separator }
 import ./operation { Operation }
 import ./side { Side }
 import ./still { Mood, Still }
@@ -19,10 +19,6 @@ pub fn still_at(film: Film, operation: Operation, played: Size) -> Still {
   }
 
   shown
-}
-
-pub fn is_repair(action: Action) -> Bool {
-  action is :split(_) | :borrow(_, _) | :merge(_, _) | :split_root | :drop_root
 }
 
 fn ending(film: Film, operation: Operation) -> Still {
@@ -68,7 +64,7 @@ fn describe(scene: Scene, operation: Operation, order: Order) -> Still {
     partners.push(tree.leftmost_below(scene.path + [at + 1]))
   }
 
-  mood: Mood = if is_repair(scene.action) { :repairing } else { :searching }
+  mood: Mood = if scene.action.is_repair() { :repairing } else { :searching }
   Still { tree, mood, focus, partners, headline, sentence }
 }
 

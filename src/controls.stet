@@ -10,6 +10,7 @@ const page_size = 10
 // Returns whether the event was taken. Ctrl-C, Ctrl-Z and Ctrl-L are left to the event loop.
 pub fn handle(edit app: App, event: Event) -> Bool {
   match event {
+    :key(_, :plain) if app.is_playing => app.is_playing = false
     :key(key, :plain) => {
       app.notice.clear()
       if app.prompt is none { press(edit app, key) } else { press_at_prompt(edit app, key) }
@@ -26,6 +27,8 @@ fn press(edit app: App, key: Key) {
     :char(' ') | :right => app.player.step_forward()
     :backspace | :left => app.player.step_back()
     :enter => app.player.finish()
+    :char('n') => app.player.skip_to_repair()
+    :char('p') => app.play_one_step()
     :up => app.player.go_to(app.player.at - 1)
     :down => app.player.go_to(app.player.at + 1)
     :page_up => app.player.go_to(app.player.at - page_size)
@@ -63,6 +66,7 @@ fn press_at_prompt(edit app: App, key: Key) {
 
 // A number that's typed or pasted with no prompt open starts an addition.
 fn type_text(edit app: App, text: Str) {
+  app.is_playing = false
   if app.prompt is none { app.ask(:add) }
   if edit app.prompt is some(prompt) { prompt.append(text) }
 }

@@ -29,6 +29,8 @@ fn Player.scene_count(self) -> Size { @films().map(films => films.scene_count())
 
 pub fn Player.is_finished(self) -> Bool { @scene == @scene_count() }
 
+pub fn Player.is_at_end(self) -> Bool { @is_finished() and not @has_later_operation() }
+
 fn Player.has_later_operation(self) -> Bool { @at + 1 < @history.size() }
 
 pub fn Player.step_forward(edit self) {
@@ -41,6 +43,14 @@ pub fn Player.step_back(edit self) {
   } else if @at > 0 {
     @go_to(@at - 1)
     @finish()
+  }
+}
+
+// Goes on to the next pause at which either tree needs a repair, or else to the end.
+pub fn Player.skip_to_repair(edit self) {
+  loop {
+    @step_forward()
+    if @is_at_end() or (@films() is some(films) and films.has_repair_at(@scene)) { return }
   }
 }
 

@@ -38,3 +38,8 @@ pub fn Trees.after(self, operation: Operation) -> Trees {
 
 // The trees go through their scenes side by side, so an operation takes as many as the longer film.
 pub fn Films.scene_count(self) -> Size { max(@avl.scenes.size, @btree.scenes.size) }
+
+pub fn Films.has_repair_at(self, scene: Size) -> Bool {
+  (@avl.scenes.get(scene) is some(in_avl) and in_avl.action.is_repair())
+    or (@btree.scenes.get(scene) is some(in_btree) and in_btree.action.is_repair())
+}

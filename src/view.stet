@@ -8,11 +8,16 @@ import ./player { Player }
 import ./prompt { Prompt }
 import ./timeline
 
+// Long enough to read the captions.
+const step_time = 2s
+
 const bold = Style { bold: true }
 const dim = Style { dim: true }
 
 pub fn show(edit app: App) {
   ui.intercept_keys(event => controls.handle(edit app, event))
+  if app.is_playing and ui.every("play", step_time) { app.play_one_step() }
+
   heading(app.player)
   ui.canvas(height: :fixed(1), (edit frame) => {
     timeline.draw(edit frame, app.player.history.operations, app.player.at)
@@ -84,6 +89,7 @@ const main_hints: List<(Text, Text)> = [
 ]
 
 fn key_hints(app: App) {
+  if app.is_playing { return ui.label(" Playing. Press any key to pause.", dim) }
   var runs = List<Run>()
   for (key, meaning) in if app.prompt is none { main_hints } else { prompt_hints } {
     runs.extend([Run { text: " {key} ", style: bold }, Run { text: "{meaning} ", style: dim }])

@@ -10,11 +10,15 @@ const end = "\x1b[F"
 const page_up = "\x1b[5~"
 const page_down = "\x1b[6~"
 
+fn render(edit session: ui.Session, edit app: App) -> Frame {
+  session.render((edit provider) => with ui.View = edit provider { show(edit app) })
+}
+
 // Returns the screen after these keys are typed.
 fn frame_after(keys: Str, size: (Int, Int) = (80, 24)) -> Frame {
   var app = App.new(seed: 1), session = ui.Session.new(size)
   session.send_keys(keys, uses_alt: false)
-  session.render((edit provider) => with ui.View = edit provider { show(edit app) })
+  render(edit session, edit app)
 }
 
 fn screen_after(keys: Str) -> Text { frame_after(keys).text() }
@@ -180,4 +184,34 @@ test "g grows the trees by ten keys" {
 test "the tour takes the place of the history, until it's undone" {
   expect screen_after("a1 2\rot") == screen_after("t")
   expect timeline_after("t").starts_with("[+90] +50") and timeline_after("a1 2\rtu") == "[+1] +2"
+}
+
+test "n skips to the next repair in either tree, or to the end" {
+  (keys, expected) =
+    each(("n", "Add 3 · step 2"), ("nn", "Add 5 · step 2"), ("nnn", "Add 5 · done"))
+  expect screen_after(adding(5) + keys).contains(expected)
+  expect screen_after("n") == screen_after("")
+}
+
+test "p plays until a key is pressed, or the history ends" {
+  var app = App.new(seed: 1), session = ui.Session.new((80, 24))
+  var headings = List<Text>()
+  for keys in ["a1 2 3\rp", "", "x", "", "p", "", "", ""] {
+    session.send_keys(keys)
+    _ = render(edit session, edit app)
+    session.advance(step_time)
+    headings.push(render(edit session, edit app).text().cut_text(" · operation").0.trim())
+  }
+
+  expect headings == [
+    "Add 2 · step 1 of 1",
+    "Add 2 · done",
+    "Add 2 · done",
+    "Add 2 · done",
+    "Add 3 · step 2 of 2",
+    "Add 3 · done",
+    "Add 3 · done",
+    "Add 3 · done",
+  ]
+  expect not app.is_playing and app.player.history.size() == 3
 }
