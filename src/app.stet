@@ -17,6 +17,7 @@ pub type App {
   pub player: Player,
   pub readonly zoom: Zoom = :both,
   pub is_playing: Bool = false,
+  pub shows_help: Bool = false,
   pub prompt: Prompt? = none,
   pub readonly place: Place = :last,
   // Why the last key press was refused, if it was.
@@ -34,6 +35,9 @@ pub fn App.play_one_step(edit self) {
   @player.step_forward()
   @is_playing = not @player.is_at_end()
 }
+
+// Stops playing, or closes the help.
+pub fn App.interrupt(edit self) { (@is_playing, @shows_help) = (false, false) }
 
 pub fn App.ask(edit self, verb: Verb) { (@prompt, @place) = (Prompt.new(verb), :last) }
 

@@ -10,7 +10,9 @@ const page_size = 10
 // Returns whether the event was taken. Ctrl-C, Ctrl-Z and Ctrl-L are left to the event loop.
 pub fn handle(edit app: App, event: Event) -> Bool {
   match event {
-    :key(_, :plain) if app.is_playing => app.is_playing = false
+    // These scroll the help, on a screen that's too short for it.
+    :key(:page_up | :page_down, _) if app.shows_help => return false
+    :key(_, :plain) if app.is_playing or app.shows_help => app.interrupt()
     :key(key, :plain) => {
       app.notice.clear()
       if app.prompt is none { press(edit app, key) } else { press_at_prompt(edit app, key) }
@@ -43,6 +45,7 @@ fn press(edit app: App, key: Key) {
     :char('t') => app.start_tour()
     :char('o') => app.player.next_order()
     :tab => app.next_zoom()
+    :char('?') | :char('h') => app.shows_help = true
     :char('q') => ui.quit()
     :char(digit) if digit is '0'..='9' | '-' => type_text(edit app, "{digit}")
     :char(letter) => if verb_for(letter) is some(verb) { app.ask(verb) }
@@ -66,7 +69,7 @@ fn press_at_prompt(edit app: App, key: Key) {
 
 // A number that's typed or pasted with no prompt open starts an addition.
 fn type_text(edit app: App, text: Str) {
-  app.is_playing = false
+  app.interrupt()
   if app.prompt is none { app.ask(:add) }
   if edit app.prompt is some(prompt) { prompt.append(text) }
 }

@@ -8,6 +8,11 @@ import ./still { Mood, Still }
 const dim = Style { dim: true }
 const legend = "△n: n keys folded away"
 
+// The highlights use reverse video, underlining and bold, so that they differ without color too.
+pub const partner_style = Style { color: :yellow, bold: true, underline: true }
+pub const moved_style = Style { color: :green, bold: true }
+pub fn focus_style(mood: Mood) -> Style { Style { color: color(mood), bold: true, reverse: true } }
+
 pub table color(mood: Mood) -> Color {
   :searching => :cyan
   :repairing => :red
@@ -91,30 +96,19 @@ fn draw_sprig(edit frame: Frame, still: Still, sprig: Sprig, stem: Int, row: Int
   }
 }
 
-// The highlights use reverse video and underlining, so that they show without color too.
 fn draw_label(edit frame: Frame, still: Still, sprig: Sprig, column: Int, row: Int) {
   if sprig.is_folded { return frame.put(column, row, sprig.label, dim) }
   if sprig.route == still.focus and still.mood is not :settled {
-    style = Style { color: color(still.mood), bold: true, reverse: true }
-    return frame.put(column, row, sprig.label, style)
+    return frame.put(column, row, sprig.label, focus_style(still.mood))
   }
 
-  if still.partners.has(sprig.route) {
-    return frame.put(column, row, sprig.label, Style {
-      color: :yellow,
-      bold: true,
-      underline: true,
-    })
-  }
-
+  if still.partners.has(sprig.route) { return frame.put(column, row, sprig.label, partner_style) }
   frame.put(column, row, sprig.label, Style {})
 
   // A B-tree's keys come after a bracket.
   var key_column = column + if sprig.branch is :btree(_) { 1 } else { 0 }
   for key in sprig.branch.own_keys() {
-    if still.moved_keys.has(key) {
-      frame.put(key_column, row, "{key}", Style { color: :green, bold: true })
-    }
+    if still.moved_keys.has(key) { frame.put(key_column, row, "{key}", moved_style) }
 
     key_column += "{key} ".size
   }

@@ -3,6 +3,7 @@ import extra/term_ui as ui
 import extra/tui { Frame, Run, Style }
 import ./app { App }
 import ./controls
+import ./help
 import ./panels
 import ./player { Player }
 import ./prompt { Prompt }
@@ -32,10 +33,12 @@ pub fn show(edit app: App) {
   }
 
   if app.notice.is_empty() {
-    key_hints(app)
+    help.hints(app)
   } else {
     ui.label(" {app.notice}", Style { color: :red })
   }
+
+  if app.shows_help { help.dialog() }
 }
 
 fn heading(player: Player) {
@@ -69,31 +72,4 @@ fn draw_prompt(edit frame: Frame, title: Str, text: Str) {
   typed = text.last_bytes(max(frame.columns - title.size - 1, 0))
   frame.put_row(0, 0, [Run { text: title, style: bold }, Run { text: typed }])
   frame.cursor = (title.size + tui.display_width(typed), 0)
-}
-
-const prompt_hints: List<(Text, Text)> = [
-  ("Enter", "go"),
-  ("Space", "another key"),
-  ("a f r", "add, find or remove"),
-  ("Esc", "cancel"),
-]
-
-const main_hints: List<(Text, Text)> = [
-  ("a", "add"),
-  ("f", "find"),
-  ("r", "remove"),
-  ("←→", "step"),
-  ("↑↓", "revisit"),
-  ("e", "edit"),
-  ("q", "quit"),
-]
-
-fn key_hints(app: App) {
-  if app.is_playing { return ui.label(" Playing. Press any key to pause.", dim) }
-  var runs = List<Run>()
-  for (key, meaning) in if app.prompt is none { main_hints } else { prompt_hints } {
-    runs.extend([Run { text: " {key} ", style: bold }, Run { text: "{meaning} ", style: dim }])
-  }
-
-  ui.styled_text(runs, wraps: false)
 }

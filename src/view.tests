@@ -215,3 +215,14 @@ test "p plays until a key is pressed, or the history ends" {
   ]
   expect not app.is_playing and app.player.history.size() == 3
 }
+
+test "the help fits a standard screen, and any key closes it" {
+  screen = screen_after("t?")
+  expect screen.contains("add, find or remove keys") and screen.contains("a search or a removal")
+  expect screen_after("t?x") == screen_after("t")
+}
+
+test "the help scrolls on a short screen" {
+  expect not frame_after("?", (80, 16)).text().contains("a search or a removal")
+  expect frame_after("?{page_down}", (80, 16)).text().contains("a search or a removal")
+}

@@ -1,0 +1,92 @@
+// The keys and the symbols, in brief at the bottom of the screen and in full on request.
+import extra/term_ui as ui
+import extra/tui { Run, Style }
+import ./app { App }
+import ./picture
+
+const bold = Style { bold: true }
+const dim = Style { dim: true }
+
+// A key and what it does.
+type Hint = (Text, Text)
+
+const first_hints: List<Hint> = [
+  ("t", "take the tour"),
+  ("a", "add keys"),
+  ("g", "add random keys"),
+  ("?", "help"),
+  ("q", "quit"),
+]
+
+const main_hints: List<Hint> = [
+  ("←→", "step"),
+  ("↑↓", "revisit"),
+  ("a", "add"),
+  ("f", "find"),
+  ("r", "remove"),
+  ("e", "edit"),
+  ("?", "help"),
+  ("q", "quit"),
+]
+
+const prompt_hints: List<Hint> = [
+  ("Enter", "go"),
+  ("Space", "another key"),
+  ("a f r", "add, find or remove"),
+  ("Esc", "cancel"),
+]
+
+const all_keys: List<Hint> = [
+  ("a  f  r", "add, find or remove keys, after all the operations"),
+  ("→ Space  ←", "one step forward, or back"),
+  ("Enter  n", "finish this operation, or skip to the next repair"),
+  ("p", "play by itself, until you press a key"),
+  ("↑ ↓", "previous or next operation (also PgUp PgDn Home End)"),
+  ("e  i  x", "edit this operation, insert one before it, or cut it"),
+  ("u", "undo the last change to the operations"),
+  ("t  g", "start the tour, or grow the trees by ten random keys"),
+  ("o", "change the B-tree's order: the most children a node has"),
+  ("Tab", "show one tree, the other, or both"),
+  ("q", "quit"),
+]
+
+const key_columns = 12
+
+pub fn hints(app: App) {
+  if app.is_playing { return ui.label(" Playing. Press any key to pause.", dim) }
+  shown = if app.prompt is not none {
+    prompt_hints
+  } else if app.player.history.size() == 0 {
+    first_hints
+  } else {
+    main_hints
+  }
+
+  var runs = List<Run>()
+  for (key, meaning) in shown {
+    runs.extend([Run { text: " {key} ", style: bold }, Run { text: "{meaning} ", style: dim }])
+  }
+
+  ui.styled_text(runs, wraps: false)
+}
+
+pub fn dialog() {
+  ui.dialog("help", "Keys and symbols", width: :at_most(74), children: () => {
+    for (key, meaning) in all_keys { explain(key, bold, meaning) }
+    ui.separator()
+    explain("30", picture.focus_style(:searching), "where a search ends")
+    explain("30", picture.focus_style(:repairing), "out of balance, too full or too empty")
+    explain("30", picture.partner_style, "also takes part in this step")
+    explain("30", picture.moved_style, "just placed, moved or found")
+    explain("30⁺¹", Style {}, "the right side's height minus the left's, unless 0")
+    explain("△12  ⋮", dim, "12 keys folded away, or more levels above")
+    explain("+ ? ×", Style {}, "an addition, a search or a removal")
+  })
+}
+
+fn explain(symbol: Str, style: Style, meaning: Str) {
+  ui.row(() => {
+    ui.styled_text([Run { text: symbol, style }], width: :fixed(key_columns))
+    ui.text(meaning, width: :fill)
+  })
+}
