@@ -86,14 +86,14 @@ fn first_of_two(node: Node, toward: Side) -> (Text, Text) {
   child = node_at(node.child(toward), [])
   riser = node_at(child.child(toward.other()), [])
   (
-    "Rotate {toward.name} at {child.key} (1 of 2)",
+    "Rotate {toward.name} at {child.key} (1/2)",
     "{imbalance(node, toward)} But {child.key} leans the other way, so first {riser.key} rises above it.",
   )
 }
 
 fn second_of_two(node: Node, toward: Side) -> (Text, Text) {
   (
-    "Rotate {toward.name} at {node.key} (2 of 2)",
+    "Rotate {toward.name} at {node.key} (2/2)",
     "{node.key} is still out of balance, but the zigzag is now straight. So {rise(node, toward)}",
   )
 }

@@ -16,8 +16,8 @@ fn captions(keys: [Int], verb: Verb, key: Int) -> List<Text> {
 test "a double rotation is told in two halves" {
   expect captions([30, 10], :add, 20) == [
     "Attach 20: 20 is greater than 10, which has no right child. It goes there as a new leaf.",
-    "Rotate left at 10 (1 of 2): 30 is out of balance: its left side is 2 levels taller. But 10 leans the other way, so first 20 rises above it.",
-    "Rotate right at 30 (2 of 2): 30 is still out of balance, but the zigzag is now straight. So 20 rises, and 30 goes down to its right.",
+    "Rotate left at 10 (1/2): 30 is out of balance: its left side is 2 levels taller. But 10 leans the other way, so first 20 rises above it.",
+    "Rotate right at 30 (2/2): 30 is still out of balance, but the zigzag is now straight. So 20 rises, and 30 goes down to its right.",
     "Balanced: Added 20 with 2 rotations. 3 keys on 2 levels.",
   ]
 }

@@ -16,7 +16,7 @@ test "the tour shows every kind of repair" {
     each(
       "Rotate left",
       "Rotate right",
-      "(1 of 2)",
+      "(1/2)",
       "Copy the successor",
       "Split",
       "Borrow from the left",

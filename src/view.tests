@@ -1,4 +1,7 @@
 // A Session runs the view with no terminal.
+import random
+import ./avl_story
+import ./btree_story
 
 const escape = "\x1b"
 const up = "\x1b[A"
@@ -225,4 +228,71 @@ test "the help fits a standard screen, and any key closes it" {
 test "the help scrolls on a short screen" {
   expect not frame_after("?", (80, 16)).text().contains("a search or a removal")
   expect frame_after("?{page_down}", (80, 16)).text().contains("a search or a removal")
+}
+
+test "the node in trouble is on screen, however much is folded away" (seed: u8) {
+  var rng = random.new(seed), app = App.new(u64(seed))
+  var session = ui.Session.new((rng.between(30, 130), rng.between(12, 45)))
+  removals = List.filled_by(12, _ => "{rng.between(1, 99)}").join(" ")
+  session.send_keys("{"o".repeat(rng.below(4))}{"g".repeat(rng.between(1, 15))}r{removals}\r")
+  _ = render(edit session, edit app)
+  loop {
+    session.send_keys("n")
+    frame = render(edit session, edit app)
+    if app.player.is_at_end() { break }
+
+    films = app.player.films() else panic("there are operations")
+    stills = [
+      avl_story.still_at(films.avl, films.operation, app.player.scene),
+      btree_story.still_at(films.btree, films.operation, app.player.scene),
+    ].filter(still => still.mood is :repairing)
+    expect colored(frame, :red, reverse: true).sorted()
+      == stills.map(still => still.tree.at(still.focus).label()).sorted()
+    expect stills.all(still => frame.text().contains(still.headline))
+  }
+}
+
+test "no keys, on a screen of any size, cause a panic" (seed: u8) {
+  keys: List<Text> = [
+    "a",
+    "f",
+    "r",
+    "e",
+    "i",
+    "x",
+    "u",
+    "n",
+    "p",
+    "g",
+    "t",
+    "o",
+    "?",
+    "\t",
+    " ",
+    " ",
+    "\r",
+    "\r",
+    "\x7f",
+    "é",
+    "-",
+    "1",
+    "2",
+    "50",
+    "-9223372036854775808\r",
+    escape,
+    up,
+    down,
+    left,
+    right,
+    home,
+    end,
+    page_up,
+    page_down,
+  ]
+  var rng = random.new(seed), app = App.new(u64(seed)), session = ui.Session.new((80, 24))
+  for _ in 0..60 {
+    if rng.below(5) == 0 { session.resize((rng.between(1, 100), rng.between(1, 40))) }
+    session.send_keys(keys[rng.below(keys.size)], uses_alt: false)
+    _ = render(edit session, edit app)
+  }
 }
