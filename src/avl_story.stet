@@ -37,8 +37,8 @@ fn describe(scene: Scene, operation: Operation) -> Still {
       "Copy the successor, {key}",
       "{site(scene).key} has two children, so it can't just be unlinked. The next larger key, {key}, takes its place.",
     )
-    :rotate(toward) => rotation(site(scene), toward)
-    :begin_double(toward) => first_of_two(site(scene), toward)
+    :rotate(toward) => rotation(scene, toward)
+    :begin_double(toward) => first_of_two(scene, toward)
     :end_double(toward) => second_of_two(site(scene), toward)
   }
 
@@ -65,29 +65,33 @@ fn unlinking(node: Node, operation: Operation) -> (Text, Text) {
   ("Unlink {node.key}", sentence)
 }
 
-fn imbalance(node: Node, tall: Side) -> Text {
-  "{node.key} is out of balance: its {tall.name} side is 2 levels taller."
+// A node's ancestors can be out of balance on its account, so this says why it goes first.
+fn imbalance(scene: Scene, tall: Side) -> Text {
+  ancestors = List.filled_by(scene.path.size, depth => node_at(scene.tree, scene.path[..depth]))
+  rank = if ancestors.any(node => node.lean(:left).abs() > 1) { "the lowest node " } else { "" }
+  "{site(scene).key} is {rank}out of balance: its {tall.name} side is 2 levels taller."
 }
 
 fn rise(node: Node, toward: Side) -> Text {
-  riser = node_at(node.child(toward.other()), [])
+  riser = node.child(toward.other()).top()
   handover = if riser.child(toward) is :node(inner) { " and adopts {inner.key}" } else { "" }
   "{riser.key} rises, and {node.key} goes down to its {toward.name}{handover}."
 }
 
-fn rotation(node: Node, toward: Side) -> (Text, Text) {
+fn rotation(scene: Scene, toward: Side) -> (Text, Text) {
+  node = site(scene)
   (
     "Rotate {toward.name} at {node.key}",
-    "{imbalance(node, toward.other())} So {rise(node, toward)}",
+    "{imbalance(scene, toward.other())} So {rise(node, toward)}",
   )
 }
 
-fn first_of_two(node: Node, toward: Side) -> (Text, Text) {
-  child = node_at(node.child(toward), [])
-  riser = node_at(child.child(toward.other()), [])
+fn first_of_two(scene: Scene, toward: Side) -> (Text, Text) {
+  child = site(scene).child(toward).top()
+  riser = child.child(toward.other()).top()
   (
     "Rotate {toward.name} at {child.key} (1/2)",
-    "{imbalance(node, toward)} But {child.key} leans the other way, so first {riser.key} rises above it.",
+    "{imbalance(scene, toward)} But {child.key} leans the other way, so first {riser.key} rises above it.",
   )
 }
 

@@ -22,6 +22,11 @@ test "a double rotation is told in two halves" {
   ]
 }
 
+test "when several nodes are out of balance, it says that the lowest goes first" {
+  expect captions([1, 2, 3, 4], :add, 5)[1]
+    .starts_with("Rotate left at 3: 3 is the lowest node out of balance")
+}
+
 test "a removal by way of the successor" {
   expect captions([4, 2, 5, 1, 3], :remove, 4) == [
     "Copy the successor, 5: 4 has two children, so it can't just be unlinked. The next larger key, 5, takes its place.",
