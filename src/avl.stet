@@ -13,8 +13,10 @@ pub type Node {
   pub readonly key: Int,
   pub readonly right: Tree,
   height: Size,
+  key_count: Int,
 }
   claim @height == 1 + max(levels(@left), levels(@right))
+  claim @key_count == keys(@left).size + 1 + keys(@right).size
 
 // A rotation holds the direction that it turns in.
 pub type Action =
@@ -43,8 +45,9 @@ pub fn Tree.height(self) -> Size {
 }
 
 pub fn Tree.key_count(self) -> Int {
-  :node(node) = self else return 0
-  node.left.key_count() + 1 + node.right.key_count()
+  claim result == keys(self).size
+
+  if self is :node(node) { node.key_count } else { 0 }
 }
 
 pub fn Node.child(self, side: Side) -> Tree {
@@ -55,7 +58,9 @@ pub fn Node.child(self, side: Side) -> Tree {
 pub fn Node.lean(self, side: Side) -> Int { @child(side).height() - @child(side.other()).height() }
 
 fn join(left: Tree, key: Int, right: Tree) -> Tree {
-  :node(Frozen.of(Node { left, key, right, height: 1 + max(left.height(), right.height()) }))
+  height = 1 + max(left.height(), right.height())
+  key_count = left.key_count() + 1 + right.key_count()
+  :node(Frozen.of(Node { left, key, right, height, key_count }))
 }
 
 fn Node.with_child(self, side: Side, child: Tree) -> Tree {
@@ -87,7 +92,7 @@ pub fn Tree.run(self, operation: Operation) -> Film {
   proved require is_sorted(keys(self)) and is_balanced(self)
   claim terminates
 
-  // `join` could only overflow in a tree that's 2^56 levels tall.
+  // `join` could only overflow in a tree that's far too large for any memory.
   claim never panics except [join, "deep recursion"]
   claim keys(result.end) == keys_after(keys(self), operation)
   claim is_balanced(result.end)

@@ -13,7 +13,9 @@ pub type Tree = empty | node(Frozen<Node>)
 
 // Each key is kept with the child on its left, so a node always has one more child than keys.
 // A leaf's children are all empty.
-pub type Node { pub readonly entries: List<Entry>, pub readonly last: Tree }
+pub type Node { pub readonly entries: List<Entry>, pub readonly last: Tree, key_count: Int }
+  claim @key_count == entry_keys(@entries).size + keys(@last).size
+
 pub data Entry { left: Tree, key: Int }
 
 // `at` is the position of a key in the node that's acted on. For a repair, it's the position of the
@@ -64,8 +66,9 @@ pub fn Node.position(self, key: Int) -> Size {
 }
 
 pub fn Tree.key_count(self) -> Int {
-  :node(node) = self else return 0
-  node.entries.sum(entry => entry.left.key_count() + 1) + node.last.key_count()
+  claim result == keys(self).size
+
+  if self is :node(node) { node.key_count } else { 0 }
 }
 
 pub fn Tree.top(self) -> Frozen<Node> {
@@ -91,7 +94,16 @@ fn Tree.least(self) -> Int {
 }
 
 fn tree_of(take entries: List<Entry>, last: Tree) -> Tree {
-  :node(Frozen.of(Node { entries, last }))
+  claim result is :node(node) and node.entries == old entries and node.last == last
+
+  var key_count = last.key_count()
+  for at, entry in entries {
+    invariant key_count == entry_keys(entries[..at]).size + keys(last).size
+
+    key_count += entry.left.key_count() + 1
+  }
+
+  :node(Frozen.of(Node { entries, last, key_count }))
 }
 
 // Replaces the children `from..=to`, and the keys between them, with `entries` and then `last`.
@@ -120,10 +132,14 @@ fn Node.cut(self, at: Size) -> (Entry, Tree) {
 }
 
 // Makes one node of the key `at` and the children on both sides of it.
-fn Node.joined(self, at: Size) -> Node {
+fn Node.joined(self, at: Size) -> Tree {
+  proved require has_sibling(self, at, :right)
+  claim result is :node(whole)
+    and is_join(branch(self, at), @entries[at].key, branch(self, at + 1), whole)
+
   (left, right) = (@child(at).top(), @child(at + 1).top())
   middle = Entry { left: left.last, key: @entries[at].key }
-  Node { entries: left.entries + [middle] + right.entries, last: right.last }
+  tree_of(left.entries + [middle] + right.entries, right.last)
 }
 
 fn Node.after_split(self, at: Size, middle: Size) -> Tree {
@@ -146,7 +162,7 @@ fn Node.after_borrow(self, at: Size, sibling: Side) -> Tree {
 
   gap = separator(at, sibling)
   left_keys = @keys_in_child(gap) + if sibling is :left { -1 } else { 1 }
-  (entry, right) = @joined(gap).cut(left_keys)
+  (entry, right) = @joined(gap).top().cut(left_keys)
   @spliced(gap, gap + 1, [entry], right)
 }
 
@@ -155,14 +171,16 @@ fn Node.after_merge(self, at: Size, sibling: Side) -> Tree {
   claim result is :node(now) and is_merge(self, if sibling is :left { at - 1 } else { at }, now)
 
   gap = separator(at, sibling)
-  @spliced(gap, gap + 1, [], :node(Frozen.of(@joined(gap))))
+  @spliced(gap, gap + 1, [], @joined(gap))
 }
 
 // Returns the film of an operation, which ends with the balanced tree that it leaves.
 pub fn Tree.run(self, operation: Operation, order: Order) -> Film {
   proved require is_sorted(keys(self)) and is_balanced(self, order)
   claim terminates
-  claim never panics except ["deep recursion"]
+
+  // `tree_of` could only overflow in a tree that's far too large for any memory.
+  claim never panics except [tree_of, "deep recursion"]
   claim is_film_of(result, self, operation, order)
   claim is_balanced(result.end, order)
 
