@@ -36,3 +36,9 @@ test "it says so if there's no terminal" {
   Terminal.attached = false
   expect main() == 1 and Log.lines.any(line => line.contains("can't use the terminal"))
 }
+
+test "a key that comes straight after Esc isn't lost" {
+  run_as_written()
+  Stdin.after(1s, "a1\x1bq")
+  expect main() == 0
+}

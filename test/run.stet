@@ -31,6 +31,8 @@ fn main() {
   wait_for(terminal, edit screen, "quit")
   terminal.add("a42\r".bytes)
   wait_for(terminal, edit screen, "+42")
+  terminal.add("tn".bytes)
+  wait_for(terminal, edit screen, "Rotate right at 90")
   terminal.add("q".bytes)
 
   // Read to the end, since it can't end while the terminal's buffer is full.
