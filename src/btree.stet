@@ -71,7 +71,7 @@ pub fn Tree.key_count(self) -> Int {
   if self is :node(node) { node.key_count } else { 0 }
 }
 
-pub fn Tree.top(self) -> Frozen<Node> {
+fn Tree.top(self) -> Frozen<Node> {
   :node(node) = self else panic("an empty tree has no top node")
   node
 }
@@ -321,7 +321,7 @@ fn Node.lender(self, at: Size, order: Order) -> Side? {
 
 // The tree's height only ever changes at its root, which keeps all the leaves at one depth.
 fn Film.repair_root(edit self) {
-  proved require is_sound_below(@end, @order) and count(@end) <= @order
+  proved require @end is :node(_) and is_sound_below(@end, @order) and count(@end) <= @order
   claim @start() == (old self).start() and @scenes.size >= old @scenes.size and @order == old @order
   claim keys(@end) == keys(old @end) and is_balanced(@end, @order)
   claim if is_balanced(old @end, @order) { self == old self }
