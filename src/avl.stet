@@ -160,11 +160,6 @@ fn Film.continue_below(edit self, side: Side, branch: Film) {
 
   root = @end.top()
   for i, scene in branch.scenes {
-    invariant @scenes.size == old @scenes.size + i
-    invariant every j in 0..i {
-      @scenes[old @scenes.size + j].action == branch.scenes[j].action
-    }
-
     invariant leads_to(@scenes, @end) and @start() == (old self).start()
     invariant replaces_branch(old @end, side, tree_at(branch.scenes, branch.end, i), @end)
 

@@ -139,8 +139,6 @@ proof fn search_step(tree: Tree, operation: Operation) {
 
   if tree is :node(node) {
     (left, right) = (keys(node.left), keys(node.right))
-    sorted.sorted_parts(left + [node.key], right)
-    sorted.sorted_parts(left, [node.key])
     if operation.key < node.key {
       sorted.acts_within([], left, [node.key] + right, operation)
     } else if operation.key > node.key {

@@ -97,11 +97,7 @@ fn tree_of(take entries: List<Entry>, last: Tree) -> Tree {
   claim result is :node(node) and node.entries == old entries and node.last == last
 
   var key_count = last.key_count()
-  for at, entry in entries {
-    invariant key_count == entry_keys(entries[..at]).size + keys(last).size
-
-    key_count += entry.left.key_count() + 1
-  }
+  for entry in entries { key_count += entry.left.key_count() + 1 }
 
   :node(Frozen.of(Node { entries, last, key_count }))
 }
@@ -273,11 +269,7 @@ fn Film.continue_below(edit self, at: Size, below: Film) {
 
   root = @end.top()
   for i, scene in below.scenes {
-    invariant @scenes.size == old @scenes.size + i and @order == old @order
-    invariant every j in 0..i {
-      @scenes[old @scenes.size + j].action == below.scenes[j].action
-    }
-
+    // The film so far is sound, and ends with the branch as its scene `i` has it.
     invariant leads_to(@scenes, @end, @order) and @start() == (old self).start()
     invariant replaces_branch(old @end, at, tree_at(below.scenes, below.end, i), @end)
 
@@ -329,7 +321,6 @@ fn Film.repair_root(edit self) {
   root = @end.top()
   if root.entries.size > max_keys(@order) {
     (entry, right) = root.cut(@order / 2)
-    proof join_keeps(entry.left, entry.key, right, @end, @order)
     @record(:split_root, tree_of([entry], right))
   } else if root.entries.is_empty() {
     @record(:drop_root, root.last)

@@ -33,10 +33,6 @@ spec fn fits_outside(node: Node, from: Int, to: Int, order: Int, height: Int) ->
 proof fn around_child(node: Node, at: Int) {
   require 0 <= at <= node.entries.size
   claim node_keys(node) == keys_before(node, at) + keys_in(node, at) + keys_past(node, at)
-
-  if at < node.entries.size {
-    prove node.entries == node.entries[..at] + [node.entries[at]] + node.entries[at + 1..]
-  }
 }
 
 proof fn around_key(node: Node, at: Int) {
@@ -50,9 +46,6 @@ proof fn around_key(node: Node, at: Int) {
       + [key]
       + keys_in(node, at + 1)
       + keys_past(node, at + 1)
-
-  around_child(node, at + 1)
-  prove node.entries[..at + 1] == node.entries[..at] + [node.entries[at]]
 }
 
 proof fn outside_is_kept(was: Node, from: Int, to: Int, now: Node, new_to: Int) {
@@ -67,11 +60,6 @@ proof fn sound_by_children(tree: Tree, order: Int, height: Int) {
   claim if tree is :node(node) {
     (is_sound_below(tree, order) and levels(tree) == height + 1)
       == every i in 0..=node.entries.size { fits(branch(node, i), order, height) }
-  }
-
-  if tree is :node(node) {
-    prove branch(node, node.entries.size) == node.last
-    prove every i in 0..node.entries.size { branch(node, i) == node.entries[i].left }
   }
 }
 
@@ -99,13 +87,7 @@ proof fn search_child(node: Node, at: Int, operation: Operation) {
   (front, middle, back) = (keys_before(node, at), keys_in(node, at), keys_past(node, at))
   around_child(node, at)
   sorted.sorted_parts(front + middle, back)
-  sorted.sorted_parts(front, middle)
-  if at > 0 {
-    around_key(node, at - 1)
-    prove front[front.size - 1] < operation.key
-  }
 
-  if at < node.entries.size { prove back[0] > operation.key }
   sorted.acts_within(front, middle, back, operation)
 }
 
@@ -121,10 +103,7 @@ proof fn search_key(node: Node, at: Int, operation: Operation) {
     == if operation.verb is :remove { front + back } else { node_keys(node) }
 
   around_key(node, at)
-  prove node_keys(node) == front + [operation.key] + back
   sorted.acts_on_key(front, back, operation)
-  sorted.sorted_parts(front + [operation.key], back)
-  sorted.sorted_parts(keys_in(node, at + 1), keys_past(node, at + 1))
 }
 
 // An operation has run in the child `at`, which may have left it one key over or under its limits.
@@ -164,9 +143,6 @@ proof fn shift_keeps(was: Node, gap: Int, now: Node, order: Int) {
 
   around_key(was, gap)
   around_key(now, gap)
-  outside_is_kept(was, gap, gap + 1, now, gap + 1)
-  prove keys(left) + [was.entries[gap].key] + keys(right)
-    == keys(new_left) + [now.entries[gap].key] + keys(new_right)
 }
 
 proof fn merge_keeps(was: Node, gap: Int, now: Node) {
@@ -175,8 +151,6 @@ proof fn merge_keeps(was: Node, gap: Int, now: Node) {
 
   around_key(was, gap)
   around_child(now, gap)
-  outside_is_kept(was, gap, gap + 1, now, gap)
-  join_keeps(branch(was, gap), was.entries[gap].key, branch(was, gap + 1), branch(now, gap), 0)
 }
 
 // A node whose other children are kept is sound if its new children fit.
@@ -205,7 +179,6 @@ proof fn repair_cures(before: Tree, at: Int, action: Action, after: Tree, order:
   match action {
     :split(_) => {
       merge_keeps(now, at, was)
-      join_keeps(branch(now, at), now.entries[at].key, branch(now, at + 1), branch(was, at), order)
       refits(before, at, at, after, at + 1, order)
     }
     :merge(_, _) => {
@@ -244,11 +217,7 @@ proof fn branch_replaced(before: Tree, at: Int, child: Tree, after: Tree, order:
 
   :node(was) = before else return
   :node(now) = after else return
-  sound_by_children(before, order, levels(before) - 1)
   outside_is_kept(was, at, at, now, at)
-  around_child(now, at)
-  prove fits(branch(was, at), order, levels(before) - 1)
-  prove if child == branch(was, at) { now.entries == was.entries }
 }
 
 // Putting a key in a leaf or taking one out.
@@ -268,10 +237,7 @@ proof fn extra_key(small: Tree, at: Int, large: Tree, order: Int) {
   around_child(smaller, at)
   around_key(larger, at)
   outside_is_kept(smaller, at, at, larger, at + 1)
-  sound_by_children(small, order, levels(small) - 1)
-  sound_by_children(large, order, levels(large) - 1)
   if is_sound_below(small, order) { refits(small, at, at, large, at + 1, order) }
-  if is_sound_below(large, order) { refits(large, at, at + 1, small, at, order) }
 }
 
 proof fn successor_copied(before: Tree, at: Size, key: Int, after: Tree, order: Int) {
@@ -281,13 +247,6 @@ proof fn successor_copied(before: Tree, at: Size, key: Int, after: Tree, order: 
     and after is :node(now)
     and keys_before(now, at + 1) == keys_before(was, at) + keys_in(was, at) + [key]
     and keys_past(now, at + 1) == keys_past(was, at + 1)
-
-  :node(was) = before else return
-  :node(now) = after else return
-  around_key(now, at)
-  outside_is_kept(was, at, at + 1, now, at + 1)
-  sound_by_children(before, order, levels(before) - 1)
-  refits(before, at, at + 1, after, at + 1, order)
 }
 
 spec fn has_sibling(node: Node, at: Int, side: Side) -> Bool {

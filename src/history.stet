@@ -50,6 +50,7 @@ pub fn History.replaced(self, from: Size, to: Size, replacements: [Operation]) -
   operations = @operations[..from] + replacements + @operations[to..]
   var states = copy @states[..from + 1]
   for at in from..operations.size {
+    // The states so far are right for the new operations, including those that were kept.
     invariant is_replay(operations[..at], states) and states[0] == @states[0]
 
     states.push(states[at].after(operations[at]))

@@ -45,9 +45,6 @@ pub proof fn sorted_parts(front: [Int], back: [Int]) {
   claim every a in front {
     every b in back { a < b }
   }
-
-  prove every i in 0..front.size { (front + back)[i] == front[i] }
-  prove every i in 0..back.size { (front + back)[front.size + i] == back[i] }
 }
 
 // An operation only touches the part of the list where its key belongs.
@@ -58,9 +55,7 @@ pub proof fn acts_within(front: [Int], middle: [Int], back: [Int], operation: Op
   claim (front + middle + back).has(operation.key) == middle.has(operation.key)
 
   filter_all(front, key => key < operation.key)
-  filter_none(front, key => key > operation.key)
   filter_all(back, key => key > operation.key)
-  filter_none(back, key => key < operation.key)
 }
 
 // What each operation does when its key is between two parts of the list.
@@ -70,8 +65,6 @@ pub proof fn acts_on_key(front: [Int], back: [Int], operation: Operation) {
     == if operation.verb is :remove { front + back } else { front + [operation.key] + back }
   claim (front + [operation.key] + back).has(operation.key)
 
-  sorted_parts(front + [operation.key], back)
-  sorted_parts(front, [operation.key])
   acts_within(front, [operation.key], back, operation)
 }
 
@@ -80,8 +73,6 @@ pub proof fn removes_first(keys: [Int], operation: Operation) {
   require is_sorted(keys) and keys.size > 0
   require operation.verb is :remove and operation.key == keys[0]
   claim [operation.key] + keys_after(keys, operation) == keys
-
-  prove keys == [] + [operation.key] + keys[1..]
 
   acts_on_key([], keys[1..], operation)
 }
