@@ -16,3 +16,26 @@
 5. Deleting an absent key changes nothing. Nor does a search, or adding a key that's there.
 6. When I change an earlier operation, I get the trees that I'd have had if I'd typed it that way
    the first time.
+
+## Other rules that a user would notice
+- Both trees remove a key that has a branch on each side by copying its successor over it, and then
+  removing the old successor. So for one pause that key is in the tree twice.
+- An AVL tree is repaired from the lowest unbalanced node up. A double rotation is two pauses. If
+  the taller child is level, a single rotation is used.
+- A B-tree node of order m has at most m − 1 keys, and unless it's the root, at least ⌈m/2⌉ − 1.
+- A split sends up the middle key, or the larger of the two middle ones.
+- A node that's too empty borrows from its left sibling, or else from its right. If neither can
+  spare a key, it merges with its left sibling, or with its right if it's the first child.
+- A search is one pause, which shows its whole route. The trees take their steps side by side, and
+  the one that finishes first waits.
+- `a`, `f`, `r` and `g` always add to the end of the history, even from an earlier operation.
+- One word on the prompt that isn't a key refuses the whole line, which stays to be corrected. An
+  empty line changes nothing.
+- `d` is the same as `r`, `h` as `?`, Delete as `x`, and Backspace as `←`. Page Up and Page Down move by
+  ten operations.
+- Changing the order runs the whole history again. The tour replaces the history and sets the order
+  to 3. `u` brings the history back, but never changes the order.
+- The panels are side by side, unless the screen has fewer than 70 columns or is about 40 rows tall.
+- What's nearest the highlighted node is unfolded first. To look inside a folded branch, find a key
+  that's in it. In a very short panel, the sentence is cut before the picture is.
+- Nothing is saved. The exit code is 0 after `q`, 130 after Ctrl-C, and 1 if there's no terminal.

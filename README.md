@@ -1,5 +1,77 @@
 # Search Trees in Slow Motion
 
-A full-screen terminal program that feeds the same operations to an AVL tree and a B-tree.
+A full-screen terminal program that feeds the same insertions and deletions to an AVL tree and a
+B-tree. It pauses at every rotation, split, borrow and merge, highlights the node in trouble, and
+says what the cure will be.
 
     stet build && tmp/main
+
+Press `t` for a tour of every kind of repair, and Space to take each step. Or, on a fresh start,
+type `a1 2 3 4 5 6 7`, Enter, `r4`, Enter, and press Space twice:
+
+```text
+ Remove 4 · step 3 of 5 · operation 8 of 8
+ +1  +2  +3  +4  +5  +6  +7 [×4]
+╭ AVL tree ────────────────────────────╮╭ B-tree of order 3 ───────────────────╮
+│                  5                   ││                 [5]                  │
+│               ┌──┴──┐                ││            ┌─────┴─────┐             │
+│               2     6⁺¹              ││           [2]         [6]            │
+│             ┌─┴─┐   └─┐              ││         ┌──┴──┐     ┌──┴──┐          │
+│             1   3     7              ││        [1]   [3]   [ ]   [7]         │
+│                                      ││                                      │
+│                                      ││ Merge with the right                 │
+│ Balanced                             ││ [ ] is too empty: it needs 1 key. No │
+│ Removed 4 with no repairs. 6 keys on ││ neighbor can spare one, so it joins  │
+│ 3 levels.                            ││ [7], and 6 comes down between them.  │
+╰──────────────────────────────────────╯╰──────────────────────────────────────╯
+```
+
+`6⁺¹` means that 6's right side is one level taller than its left. `△12` is a branch of 12 keys
+that's folded away, and `⋮` means that the top of the tree is.
+
+| Key | What it does |
+|-|-|
+| `a` `f` `r` | Add, find or remove: type one or more whole numbers, then Enter. At the prompt, these letters change the verb. A number by itself is added |
+| `→` or Space, `←` | One step forward, or back |
+| Enter, `n`, `p` | Finish this operation, skip to the next repair, or play by itself |
+| `↑` `↓`, Page Up, Page Down, Home, End | Revisit another operation |
+| `e` `i` `x` | Edit this operation, insert one before it, or cut it. The later ones are run again |
+| `u` | Undo the last change to the operations |
+| `t`, `g` | Start the tour, or grow the trees by ten random keys |
+| `o` | Change the B-tree's order, from 3 to 6 |
+| Tab | Show one tree, the other, or both |
+| `?`, `q` | Help, and quit |
+
+## What's proved
+These hold for any keys, any operations and any order of B-tree.
+- After each operation, both trees hold the same keys in sorted order: those that they held before,
+  with just the operation's key added or removed.
+- After each operation, both trees meet their balance conditions.
+- Each recorded step is exactly the rotation, split, borrow, merge or other change that it's
+  recorded as, and nothing else in the tree changes. The steps lead from the trees before the
+  operation to the trees after it. A repair is only recorded for a node that's out of balance, too
+  full or too empty, and a merge only if neither neighbor can spare a key.
+- Removing an absent key, adding one that's there, or searching leaves the very same trees, and
+  records correctly whether the key was found.
+- However the history is edited, it has the trees that its operations give when they're run in
+  order from the start.
+- An operation on either tree ends, and can't panic short of running out of stack or overflowing a
+  node's height or count.
+
+## What's only tested
+Everything between those records and the terminal: putting a step into words, highlighting, layout,
+folding, the prompt, moving about, undo and the keys. The tests work out each repair from the trees
+before and after it, and compare that with its caption. They also check that the node in trouble is
+on screens from 30 by 12 up to 130 by 45. test/large.py runs 75,000 operations through the built
+program, where running them all again after an edit takes about two seconds.
+
+## Where things are
+| In src/ | What it has |
+|-|-|
+| avl, btree | The trees, which record each operation as a film of scenes |
+| keys, avl_spec, btree_spec, btree_lemmas | The terms that the claims use, and their lemmas |
+| operation, trees, history | The pair of trees, and every operation so far |
+| app, player, prompt, samples, controls | The interface's state, and what each key does |
+| still, avl_story, btree_story | The caption and highlights for each scene |
+| branch, layout, folding, picture | Drawing a tree in the room that there is |
+| main, view, panels, timeline, help | The screen |
