@@ -105,6 +105,10 @@ pub fn Tree.run(self, operation: Operation) -> Film {
       and result.scenes[0].action == if keys(self).has(operation.key) { :found } else { :missing }
   }
 
+  // The first scene is where the search ends, and no other operation's film says found or missing.
+  claim result.scenes[0].path == search_route(self, operation.key)
+  claim has_no_effect(keys(self), operation) or only_acts(result.scenes)
+
   claim -1 <= levels(result.end) - levels(self) <= 1
 
   proof search_step(self, operation)
@@ -156,7 +160,13 @@ fn Film.continue_below(edit self, side: Side, branch: Film) {
   claim @start() == (old self).start()
   claim replaces_branch(old @end, side, branch.end, @end)
   claim @scenes.size == old @scenes.size + branch.scenes.size
-  claim every i, scene in branch.scenes { @scenes[old @scenes.size + i].action == scene.action }
+  claim @scenes[..old @scenes.size] == old @scenes
+  claim every i, scene in branch.scenes {
+    @scenes[old @scenes.size + i].action == scene.action
+      and @scenes[old @scenes.size + i].path == [side] + scene.path
+  }
+
+  claim if only_acts(old @scenes) and only_acts(branch.scenes) { only_acts(@scenes) }
 
   root = @end.top()
   for i, scene in branch.scenes {
@@ -173,6 +183,8 @@ fn Film.rebalance(edit self) {
   proved require @end is :node(top) and is_balanced(top.left) and is_balanced(top.right)
   proved require -2 <= tilt(@end) <= 2
   claim @start() == (old self).start() and @scenes.size >= old @scenes.size
+  claim @scenes[..old @scenes.size] == old @scenes
+  claim if only_acts(old @scenes) { only_acts(@scenes) }
   claim keys(@end) == keys(old @end) and is_balanced(@end)
   claim -1 <= levels(@end) - levels(old @end) <= 0
   claim if is_balanced(old @end) { self == old self }

@@ -25,6 +25,19 @@ pub spec fn is_balanced(tree: Tree) -> Bool {
   -1 <= tilt(tree) <= 1 and is_balanced(node.left) and is_balanced(node.right)
 }
 
+// The way that a search goes from the root, until it reaches the key or an empty place.
+spec fn search_route(tree: Tree, key: Int) -> [Side] {
+  :node(node) = tree else return []
+  if key < node.key { return [Side.left] + search_route(node.left, key) }
+  if key > node.key { return [Side.right] + search_route(node.right, key) }
+  []
+}
+
+// No scene says that a search is all there is to do.
+spec fn only_acts(scenes: [Scene]) -> Bool {
+  every scene in scenes { scene.action is not :found | :missing }
+}
+
 //     x                y
 //    / \              / \
 //   A   y     →      x   C

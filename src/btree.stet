@@ -178,6 +178,8 @@ pub fn Tree.run(self, operation: Operation, order: Order) -> Film {
   // `tree_of` could only overflow in a tree that's far too large for any memory.
   claim never panics except [tree_of, "deep recursion"]
   claim is_film_of(result, self, operation, order)
+  claim is_search_route(self, operation.key, result.scenes[0].path)
+  claim has_no_effect(keys(self), operation) or only_acts(result.scenes)
   claim is_balanced(result.end, order)
 
   if self is :empty {
@@ -201,6 +203,8 @@ pub fn Tree.run(self, operation: Operation, order: Order) -> Film {
 fn Tree.descend(self, operation: Operation, order: Order) -> Film {
   proved require is_sorted(keys(self)) and is_sound_below(self, order) and count(self) >= 1
   claim is_film_of(result, self, operation, order)
+  claim is_search_route(self, operation.key, result.scenes[0].path)
+  claim has_no_effect(keys(self), operation) or only_acts(result.scenes)
   claim is_mended(self, result.end, order)
 
   var film = Film { end: self, order }
@@ -265,7 +269,13 @@ fn Film.continue_below(edit self, at: Size, below: Film) {
   claim @start() == (old self).start() and @order == old @order
   claim replaces_branch(old @end, at, below.end, @end)
   claim @scenes.size == old @scenes.size + below.scenes.size
-  claim every i, scene in below.scenes { @scenes[old @scenes.size + i].action == scene.action }
+  claim @scenes[..old @scenes.size] == old @scenes
+  claim every i, scene in below.scenes {
+    @scenes[old @scenes.size + i].action == scene.action
+      and @scenes[old @scenes.size + i].path == [at] + scene.path
+  }
+
+  claim if only_acts(old @scenes) and only_acts(below.scenes) { only_acts(@scenes) }
 
   root = @end.top()
   for i, scene in below.scenes {
@@ -284,6 +294,8 @@ fn Film.continue_below(edit self, at: Size, below: Film) {
 fn Film.repair_child(edit self, at: Size) {
   proved require awaits_repair(@end, at, @order)
   claim @start() == (old self).start() and @scenes.size >= old @scenes.size and @order == old @order
+  claim @scenes[..old @scenes.size] == old @scenes
+  claim if only_acts(old @scenes) { only_acts(@scenes) }
   claim keys(@end) == keys(old @end) and is_mended(old @end, @end, @order)
   claim if is_sound_below(old @end, @order) { self == old self }
 
@@ -315,6 +327,8 @@ fn Node.lender(self, at: Size, order: Order) -> Side? {
 fn Film.repair_root(edit self) {
   proved require @end is :node(_) and is_sound_below(@end, @order) and count(@end) <= @order
   claim @start() == (old self).start() and @scenes.size >= old @scenes.size and @order == old @order
+  claim @scenes[..old @scenes.size] == old @scenes
+  claim if only_acts(old @scenes) { only_acts(@scenes) }
   claim keys(@end) == keys(old @end) and is_balanced(@end, @order)
   claim if is_balanced(old @end, @order) { self == old self }
 

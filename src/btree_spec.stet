@@ -210,3 +210,21 @@ pub spec fn is_film_of(film: Film, tree: Tree, operation: Operation, order: Int)
         and film.scenes[0].action == if keys(tree).has(operation.key) { :found } else { :missing }
     }
 }
+
+// The path is the way that a search goes from the root. It leaves each node between the keys on
+// either side of `key`, and stops at the first node that has the key, or else at a leaf.
+spec fn is_search_route(tree: Tree, key: Int, path: [Size]) -> Bool {
+  :node(node) = tree else return path.is_empty()
+  at = path.first()
+    else return node.last is :empty or any entry in node.entries { entry.key == key }
+  at <= node.entries.size
+    and (at == 0 or node.entries[at - 1].key < key)
+    and (at == node.entries.size or key < node.entries[at].key)
+    and branch(node, at) is :node(_)
+    and is_search_route(branch(node, at), key, path[1..])
+}
+
+// No scene says that a search is all there is to do.
+spec fn only_acts(scenes: [Scene]) -> Bool {
+  every scene in scenes { scene.action is not :found | :missing }
+}
