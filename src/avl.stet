@@ -108,6 +108,7 @@ pub fn Tree.run(self, operation: Operation) -> Film {
   // The first scene is where the search ends, and no other operation's film says found or missing.
   claim result.scenes[0].path == search_route(self, operation.key)
   claim has_no_effect(keys(self), operation) or only_acts(result.scenes)
+  claim doubles_are_whole(result.scenes)
 
   claim -1 <= levels(result.end) - levels(self) <= 1
 
@@ -167,6 +168,9 @@ fn Film.continue_below(edit self, side: Side, branch: Film) {
   }
 
   claim if only_acts(old @scenes) and only_acts(branch.scenes) { only_acts(@scenes) }
+  claim if doubles_are_whole(old @scenes) and doubles_are_whole(branch.scenes) {
+    doubles_are_whole(@scenes)
+  }
 
   root = @end.top()
   for i, scene in branch.scenes {
@@ -185,6 +189,7 @@ fn Film.rebalance(edit self) {
   claim @start() == (old self).start() and @scenes.size >= old @scenes.size
   claim @scenes[..old @scenes.size] == old @scenes
   claim if only_acts(old @scenes) { only_acts(@scenes) }
+  claim if doubles_are_whole(old @scenes) { doubles_are_whole(@scenes) }
   claim keys(@end) == keys(old @end) and is_balanced(@end)
   claim -1 <= levels(@end) - levels(old @end) <= 0
   claim if is_balanced(old @end) { self == old self }

@@ -67,6 +67,10 @@ spec fn performs(before: Tree, action: Action, after: Tree) -> Bool {
     }
   }
 
+  // A repair begins at the lowest node that's out of balance.
+  is_lowest = is_balanced(was.left) and is_balanced(was.right)
+  if action is :rotate(_) | :begin_double(_) and not is_lowest { return false }
+
   match action {
     :found => after == before
     :missing | :attach(_) => false
@@ -120,6 +124,25 @@ spec fn leads_to(scenes: [Scene], end: Tree) -> Bool {
   every i in 0..scenes.size {
     performs_at(scenes[i].tree, scenes[i].path, scenes[i].action, tree_at(scenes, end, i + 1))
   }
+}
+
+// The two halves of a double rotation only come together, one straight after the other.
+spec fn doubles_are_whole(scenes: [Scene]) -> Bool {
+  every i, scene in scenes {
+    match scene.action {
+      :begin_double(_) => i + 1 < scenes.size and are_halves(scene, scenes[i + 1])
+      :end_double(_) => i > 0 and are_halves(scenes[i - 1], scene)
+      else => true
+    }
+  }
+}
+
+// They repair the same node, and turn in opposite directions.
+spec fn are_halves(first: Scene, second: Scene) -> Bool {
+  first.action is :begin_double(out)
+    and second.action is :end_double(back)
+    and out != back
+    and first.path == second.path
 }
 
 spec fn tree_at(scenes: [Scene], end: Tree, i: Int) -> Tree {
