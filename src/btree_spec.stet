@@ -106,7 +106,8 @@ spec fn can_spare(node: Node, at: Int, order: Int) -> Bool {
   0 <= at <= node.entries.size and 2 * count(branch(node, at)) >= order
 }
 
-// The repair is called for by a child of `was`, and doing it gives `now`.
+// The repair is called for by a child of `was`, and doing it gives `now`. The right sibling is only
+// used if the left one won't do.
 spec fn repairs(was: Node, action: Action, now: Node, order: Int) -> Bool {
   match action {
     :split(at) => is_too_full(branch(was, at), order)
@@ -116,11 +117,13 @@ spec fn repairs(was: Node, action: Action, now: Node, order: Int) -> Bool {
       and can_spare(was, at - 1, order)
       and is_shift_right(was, at - 1, now)
     :borrow(at, :right) => is_too_empty(branch(was, at), order)
+      and not can_spare(was, at - 1, order)
       and can_spare(was, at + 1, order)
       and is_shift_right(now, at, was)
     :merge(at, sibling) => is_too_empty(branch(was, at), order)
       and not can_spare(was, at - 1, order)
       and not can_spare(was, at + 1, order)
+      and (sibling is :left or at == 0)
       and is_merge(was, if sibling is :left { at - 1 } else { at }, now)
     else => false
   }
