@@ -1,5 +1,10 @@
+import random
+import ./avl_story
 import ./branch { Branch }
+import ./btree_story
 import ./operation { Operation }
+import ./plain
+import ./reader
 import ./trees { Trees }
 
 fn grown(keys: [Int]) -> Trees {
@@ -34,9 +39,18 @@ test "a B-tree shows each node's keys in brackets" {
     """
 }
 
-test "no key hides another" (keys: List<Int>) {
+// Draws a still, and reads it back. Returns the picture.
+fn checked(still: Still, size: (Int, Int)) -> Text {
+  var frame = Frame.new(size)
+  draw(edit frame, still)
+  reader.expect_picture(reader.cells_of(frame), still)
+  frame.text()
+}
+
+test "no key hides another, and each hangs from its own parent" (keys: List<Int>) {
   trees = grown(keys.first_items(40))
-  text = drawn(each<Branch>(:avl(trees.avl), :btree(trees.btree)), (1200, 16))
+  tree = each<Branch>(:avl(trees.avl), :btree(trees.btree))
+  text = checked(Still { tree, mood: :settled, focus: [], headline: "", sentence: "" }, (1200, 16))
   words = text.replace("[", " ").replace("]", " ").replace("⁺", " ").replace("⁻", " ").words()
   expect words.filter_map(word => word.to_int()).sorted()
     == Set.of(keys.first_items(40)).keys().sorted()
@@ -59,4 +73,29 @@ test "far branches fold away, and so do the top levels if they have to" {
 test "the focus is in view in the smallest frame that can hold it" {
   tree = Branch.btree(grown(List.filled_by(31, i => i + 100)).btree)
   expect drawn(tree, (5, 1), focus: [1, 0]) == "[119]"
+}
+
+// Returns the pictures that it checked.
+fn check_pictures(seed: u8, order: Int) -> Text {
+  var rng = random.new(seed), pictures = ""
+  for films in plain.filmed(plain.rise_and_fall(edit rng, 40), order) {
+    for played in 0..=films.scene_count() {
+      size = (rng.between(32, 80), rng.between(2, 14))
+      pictures.add(checked(avl_story.still_at(films.avl, films.operation, played), size))
+      pictures.add(checked(btree_story.still_at(films.btree, films.operation, played), size))
+    }
+  }
+
+  pictures
+}
+
+test "every line, count, balance factor and highlight is true of the tree" (seed: u8) {
+  _ = check_pictures(seed, each(3, 4, 5, 6))
+}
+
+test "that check meets every symbol" {
+  pictures = check_pictures(0, 3) + check_pictures(0, 6)
+  expect ["⁻²", "⁻¹", "⁺¹", "⁺²", "○", "[ ]", "△", "⋮", "│", "┼", "┬", "┘", "└"].all(
+    symbol => pictures.contains(symbol)
+  )
 }

@@ -1,0 +1,167 @@
+// Reads a picture off the screen as a student would, by following its lines down from the top node,
+// and expects all that it finds to be true of the tree. It uses none of the code that draws.
+import extra/tui { Frame, Style }
+import ./branch { Route }
+import ./plain { Plain }
+import ./still { Still }
+
+pub data Cell { char: Char, style: Style }
+pub type Row = List<Cell>
+
+pub fn cells_of(frame: Frame) -> List<Row> {
+  frame.runs().map(runs => {
+    var row: Row =
+      runs.flat_map(run => run.text.char_list().map(char => Cell { char, style: run.style }))
+    row.grow_to(frame.columns, Cell { char: ' ', style: Style {} })
+    row
+  })
+}
+
+pub fn text_of(cells: [Cell]) -> Text { cells.map(cell => "{cell.char}").join("") }
+
+fn goes_up(cell: Cell) -> Bool { cell.char is '│' | '┼' | '┴' | '┘' | '└' }
+fn goes_down(cell: Cell) -> Bool { cell.char is '│' | '┼' | '┬' | '┐' | '┌' }
+fn goes_left(cell: Cell) -> Bool { cell.char is '─' | '┼' | '┴' | '┬' | '┘' | '┐' }
+fn goes_right(cell: Cell) -> Bool { cell.char is '─' | '┼' | '┴' | '┬' | '└' | '┌' }
+
+// The cells `from..to` of a row.
+data Mark { row: Int, from: Int, to: Int }
+
+// Each part of the picture is rubbed out once it's read, so that nothing counts twice, and anything
+// that's left over is noticed.
+type Reader { rows: List<Row>, still: Still, tree: Plain }
+
+fn Reader.rub_out(edit self, mark: Mark) -> Row {
+  cells = copy @rows[mark.row][mark.from..mark.to]
+  for at in mark.from..mark.to { @rows[mark.row][at].char = ' ' }
+  cells
+}
+
+// The word, or the keys in brackets, that covers a column.
+fn Reader.label_at(self, row: Int, column: Int) -> Mark {
+  cells = @rows[row]
+  if cells[..=column].find_last_where(cell => cell.char == '[') is some(open) {
+    length = cells[open..].find_where(cell => cell.char == ']') else panic("a node has no end")
+    if open + length >= column { return Mark { row, from: open, to: open + length + 1 } }
+  }
+
+  expect cells[column].char != ' '
+  before = cells[..column].find_last_where(cell => cell.char == ' ') else -1
+  length = cells[column..].find_where(cell => cell.char == ' ') else (cells.size - column)
+  Mark { row, from: before + 1, to: column + length }
+}
+
+table factor(tilt: Int) -> Str {
+  -2   => "⁻²"
+  -1   => "⁻¹"
+  0    => ""
+  1    => "⁺¹"
+  2    => "⁺²"
+  else => "too steep"
+}
+
+// Returns the node's label, and what follows it.
+fn Reader.name(self, node: Plain) -> (Text, Text) {
+  if node.is_empty() { return ("○", "") }
+  if @still.tree is :avl(_) {
+    ("{node.keys[0]}", factor(node.tilt()))
+  } else {
+    (node.bracketed(), "")
+  }
+}
+
+fn Reader.expect_highlights(self, cells: [Cell], route: Route, label: Str) {
+  is_focus = route == @still.focus and @still.mood is not :settled
+  is_partner = @still.partners.has(route)
+  color: tui.Color = if @still.mood is :repairing { :red } else { :cyan }
+  reversed = cells.filter(cell => cell.style.reverse)
+  expect text_of(reversed) == if is_focus { label } else { "" }
+  expect reversed.all(cell => cell.style.color == color)
+  expect text_of(cells.filter(cell => cell.style.underline)) == if is_partner { label } else { "" }
+
+  moved = @tree.at(route).keys
+    .filter(key => @still.moved_keys.has(key) and not is_focus and not is_partner)
+  green = cells.split_where(cell => cell.style.color != :green).filter(run => not run.is_empty())
+  expect green.map(run => text_of(run)) == moved.map(key => "{key}")
+}
+
+// Reads the node that's at `mark`, and all that hangs from it.
+fn Reader.read_node(edit self, mark: Mark, route: Route) {
+  (cells, node) = (@rub_out(mark), copy @tree.at(route))
+  if cells[0].char == '△' {
+    expect text_of(cells) == "△{node.listed().size}" and not leads_to(route, @still.focus)
+    return
+  }
+
+  (label, suffix) = @name(node)
+  expect text_of(cells) == "{label}{suffix}"
+  @expect_highlights(cells, route, label)
+
+  // An empty place is only drawn if a search ends there.
+  children = List
+    .filled_by(node.children.size, at => route + [at])
+    .filter(child => not @tree.at(child).is_empty() or child == @still.focus)
+  if not children.is_empty() and mark.row + 1 < @rows.size { @read_children(mark, children) }
+}
+
+fn leads_to(route: Route, goal: Route) -> Bool { goal.first_items(route.size) == route }
+
+fn Reader.read_children(edit self, parent: Mark, children: [Route]) {
+  (row, line) = (parent.row + 1, copy @rows[parent.row + 1])
+  under = line[parent.from..parent.to].find_where(goes_up) else panic("a node has no line")
+  stem = parent.from + under
+  var first = stem, last = stem
+  while goes_left(line[first]) {
+    first -= 1
+    expect goes_right(line[first])
+  }
+
+  while goes_right(line[last]) {
+    last += 1
+    expect goes_left(line[last])
+  }
+
+  columns = List.filled_by(last + 1 - first, at => first + at)
+  ends = columns.filter(column => goes_down(line[column]))
+  expect ends.size == children.size and columns.count(column => goes_up(line[column])) == 1
+  if @still.tree is :avl(_) {
+    for at, end in ends {
+      expect if children[at].last() == 0 { end < stem } else { end > stem }
+    }
+  }
+
+  // Just the way to the child that the search went to is lit.
+  taken = children.find_where(child => @still.mood is :searching and leads_to(child, @still.focus))
+  expect columns.filter(column => line[column].style.color == :cyan) == columns.filter(
+    column => taken is some(at) and min(stem, ends[at]) <= column <= max(stem, ends[at])
+  )
+
+  _ = @rub_out(Mark { row, from: first, to: last + 1 })
+  if row + 1 == @rows.size { return }
+  for at, end in ends { @read_node(@label_at(row + 1, end), children[at]) }
+}
+
+// Returns the route to the node that has all the keys but those that "⋮ N more" counts.
+fn Reader.read_cut(edit self) -> Route {
+  note = text_of(@rub_out(Mark { row: 0, from: 0, to: @rows[0].size })).replace("⋮", " ")
+  [number, "more"] = note.words().list() else panic("the cut says {note}")
+  hidden = number.to_int() else panic("the cut says {note}")
+  for depth in 1..=@still.focus.size {
+    route = @still.focus[..depth]
+    if @tree.at(route).listed().size + hidden == @tree.listed().size { return route }
+  }
+
+  panic("no node on the way to the focus has {hidden} keys outside it")
+}
+
+// Expects a picture of the still's tree that shows its focus, and nothing that's false.
+pub fn expect_picture(rows: [Row], still: Still) {
+  var reader = Reader { rows, still, tree: Plain.of(still.tree) }
+  is_cut = text_of(rows[0]).contains("⋮")
+  (row, route) = if is_cut { (1, reader.read_cut()) } else { (0, Route()) }
+  column = rows[row].find_where(cell => cell.char != ' ') else panic("there's no top node")
+  reader.read_node(reader.label_at(row, column), route)
+
+  rest = reader.rows.map(cells => text_of(cells)).join("")
+  expect rest.trim() is "" | "△n: n keys folded away"
+}
