@@ -3,8 +3,8 @@ import ./branch { Branch, Route }
 import ./layout { Sprig }
 
 // Returns as much of the tree as fits, unfolding what's nearest to the `wanted` nodes first. The
-// first of those is always there, even if it doesn't fit. The result starts below the root if the
-// way down to them is too long.
+// first of those is always there, and is wrapped if it's too wide. The result starts below the root
+// if the way down to them is too long.
 pub fn fold(tree: Branch, wanted: [Route], columns: Size, rows: Size) -> Sprig {
   if tree.key_count() <= columns * rows {
     var whole = Sprig.whole(tree, [])
@@ -14,6 +14,7 @@ pub fn fold(tree: Branch, wanted: [Route], columns: Size, rows: Size) -> Sprig {
 
   var sprig = skeleton(tree, wanted, columns, rows)
   if not fits(edit sprig, columns, rows) { sprig = skeleton(tree, wanted[..1], columns, rows) }
+  sprig.wrap_label(columns, rows)
   var waiting = sprig.folded_routes()
   while waiting.find_min_by(route => distance(route, wanted)) is some(nearest) {
     route = waiting.remove(nearest)

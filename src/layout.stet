@@ -1,9 +1,7 @@
 // Places a tree's nodes in columns, packing its branches as closely as their outlines allow.
 import extra/tui
 import ./branch { Branch, Route }
-
-// A level takes a row for its nodes, and one for the lines to their children.
-pub const rows_per_level = 2
+import ./wrapping
 
 // How far to one side an AVL node's only child goes, so that you can tell which child it is.
 const lone_child_offset = 2
@@ -12,6 +10,7 @@ const lone_child_offset = 2
 pub data Sprig {
   branch: Branch,
   route: Route,
+  // It has a line break wherever it's been wrapped.
   label: Text,
   superscript: Text = "",
   is_folded: Bool = true,
@@ -77,9 +76,17 @@ pub fn Sprig.folded_routes(self) -> List<Route> {
   if @is_folded { [@route] } else { @children.flat_map(child => child.folded_routes()) }
 }
 
-// The columns that the node's own text covers.
-pub fn Sprig.span(self) -> Span {
-  width = tui.display_width(@label)
+// Spreads the node's own text over as many of the rows as it needs.
+pub fn Sprig.wrap_label(edit self, columns: Size, rows: Size) {
+  room = max(columns - tui.display_width(@superscript), 0)
+  @label = wrapping.wrap(@label, room, rows).join("\n")
+}
+
+pub fn Sprig.label_rows(self) -> Int { @label.split('\n').count() }
+
+// The columns that one line of the node's own text covers.
+pub fn Sprig.span(self, line: Str) -> Span {
+  width = tui.display_width(line)
   first = -(width / 2)
   Span { first, last: first + width + tui.display_width(@superscript) - 1 }
 }
@@ -94,7 +101,8 @@ pub fn Sprig.arrange(edit self, gap: Size) -> Extent {
 
 // Like `arrange`, but returns the span of each row.
 fn Sprig.outline(edit self, gap: Size) -> List<Span> {
-  if @children.is_empty() { return [@span()] }
+  own = @label.split('\n').map(line => @span(line))
+  if @children.is_empty() { return own }
 
   var below = List<Span>()
   for edit child in @children {
@@ -117,7 +125,7 @@ fn Sprig.outline(edit self, gap: Size) -> List<Span> {
     lines = lines.joined(Span { first: child.offset, last: child.offset })
   }
 
-  [@span(), lines] + below.map(span => span.shifted(-stem))
+  own + [lines] + below.map(span => span.shifted(-stem))
 }
 
 // Returns the column for this node's stem, counted from its first child's.

@@ -16,9 +16,6 @@ const narrowest_pair = 70
 // From this many rows, stacked panels are deep enough, and each tree gets the whole width.
 const roomy_stack = 36
 
-// In a short panel, the caption is cut to leave the picture this many rows.
-const least_picture_rows = 3
-
 pub fn show(player: Player, zoom: Zoom) {
   ui.with_size((columns, rows) => {
     if columns < narrowest_pair or rows >= roomy_stack {
@@ -60,10 +57,12 @@ fn panel(title: Str, still: Still) {
   color = picture.color(still.mood)
   border = if still.mood is :repairing { Style { color } } else { Style { dim: true } }
   ui.panel(title, width: :fill, height: :fill, border_style: border, children: () => {
-    ui.with_size((_, rows) => {
+    ui.with_size((columns, rows) => {
       ui.canvas((edit frame) => picture.draw(edit frame, still))
+
+      // In a short panel, the caption is cut to leave room for the focus.
       ui.column(
-        height: :at_most(max(rows - least_picture_rows, 1)),
+        height: :at_most(max(rows - picture.least_rows(still, columns), 1)),
         padding: (1, 0),
         children: () => {
           ui.text(still.headline, Style { color, bold: true })

@@ -2,11 +2,13 @@
 import extra/tui { Color, Frame, Style }
 import ./branch { Route }
 import ./folding
-import ./layout { Extent, Sprig, rows_per_level }
+import ./layout { Extent, Sprig }
 import ./still { Mood, Still }
+import ./wrapping
 
 const dim = Style { dim: true }
 const legend = "△n: n keys folded away"
+const around_keys = ascii_set("[ ]")
 
 // The highlights use reverse video, underlining and bold, so that they differ without color too.
 pub const partner_style = Style { color: :yellow, bold: true, underline: true }
@@ -17,6 +19,11 @@ pub table color(mood: Mood) -> Color {
   :searching => :cyan
   :repairing => :red
   :settled   => :green
+}
+
+// The rows that the focus takes, with one above it for "⋮" and one below for its lines.
+pub fn least_rows(still: Still, columns: Size) -> Int {
+  wrapping.wrap(still.tree.at(still.focus).label(), columns, Size.largest()).size + 2
 }
 
 // The focus stays in view, however small the frame is.
@@ -54,13 +61,13 @@ fn wanted_routes(still: Still) -> List<Route> {
   routes
 }
 
-// Returns the column of a node's stem and its row, counted from the sprig's own.
+// Returns the column of a node's stem and its last row, counted from the sprig's own.
 fn position(sprig: Sprig, route: Route) -> (Int, Int) {
-  if route == sprig.route { return (0, 0) }
+  if route == sprig.route { return (0, sprig.label_rows() - 1) }
   child = sprig.children.first_where(child => leads_to(child, route))
     else panic("the focus was folded away")
   (column, row) = position(child, route)
-  (child.offset + column, rows_per_level + row)
+  (child.offset + column, sprig.label_rows() + 1 + row)
 }
 
 fn leads_to(sprig: Sprig, route: Route) -> Bool {
@@ -84,33 +91,39 @@ fn arrange_within(edit sprig: Sprig, columns: Size) -> Extent {
   sprig.arrange(1)
 }
 
-fn draw_sprig(edit frame: Frame, still: Still, sprig: Sprig, stem: Int, row: Int) {
-  column = stem + sprig.span().first
-  draw_label(edit frame, still, sprig, column, row)
-  is_troubled = still.mood is :repairing and sprig.route == still.focus
-  factor_style = if is_troubled { Style { color: color(:repairing), bold: true } } else { dim }
-  frame.put(column + tui.display_width(sprig.label), row, sprig.superscript, factor_style)
-  draw_lines(edit frame, still, sprig, stem, row + 1)
+fn draw_sprig(edit frame: Frame, still: Still, sprig: Sprig, stem: Int, top: Int) {
+  var row = top
+  for line in sprig.label.split('\n') {
+    draw_label(edit frame, still, sprig, line, stem + sprig.span(line).first, row)
+    row += 1
+  }
+
+  draw_lines(edit frame, still, sprig, stem, row)
   for child in sprig.children {
-    draw_sprig(edit frame, still, child, stem + child.offset, row + rows_per_level)
+    draw_sprig(edit frame, still, child, stem + child.offset, row + 1)
   }
 }
 
-fn draw_label(edit frame: Frame, still: Still, sprig: Sprig, column: Int, row: Int) {
-  if sprig.is_folded { return frame.put(column, row, sprig.label, dim) }
+// Draws one line of a node's label.
+fn draw_label(edit frame: Frame, still: Still, sprig: Sprig, line: Str, column: Int, row: Int) {
+  if sprig.is_folded { return frame.put(column, row, line, dim) }
+  is_troubled = still.mood is :repairing and sprig.route == still.focus
+  factor_style = if is_troubled { Style { color: color(:repairing), bold: true } } else { dim }
+  frame.put(column + tui.display_width(line), row, sprig.superscript, factor_style)
   if sprig.route == still.focus and still.mood is not :settled {
-    return frame.put(column, row, sprig.label, focus_style(still.mood))
+    return frame.put(column, row, line, focus_style(still.mood))
   }
 
-  if still.partners.has(sprig.route) { return frame.put(column, row, sprig.label, partner_style) }
-  frame.put(column, row, sprig.label, Style {})
+  if still.partners.has(sprig.route) { return frame.put(column, row, line, partner_style) }
+  frame.put(column, row, line, Style {})
 
-  // A B-tree's keys come after a bracket.
-  var key_column = column + if sprig.branch is :btree(_) { 1 } else { 0 }
-  for key in sprig.branch.own_keys() {
-    if still.moved_keys.has(key) { frame.put(key_column, row, "{key}", moved_style) }
+  var key_column = column
+  for word in line.split_in(around_keys) {
+    if word.to_int() is some(key) and still.moved_keys.has(key) {
+      frame.put(key_column, row, word, moved_style)
+    }
 
-    key_column += "{key} ".size
+    key_column += word.size + 1
   }
 }
 

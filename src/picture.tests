@@ -3,7 +3,7 @@ import ./avl_story
 import ./branch { Branch }
 import ./btree_story
 import ./operation { Operation }
-import ./plain
+import ./plain { OfferedOrder, Zeros }
 import ./reader
 import ./trees { Trees }
 
@@ -75,12 +75,22 @@ test "the focus is in view in the smallest frame that can hold it" {
   expect drawn(tree, (5, 1), focus: [1, 0]) == "[119]"
 }
 
+test "a node that's wider than the frame is wrapped" {
+  tree = Branch.btree(grown([1, 2, 3, 4, 5].map(key => key * 100_000_000)).btree)
+  expect drawn(tree, (14, 5)) == """
+      [200000000
+      400000000]
+      ┌────┼────┐
+     △1   △1   △1
+    """
+}
+
 // Returns the pictures that it checked.
-fn check_pictures(seed: u8, order: Int) -> Text {
+fn check_pictures(seed: u8, order: OfferedOrder, zeros: Zeros = 0) -> Text {
   var rng = random.new(seed), pictures = ""
-  for films in plain.filmed(plain.rise_and_fall(edit rng, 40), order) {
+  for films in plain.filmed(plain.lengthened(plain.rise_and_fall(edit rng, 40), zeros), order) {
     for played in 0..=films.scene_count() {
-      size = (rng.between(32, 80), rng.between(2, 14))
+      size = (rng.between(28, 80), rng.between(1, 14))
       pictures.add(checked(avl_story.still_at(films.avl, films.operation, played), size))
       pictures.add(checked(btree_story.still_at(films.btree, films.operation, played), size))
     }
@@ -89,13 +99,17 @@ fn check_pictures(seed: u8, order: Int) -> Text {
   pictures
 }
 
-test "every line, count, balance factor and highlight is true of the tree" (seed: u8) {
-  _ = check_pictures(seed, each(3, 4, 5, 6))
+test "every line, count, balance factor and highlight is true of the tree" (
+  seed: u8,
+  order: OfferedOrder,
+  zeros: Zeros,
+) {
+  _ = check_pictures(seed, order, zeros)
 }
 
 test "that check meets every symbol" {
-  pictures = check_pictures(0, 3) + check_pictures(0, 6)
-  expect ["⁻²", "⁻¹", "⁺¹", "⁺²", "○", "[ ]", "△", "⋮", "│", "┼", "┬", "┘", "└"].all(
+  pictures = check_pictures(0, 3) + check_pictures(0, 6) + check_pictures(0, 6, zeros: 17)
+  expect ["⁻²", "⁻¹", "⁺¹", "⁺²", "○", "[ ]", "△", "⋮", "│", "┼", "┬", "┘", "└", "…"].all(
     symbol => pictures.contains(symbol)
   )
 }

@@ -7,6 +7,12 @@ import ./operation { Operation, Verb }
 import ./still { Mood, Still }
 import ./trees { Films, Trees }
 
+// The orders that a student can choose.
+pub type OfferedOrder = Int where 3 <= it <= 6
+
+// A key of two digits still fits in 64 bits with this many zeros after it.
+pub type Zeros = Int where 0 <= it <= 17
+
 // An empty place has no children, and a leaf's children are empty places.
 pub data Plain { keys: List<Int> = [], children: List<Plain> = [] }
 
@@ -162,6 +168,11 @@ pub fn rise_and_fall(edit rng: random.Rng, count: Size) -> List<Operation> {
   }
 
   operations + [Operation { verb: :remove, key: 0 }]
+}
+
+// Puts zeros after each key.
+pub fn lengthened(operations: [Operation], zeros: Zeros) -> List<Operation> {
+  operations.map(operation => Operation { ..operation, key: operation.key * Int(10).pow(zeros) })
 }
 
 pub fn filmed(operations: [Operation], order: Order) -> List<Films> {

@@ -29,7 +29,7 @@ data Mark { row: Int, from: Int, to: Int }
 
 // Each part of the picture is rubbed out once it's read, so that nothing counts twice, and anything
 // that's left over is noticed.
-type Reader { rows: List<Row>, still: Still, tree: Plain }
+type Reader { rows: List<Row>, still: Still, tree: Plain, is_filled_by_top_node: Bool = false }
 
 fn Reader.rub_out(edit self, mark: Mark) -> Row {
   cells = copy @rows[mark.row][mark.from..mark.to]
@@ -79,21 +79,30 @@ fn Reader.expect_highlights(self, cells: [Cell], route: Route, label: Str) {
   expect reversed.all(cell => cell.style.color == color)
   expect text_of(cells.filter(cell => cell.style.underline)) == if is_partner { label } else { "" }
 
-  moved = @tree.at(route).keys
-    .filter(key => @still.moved_keys.has(key) and not is_focus and not is_partner)
+  words = label.trim_chars(ascii_set("[]")).words().list()
+  moved = @tree.at(route).keys.filter(
+    key => @still.moved_keys.has(key) and words.has("{key}") and not is_focus and not is_partner
+  )
   green = cells.split_where(cell => cell.style.color != :green).filter(run => not run.is_empty())
   expect green.map(run => text_of(run)) == moved.map(key => "{key}")
 }
 
-// Reads the node that's at `mark`, and all that hangs from it.
-fn Reader.read_node(edit self, mark: Mark, route: Route) {
-  (cells, node) = (@rub_out(mark), copy @tree.at(route))
+// Checks the node whose label is `cells` and ends at `mark`, and reads all that hangs from it.
+fn Reader.read_node(edit self, cells: [Cell], mark: Mark, route: Route) {
+  node = copy @tree.at(route)
   if cells[0].char == '△' {
     expect text_of(cells) == "△{node.listed().size}" and not leads_to(route, @still.focus)
     return
   }
 
-  (label, suffix) = @name(node)
+  (whole, suffix) = @name(node)
+  var label = whole
+  if text_of(cells).strip_suffix(" …]") is some(front) {
+    // Keys are only left out of a node that has every row to itself.
+    expect whole.starts_with("{front} ") and @is_filled_by_top_node
+    label = text_of(cells)
+  }
+
   expect text_of(cells) == "{label}{suffix}"
   @expect_highlights(cells, route, label)
 
@@ -138,7 +147,31 @@ fn Reader.read_children(edit self, parent: Mark, children: [Route]) {
 
   _ = @rub_out(Mark { row, from: first, to: last + 1 })
   if row + 1 == @rows.size { return }
-  for at, end in ends { @read_node(@label_at(row + 1, end), children[at]) }
+  for at, end in ends {
+    mark = @label_at(row + 1, end)
+    cells = @rub_out(mark)
+    @read_node(cells, mark, children[at])
+  }
+}
+
+// The top node has its rows to itself, and may be wrapped. Returns it as one line, and its last
+// row.
+fn Reader.read_top_label(edit self, first_row: Int) -> (Row, Mark) {
+  var label = Row()
+  for row in first_row..@rows.size {
+    from =
+      @rows[row].find_where(cell => cell.char != ' ') else panic("a row of the top node is blank")
+    last = @rows[row].find_last_where(cell => cell.char != ' ') else from
+    mark = Mark { row, from, to: last + 1 }
+    label.append(@rub_out(mark))
+    if label[0].char != '[' or label[label.size - 1].char == ']' { return (label, mark) }
+    label.push(Cell {
+      char: ' ',
+      style: if label[0].style.reverse { label[0].style } else { Style {} },
+    })
+  }
+
+  panic("the top node has no end")
 }
 
 // Returns the route to the node that has all the keys but those that "⋮ N more" counts.
@@ -158,9 +191,12 @@ fn Reader.read_cut(edit self) -> Route {
 pub fn expect_picture(rows: [Row], still: Still) {
   var reader = Reader { rows, still, tree: Plain.of(still.tree) }
   is_cut = text_of(rows[0]).contains("⋮")
-  (row, route) = if is_cut { (1, reader.read_cut()) } else { (0, Route()) }
-  column = rows[row].find_where(cell => cell.char != ' ') else panic("there's no top node")
-  reader.read_node(reader.label_at(row, column), route)
+  route = if is_cut { reader.read_cut() } else { Route() }
+  (label, mark) = reader.read_top_label(first_row: if is_cut { 1 } else { 0 })
+
+  // The "⋮" gives way if the focus needs its row.
+  reader.is_filled_by_top_node = not is_cut and mark.row + 1 == rows.size
+  reader.read_node(label, mark, if reader.is_filled_by_top_node { still.focus } else { route })
 
   rest = reader.rows.map(cells => text_of(cells)).join("")
   expect rest.trim() is "" | "△n: n keys folded away"

@@ -252,6 +252,13 @@ test "the node in trouble is on screen, however much is folded away" (seed: u8) 
   }
 }
 
+test "a node that's too full and too wide for its panel is shown whole" {
+  frame = frame_after("ooo1000000 1000001 1000002 1000003 1000004 1000005\r{end}{left}")
+  expect frame.text().contains("Split at 1000003")
+  expect colored(frame, :red, reverse: true)
+    == ["1000001", "[1000000 1000001 1000002 1000003", "1000004 1000005]"]
+}
+
 test "no keys, on a screen of any size, cause a panic" (seed: u8) {
   keys: List<Text> = [
     "a",

@@ -1,0 +1,32 @@
+// Breaks a node's label into rows, for a panel that's narrower than the node.
+import extra/tui
+
+// Stands for the keys that there's no row for, and closes the node.
+const more_keys = " …]"
+
+// Breaks only between keys, since part of a key would read as another key. Whatever is left out is
+// marked by "…".
+pub fn wrap(label: Str, columns: Size, rows: Size) -> List<Text> {
+  var lines = List<Text>()
+  for word in label.words() {
+    if edit lines.last() is some(line) and line.size + 1 + word.size <= columns {
+      line.add(" {word}")
+    } else {
+      lines.push(word)
+    }
+  }
+
+  if 0 < rows < lines.size {
+    lines.truncate(rows)
+    lines[rows - 1] = cut_short(lines[rows - 1], columns)
+  }
+
+  lines.map(line => tui.truncate(line, columns))
+}
+
+fn cut_short(line: Str, columns: Size) -> Text {
+  marked = "{line}{more_keys}"
+  if tui.display_width(marked) <= columns { return marked }
+  (front, some(_)) = line.cut_last(' ') else return marked
+  cut_short(front, columns)
+}
