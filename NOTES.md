@@ -39,5 +39,6 @@
 - What's nearest the highlighted node is unfolded first. To look inside a folded branch, find a key
   that's in it. In a very short panel, the sentence is cut before the picture is.
 - A highlighted node that's wider than its panel is wrapped between keys. If the panel hasn't the
-  rows for that either, the node ends in `…]`, and Tab gives it more room.
+  rows for that either, the node ends in `…]`, and Tab gives it more room. If its folded branches don't
+  fit side by side, one triangle counts them all.
 - Nothing is saved. The exit code is 0 after `q`, 130 after Ctrl-C, and 1 if there's no terminal.

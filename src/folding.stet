@@ -15,6 +15,13 @@ pub fn fold(tree: Branch, wanted: [Route], columns: Size, rows: Size) -> Sprig {
   var sprig = skeleton(tree, wanted, columns, rows)
   if not fits(edit sprig, columns, rows) { sprig = skeleton(tree, wanted[..1], columns, rows) }
   sprig.wrap_label(columns, rows)
+
+  // A B-tree node's children can be too wide for the panel even when they're all folded.
+  if sprig.children.size > 2 and sprig.arrange(gap: 1).span.width() > columns {
+    sprig.gather_children()
+    return sprig
+  }
+
   var waiting = sprig.folded_routes()
   while waiting.find_min_by(route => distance(route, wanted)) is some(nearest) {
     route = waiting.remove(nearest)

@@ -82,6 +82,13 @@ pub fn Sprig.wrap_label(edit self, columns: Size, rows: Size) {
   @label = wrapping.wrap(@label, room, rows).join("\n")
 }
 
+// Puts one triangle in place of all the node's children. It isn't a branch, so it can't be opened.
+pub fn Sprig.gather_children(edit self) {
+  count = @children.sum(child => child.branch.key_count())
+  @children.truncate(1)
+  @children[0].label = "△{count}"
+}
+
 pub fn Sprig.label_rows(self) -> Int { @label.split('\n').count() }
 
 // The columns that one line of the node's own text covers.

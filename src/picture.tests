@@ -113,3 +113,22 @@ test "that check meets every symbol" {
     symbol => pictures.contains(symbol)
   )
 }
+
+test "no count of folded keys is cut off, however many branches a node has" {
+  var trees = Trees.new(6)
+  for key in 0..1600 { trees = trees.after(Operation { verb: :add, key }) }
+  still = Still {
+    tree: :btree(trees.btree),
+    mood: :searching,
+    focus: [],
+    headline: "",
+    sentence: "",
+  }
+
+  for columns in 22..40 { _ = checked(still, (columns, 5)) }
+  expect drawn(still.tree, (24, 3)) == """
+    [255 511 767 1023 1279]
+               │
+             △1595
+    """
+}

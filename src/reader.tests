@@ -132,7 +132,9 @@ fn Reader.read_children(edit self, parent: Mark, children: [Route]) {
 
   columns = List.filled_by(last + 1 - first, at => first + at)
   ends = columns.filter(column => goes_down(line[column]))
-  expect ends.size == children.size and columns.count(column => goes_up(line[column])) == 1
+  is_gathered = ends.size == 1 and children.size > 2
+  expect is_gathered or ends.size == children.size
+  expect columns.count(column => goes_up(line[column])) == 1
   if @still.tree is :avl(_) {
     for at, end in ends {
       expect if children[at].last() == 0 { end < stem } else { end > stem }
@@ -150,7 +152,12 @@ fn Reader.read_children(edit self, parent: Mark, children: [Route]) {
   for at, end in ends {
     mark = @label_at(row + 1, end)
     cells = @rub_out(mark)
-    @read_node(cells, mark, children[at])
+    if is_gathered {
+      expect text_of(cells) == "△{children.sum(child => @tree.at(child).listed().size)}"
+      expect not children.any(child => leads_to(child, @still.focus))
+    } else {
+      @read_node(cells, mark, children[at])
+    }
   }
 }
 
