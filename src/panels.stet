@@ -1,6 +1,6 @@
 // The two trees' panels, each with a picture and a caption.
 import extra/term_ui as ui
-import extra/tui { Style }
+import extra/tui { Run, Style }
 import ./app { Zoom }
 import ./avl_story
 import ./branch { Branch }
@@ -64,11 +64,14 @@ fn panel(title: Str, still: Still) {
       ui.column(
         height: :at_most(max(rows - picture.least_rows(still, columns), 1)),
         padding: (1, 0),
-        children: () => {
-          ui.text(still.headline, Style { color, bold: true })
-          ui.text(still.sentence)
-        },
+        children: () => caption(still),
       )
     })
   })
+}
+
+// This is one piece of text, so that it's cut from its end, and the headline is the last to go.
+fn caption(still: Still) {
+  style = Style { color: picture.color(still.mood), bold: true }
+  ui.styled_text([Run { text: still.headline, style }, Run { text: "\n{still.sentence}" }])
 }

@@ -2,6 +2,9 @@
 import random
 import ./avl_story
 import ./btree_story
+import ./plain { OfferedOrder, Zeros }
+import ./reader { Row }
+import ./still { Still }
 
 const escape = "\x1b"
 const up = "\x1b[A"
@@ -257,6 +260,84 @@ test "a node that's too full and too wide for its panel is shown whole" {
   expect frame.text().contains("Split at 1000003")
   expect colored(frame, :red, reverse: true)
     == ["1000001", "[1000000 1000001 1000002 1000003", "1000004 1000005]"]
+}
+
+// The cells inside the border of the panel that has this title.
+fn panel_cells(frame: Frame, title: Str) -> List<Row> {
+  rows = reader.cells_of(frame)
+  for top, row in rows {
+    for first, cell in row {
+      if cell.char != '╭' or not reader.text_of(row[first..]).starts_with("╭ {title} ") { continue }
+      width = row[first..].find_where(other => other.char == '╮') else panic("a panel has no side")
+      height = rows[top..].find_where(other => other[first].char == '╰') else panic("it has no end")
+      return rows[top + 1..top + height].map(other => copy other[first + 1..first + width])
+    }
+  }
+
+  panic("there's no panel for the {title}")
+}
+
+// Expects a true picture, and below it the caption. On a small screen, either may end in "…".
+fn expect_panel(rows: [Row], still: Still, is_roomy: Bool) {
+  first_word = still.headline.cut(' ').0
+  start = rows.find_where(
+    row => row[1].style.bold
+      and not row[1].style.reverse
+      and reader.text_of(row).starts_with(" {first_word} ")
+  ) else panic("there's no headline")
+  reader.expect_picture(rows[..start], still)
+
+  caption = rows[start..].map(row => copy reader.text_of(row).trim()).join(" ")
+  whole = "{still.headline} {still.sentence}"
+  expect if caption.strip_suffix("…") is some(front) {
+    whole.starts_with(front.trim_end())
+  } else {
+    caption == whole
+  }
+
+  if is_roomy {
+    expect not rows.any(row => reader.text_of(row).contains("…"))
+  }
+}
+
+test "at every pause, each panel has a true picture of its own tree, and its caption" (
+  seed: u8,
+  order: OfferedOrder,
+  zeros: Zeros,
+) {
+  var rng = random.new(seed), app = App.new(seed: 1), session = ui.Session.new((80, 24))
+  operations = plain.lengthened(plain.rise_and_fall(edit rng, 12), zeros)
+  typed = operations.map(operation => "{operation.verb.name[..1]}{operation.key}\r").join("")
+  session.send_keys("{"o".repeat(order - 3)}{typed}{home}")
+  for films in plain.filmed(operations, order) {
+    is_roomy = rng.below(2) == 0
+    session.resize(if is_roomy { (80, 24) } else { (rng.between(30, 130), rng.between(12, 45)) })
+    for played in 0..=films.scene_count() {
+      frame = render(edit session, edit app)
+      (avl_cells, btree_cells) =
+        (panel_cells(frame, "AVL tree"), panel_cells(frame, "B-tree of order {order}"))
+      expect_panel(avl_cells, avl_story.still_at(films.avl, films.operation, played), is_roomy)
+      expect_panel(
+        btree_cells,
+        btree_story.still_at(films.btree, films.operation, played),
+        is_roomy,
+      )
+      session.send_keys(" ")
+    }
+  }
+}
+
+test "a headline that takes two rows is kept before its sentence" {
+  keys = "a10000000000000 20000000000000 30000000000000\rr20000000000000\r"
+  rows = panel_cells(frame_after(keys, (35, 17)), "AVL tree").map(row => reader.text_of(row))
+  expect rows[3].trim() == "Copy the successor," and rows[4].starts_with(" 30000000000000 ")
+}
+
+test "the widest node that there can be is shown whole on a standard screen" {
+  keys = List.filled_by(6, at => "{Int.min_value() + at}").join(" ")
+  frame = frame_after("oooa{keys}\r{end}{left}")
+  rows = panel_cells(frame, "B-tree of order 6").map(row => row.filter(cell => cell.style.reverse))
+  expect rows.map(row => reader.text_of(row)).join(" ").trim() == "[{keys}]"
 }
 
 test "no keys, on a screen of any size, cause a panic" (seed: u8) {
