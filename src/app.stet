@@ -27,6 +27,26 @@ pub type App {
   rng: random.Rng,
 }
 
+// The lists of operations that undoing would bring back, oldest first, and then the present one.
+spec fn versions(operations: [Operation], undos: [Change]) -> [[Operation]] {
+  claim result.size == undos.size + 1 and result[undos.size] == operations
+
+  undo = undos.last() else return [operations]
+  versions(changed(operations, undo), undos[..undos.size - 1]) + [operations]
+}
+
+spec fn changed(operations: [Operation], change: Change) -> [Operation] {
+  if not change.from <= change.to <= operations.size { return operations }
+  operations[..change.from] + change.operations.value + operations[change.to..]
+}
+
+spec fn App.versions(self) -> [[Operation]] { versions(@player.history.operations, @undos) }
+
+// `now` has one more version than `was`, and none of the earlier ones is lost or altered.
+spec fn adds_version(was: App, now: App) -> Bool {
+  now.versions() == was.versions() + [now.player.history.operations[..]]
+}
+
 pub fn App.new(seed: u64) -> App { App { player: Player.new(), rng: random.new(seed) } }
 
 pub fn App.next_zoom(edit self) { @zoom = Zoom.all[(Int(@zoom) + 1) % Zoom.all.size] }
@@ -50,6 +70,8 @@ pub fn App.ask_to_change(edit self) {
 
 // Carries out what's on the prompt. A mistake leaves the prompt open, to be corrected.
 pub fn App.submit(edit self) {
+  claim adds_version(old self, self) or @versions() == (old self).versions()
+
   prompt = @prompt else return
   operations = prompt.operations() catch e {
     @notice = "A key is a whole number that fits in 64 bits, and {e.word} isn't one."
@@ -66,22 +88,39 @@ pub fn App.submit(edit self) {
 }
 
 pub fn App.cut_current(edit self) {
+  claim if old @player.history.size() == 0 {
+    @versions() == (old self).versions()
+  } else {
+    adds_version(old self, self)
+      and @player.history.operations == (old @player).history.operations.without(old @player.at)
+  }
+
   if @player.history.size() == 0 { return @refuse("cut") }
   @change(@player.at, @player.at + 1, [])
 }
 
 // The point is a larger tree, so this skips to the end. The additions can still be revisited.
 pub fn App.grow(edit self) {
+  claim adds_version(old self, self)
+
   @append(samples.random_additions(@player.history.value, edit @rng))
   @player.go_to(@player.history.size())
 }
 
 pub fn App.start_tour(edit self) {
+  claim adds_version(old self, self)
+  claim @player.history.operations == samples.tour() and @player.history.order() == 3
+
   @change(0, @player.history.size(), samples.tour())
   @player.set_order(first_order)
 }
 
 pub fn App.undo(edit self) {
+  // It goes back by exactly one version, unless there's only the first, and keeps the order.
+  spec before = (old self).versions()
+  claim @versions() == before[..max(before.size - 1, 1)]
+  claim @player.history.order() == (old @player).history.order()
+
   undo = @undos.pop() else return @refuse("undo")
   @player.replace(undo.from, undo.to, undo.operations.value)
 }
@@ -92,6 +131,8 @@ fn App.append(edit self, operations: [Operation]) {
 }
 
 fn App.change(edit self, from: Size, to: Size, operations: [Operation]) {
+  claim adds_version(old self, self)
+
   replaced = Frozen.of(copy @player.history.operations[from..to])
   @undos.push(Change { from, to: from + operations.size, operations: replaced })
   @player.replace(from, to, operations)

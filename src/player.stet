@@ -65,17 +65,27 @@ pub fn Player.go_to(edit self, operation: Int) {
 // Puts `operations` in place of those in `from..to`, and goes to the first of them.
 pub fn Player.replace(edit self, from: Size, to: Size, operations: [Operation]) {
   require from <= to <= @history.operations.size
+  claim @history.operations
+    == (old @history).operations[..from] + operations + (old @history).operations[to..]
+  claim @history.order() == (old @history).order()
 
   self = Player { history: Frozen.of(@history.replaced(from, to, operations)) }
   @go_to(from)
 }
 
 pub fn Player.next_order(edit self) {
+  claim @history.operations == (old @history).operations and @at == old @at
+  claim if (old @history).order() < 6 { @history.order() == (old @history).order() + 1 }
+  claim if (old @history).order() == 6 { @history.order() == 3 }
+
   @set_order(if @history.order() == last_order { first_order } else { @history.order() + 1 })
 }
 
 // Runs the whole history again in a B-tree of this order, and restarts the operation on show.
 pub fn Player.set_order(edit self, order: Order) {
+  claim @history.operations == (old @history).operations and @at == old @at
+  claim @history.order() == order
+
   history = History.new(order).replaced(0, 0, @history.operations)
   self = Player { history: Frozen.of(history), at: @at }
 }
