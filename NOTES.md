@@ -29,6 +29,8 @@
 - A search is one pause, which shows its whole route. The trees take their steps side by side, and
   the one that finishes first waits.
 - `a`, `f`, `r` and `g` always add to the end of the history, even from an earlier operation.
+- After a change or an undo, the screen goes to where that began, or to the end if nothing is there.
+  `g` always goes to the end.
 - One word on the prompt that isn't a key refuses the whole line, which stays to be corrected. An
   empty line changes nothing.
 - `d` is the same as `r`, `h` as `?`, Delete as `x`, and Backspace as `←`. Page Up and Page Down move by

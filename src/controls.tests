@@ -1,0 +1,213 @@
+// Drawn mixes of every command are typed into the program, and into a plain model that keeps a
+// whole list of operations for each undo, and runs them from the start whenever it needs the trees.
+import ./avl_story
+import ./btree_story
+import ./operation { Operation }
+import ./plain
+import ./samples
+import ./trees { Films }
+import ./view
+
+// With few keys, the operations often meet.
+type SmallKey = Int where -2 <= it < 10
+type Line = List<SmallKey> where it.size <= 4
+
+table Move    | keys: Str {
+  forward     | " "
+  back        | "\x1b[D"
+  finish      | "\r"
+  next_repair | "n"
+  up          | "\x1b[A"
+  down        | "\x1b[B"
+  ten_up      | "\x1b[5~"
+  ten_down    | "\x1b[6~"
+  first       | "\x1b[H"
+  last        | "\x1b[F"
+}
+
+type Command =
+  | append(Verb, Line)
+  | insert(Verb, Line)
+  | change(Verb, Line)
+  | cancel(Line)
+  | mistype(Line)
+  | cut
+  | undo
+  | tour
+  | grow
+  | next_order
+  | move(Move)
+
+type Commands = List<Command> where it.size <= 40
+
+fn typed(verb: Verb, line: [SmallKey]) -> Text {
+  "{verb.name[..1]}{line.map(key => "{key}").join(" ")}"
+}
+
+type Model {
+  operations: List<Operation> = [],
+  // The operations before each change, and where that change began.
+  past: List<(List<Operation>, Int)> = [],
+  order: Int = 3,
+  at: Int = 0,
+  scene: Int = 0,
+}
+
+fn Model.keys_for(self, command: Command) -> Text {
+  match command {
+    :append(verb, line) => "{typed(verb, line)}\r"
+    :insert(verb, line) => "i{typed(verb, line)}\r"
+    :change(_, _) if @operations.is_empty() => "e"
+    :change(verb, line) => {
+      old_key = "{@operations[@at].key}"
+      "e{"\x7f".repeat(old_key.size)}{typed(verb, line)}\r"
+    }
+    :cancel(line) => "i{typed(:add, line)}\x1b"
+    :mistype(line) => "{typed(:add, line)} 1.5\r\x1b"
+    :cut => "x"
+    :undo => "u"
+    :tour => "t"
+    :grow => "g"
+    :next_order => "o"
+    :move(move) => copy move.keys
+  }
+}
+
+fn Model.films(self) -> Films { plain.filmed(@operations[..=@at], @order)[@at] }
+
+fn Model.last_scene(self) -> Int {
+  if @operations.is_empty() { 0 } else { max(@films().avl.scenes.size, @films().btree.scenes.size) }
+}
+
+fn Model.shows_repair(self) -> Bool {
+  films = @films()
+  avl_story.still_at(films.avl, films.operation, @scene).mood is :repairing
+    or btree_story.still_at(films.btree, films.operation, @scene).mood is :repairing
+}
+
+fn Model.go_to(edit self, at: Int) {
+  @at = max(min(at, @operations.size - 1), 0)
+  @scene = if at >= @operations.size { @last_scene() } else { 0 }
+}
+
+fn Model.is_at_end(self) -> Bool { @at + 1 >= @operations.size and @scene == @last_scene() }
+
+fn Model.move(edit self, move: Move) {
+  match move {
+    :forward => if @scene < @last_scene() { @scene += 1 } else { @go_to(@at + 1) }
+    :back if @scene > 0 => @scene -= 1
+    :back => if @at > 0 {
+      @at -= 1
+      @scene = @last_scene()
+    }
+    :finish => @scene = @last_scene()
+    :next_repair => {
+      @move(:forward)
+      while not @is_at_end() and not @shows_repair() { @move(:forward) }
+    }
+    :up => @go_to(@at - 1)
+    :down => @go_to(@at + 1)
+    :ten_up => @go_to(@at - 10)
+    :ten_down => @go_to(@at + 10)
+    :first => @go_to(0)
+    :last => @go_to(@operations.size)
+  }
+}
+
+fn Model.replace(edit self, from: Int, to: Int, operations: [Operation]) {
+  @past.push((@operations, from))
+  @operations = @operations[..from] + operations + @operations[to..]
+  @go_to(from)
+}
+
+fn Model.enter(edit self, from: Int, to: Int, verb: Verb, line: [SmallKey]) {
+  if not line.is_empty() { @replace(from, to, line.map(key => Operation { verb, key })) }
+}
+
+// Only the random keys are taken from the program.
+fn Model.obey(edit self, command: Command, app: App) {
+  (size, at) = (@operations.size, @at)
+  match command {
+    :append(verb, line) => @enter(size, size, verb, line)
+    :insert(verb, line) => @enter(at, at, verb, line)
+    :change(verb, line) => if size > 0 { @enter(at, at + 1, verb, line) }
+    :cancel(_) | :mistype(_) => {}
+    :cut => if size > 0 { @replace(at, at + 1, []) }
+    :undo => if @past.pop() is some((operations, from)) {
+      @operations = operations
+      @go_to(from)
+    }
+    :tour => {
+      @order = 3
+      @replace(0, size, samples.tour())
+    }
+    :grow => {
+      added = app.player.history.operations.last_items(10)
+      expect added.all(operation => operation.verb is :add)
+      @replace(size, size, added)
+      @move(:last)
+    }
+    :next_order => (@order, @scene) = (if @order == 6 { 3 } else { @order + 1 }, 0)
+    :move(move) => @move(move)
+  }
+}
+
+// The keys that reach the same place on a fresh start, with no edits on the way.
+fn Model.typed_afresh(self) -> Text {
+  lines = @operations.map(operation => "{operation.verb.name[..1]}{operation.key}\r").join("")
+  "{"o".repeat(@order - 3)}{lines}{Move.first.keys}{Move.down.keys.repeat(@at)}{" ".repeat(@scene)}"
+}
+
+// The heading, and the timeline as it is on a screen that's wide enough for all of it.
+fn Model.top_rows(self) -> List<Text> {
+  current = @operations.get(@at) else return ["Search Trees in Slow Motion", ""]
+  progress = if @scene == @last_scene() { "done" } else { "step {@scene + 1} of {@last_scene()}" }
+  var timeline = ""
+  for at, operation in @operations {
+    label = "{operation.verb.sign}{operation.key}"
+    timeline.add(if at == @at { "[{label}]" } else { " {label} " })
+  }
+
+  [
+    "{current.verb.title} {current.key} · {progress} · operation {@at + 1} of {@operations.size}",
+    copy timeline.trim(),
+  ]
+}
+
+fn screen_after(edit session: ui.Session, edit app: App, keys: Str) -> List<Text> {
+  session.send_keys(keys, uses_alt: false)
+  frame = session.render((edit provider) => with ui.View = edit provider { view.show(edit app) })
+  frame.text().lines().map(line => copy line)
+}
+
+fn check_commands(commands: [Command]) {
+  var app = App.new(seed: 1), session = ui.Session.new((80, 24)), model = Model {}
+  var screen = screen_after(edit session, edit app, "")
+  for command in commands {
+    screen = screen_after(edit session, edit app, model.keys_for(command))
+    model.obey(command, app)
+    expect app.player.history.operations == model.operations
+    expect app.player.history.order() == model.order and app.prompt is none
+    expect (app.player.at, app.player.scene) == (model.at, model.scene)
+
+    [heading, timeline] = model.top_rows() else panic("there are two rows")
+    shown = screen[1].trim_prefix("…").trim_suffix("…").trim()
+    expect screen[0].trim() == heading and timeline.contains(shown)
+    if model.operations.is_empty() { continue }
+    expect shown.contains("[") and screen[1].starts_with("…") != timeline.starts_with(shown)
+    expect screen[1].ends_with("…") != timeline.ends_with(shown)
+  }
+
+  // Only the last row can differ, where a refusal is shown.
+  var fresh_app = App.new(seed: 2), fresh_session = ui.Session.new((80, 24))
+  fresh_screen = screen_after(edit fresh_session, edit fresh_app, model.typed_afresh())
+  expect screen[..23] == fresh_screen[..23] and app.player == fresh_app.player
+}
+
+test "any mix of commands ends as if its operations had been typed that way" (commands: Commands) {
+  check_commands(commands)
+}
+
+test "so does undoing them all, one at a time" (commands: Commands) {
+  check_commands(commands + List.filled(commands.size + 1, Command.undo))
+}
