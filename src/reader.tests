@@ -106,6 +106,10 @@ fn Reader.read_node(edit self, cells: [Cell], mark: Mark, route: Route) {
   expect text_of(cells) == "{label}{suffix}"
   @expect_highlights(cells, route, label)
 
+  // Only the node in trouble has any red, and that includes its balance factor.
+  is_troubled = route == @still.focus and @still.mood is :repairing
+  expect cells.all(cell => (cell.style.color == :red) == is_troubled)
+
   // An empty place is only drawn if a search ends there.
   children = List
     .filled_by(node.children.size, at => route + [at])

@@ -167,7 +167,9 @@ test "it says when there's nothing to work on" {
 
 test "before the first operation, each panel gives its tree's rule" {
   expect screen_after("").contains("differ in") and screen_after("").contains("holds 1 to 2 keys.")
+  expect screen_after("o").contains("holds 1 to 3 keys.")
   expect screen_after("oo").contains("holds 2 to 4 keys, though")
+  expect screen_after("ooo").contains("holds 2 to 5 keys, though")
 }
 
 test "the history is run again for each order of B-tree" {
@@ -286,6 +288,9 @@ fn expect_panel(rows: [Row], still: Still, is_roomy: Bool) {
       and reader.text_of(row).starts_with(" {first_word} ")
   ) else panic("there's no headline")
   reader.expect_picture(rows[..start], still)
+
+  // The sentence gives up all its rows before the focus loses a key.
+  if reader.text_of(rows[start - 1]).contains("…") { expect start == rows.size - 1 }
 
   caption = rows[start..].map(row => copy reader.text_of(row).trim()).join(" ")
   whole = "{still.headline} {still.sentence}"
