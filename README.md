@@ -50,20 +50,43 @@ These hold for any keys, any operations and any order of B-tree.
 - Each recorded step is exactly the rotation, split, borrow, merge or other change that it's
   recorded as, and nothing else in the tree changes. The steps lead from the trees before the
   operation to the trees after it. A repair is only recorded for a node that's out of balance, too
-  full or too empty, and a merge only if neither neighbor can spare a key.
+  full or too empty.
+- An AVL repair begins at a node that has nothing out of balance below it. The two halves of a
+  double rotation only come together, one straight after the other, to repair the same node.
+- A B-tree node only merges if neither neighbor can spare a key. It only borrows from the right if
+  the left has none to spare, and only merges with the right if it's the first child.
+- An operation's first step is recorded at the end of the route that a search for its key takes.
 - Removing an absent key, adding one that's there, or searching leaves the very same trees, and
-  records correctly whether the key was found.
+  records correctly whether the key was found. No other operation records a key as found or missing.
 - However the history is edited, it has the trees that its operations give when they're run in
   order from the start.
+- Each undo brings back exactly the operations from before the latest change that's not yet undone,
+  and keeps the B-tree's order. Changing the order keeps the operations.
 - An operation on either tree ends, and can't panic short of running out of stack or overflowing a
   node's height or count.
 
+The proofs stop at the recorded steps and the list of operations. They say nothing of a call that
+panics, apart from the last one above. The prover's one assumption is that `Trees.after` returns,
+which is a call that the code itself makes.
+
 ## What's only tested
-Everything between those records and the terminal: putting a step into words, highlighting, layout,
-folding, the prompt, moving about, undo and the keys. The tests work out each repair from the trees
-before and after it, and compare that with its caption. They also check that the node in trouble is
-on screens from 30 by 12 up to 130 by 45. test/large.py runs 75,000 operations through the built
-program, where running them all again after an edit takes about two seconds.
+Everything between those records and the terminal, which is all that a student sees. The tests use
+drawn operations, in orders 3 to 6.
+- **Captions.** Each headline, sentence and highlight is worked out afresh from the trees before and
+  after its step, and has to match word for word.
+- **Pictures.** A test reads each picture off the screen by following its lines. Every child, count
+  of folded keys, balance factor and highlight has to be true of the tree, and the highlighted node
+  has to be there. That's tried with keys of up to 20 characters, on screens from 30 by 12 up to 130
+  by 45. At 80 by 24, neither that node nor the caption may be cut short. Below 30 by 12, it's only
+  tested that nothing panics.
+- **The keys.** Mixes of edits, cuts, undos, tours, orders and moves are compared with a plain
+  model, and have to end on the screen that typing their operations afresh gives. That's what checks
+  that each key runs the right command, and that the prompt's operations go in the right place.
+- **Examples alone** check the help, playing, zooming, and which branches are unfolded first.
+- **Size.** test/large.py runs 75,000 operations through the built program, where running them all
+  again after an edit takes about two seconds.
+
+Outside the two trees, indexes and arithmetic are checked at run time, and aren't proved safe.
 
 ## Where things are
 | In src/ | What it has |
@@ -73,5 +96,6 @@ program, where running them all again after an edit takes about two seconds.
 | operation, trees, history | The pair of trees, and every operation so far |
 | app, player, prompt, samples, controls | The interface's state, and what each key does |
 | still, avl_story, btree_story | The caption and highlights for each scene |
-| branch, layout, folding, picture | Drawing a tree in the room that there is |
+| branch, layout, wrapping, folding, picture | Drawing a tree in the room that there is |
 | main, view, panels, timeline, help | The screen |
+| plain.tests, reader.tests | For the tests: a plain copy of a tree, and a reader of pictures |
