@@ -56,6 +56,14 @@ test "the end of a long line stays in view" {
   expect screen_after("a{"10 ".repeat(50)}987").contains("10 987")
 }
 
+// The row above the hints.
+fn prompt_row(frame: Frame) -> Text { frame.text().lines()[frame.rows - 2].trim() }
+
+test "the key that's being edited is shown whole on a narrow screen" {
+  columns = each(30, 40)
+  expect prompt_row(frame_after("r123456789\re", (columns, 24))).ends_with(": 123456789")
+}
+
 // The keys that add the numbers from 1 to `count`.
 fn adding(count: Int) -> Text { "a{List.filled_by(count, i => "{i + 1}").join(" ")}\r" }
 
