@@ -2,6 +2,7 @@
 import random
 import ./avl_story
 import ./btree_story
+import ./operation { Verb }
 import ./plain { OfferedOrder, Zeros }
 import ./reader { Row }
 import ./still { Still }
@@ -62,6 +63,53 @@ fn prompt_row(frame: Frame) -> Text { frame.text().lines()[frame.rows - 2].trim(
 test "the key that's being edited is shown whole on a narrow screen" {
   columns = each(30, 40)
   expect prompt_row(frame_after("r123456789\re", (columns, 24))).ends_with(": 123456789")
+}
+
+const number_bytes = ascii_set("-0123456789")
+const between_numbers = ascii_set(" ,:[]+?")
+
+// The numbers that a student would take to be whole, since no "…" touches them.
+fn whole_numbers(row: Str) -> List<Text> {
+  words = row.replace("×", " ").split_in(between_numbers)
+  words
+    .filter(word => not word.is_empty() and word.trim_chars(number_bytes).is_empty())
+    .map(word => copy word)
+}
+
+type Columns = Int where 1 <= it <= 100
+
+// A key of any length and either sign.
+fn any_key(edit rng: random.Rng) -> Text {
+  "{(Int.max_value() - rng.below(1 << 62)) / Int(10).pow(rng.below(19)) * (1 - 2 * rng.below(2))}"
+}
+
+test "outside the panels, no part of a key passes for a whole one" (seed: u16, columns: Columns) {
+  var rng = random.new(seed)
+  (entered, verb) = (any_key(edit rng), Verb.all[rng.below(3)])
+  typed = List.filled_by(rng.below(6), _ => any_key(edit rng))
+  opening = each("a", "i", "e ")
+  line = if opening == "e " { [entered] + typed } else { typed }
+  keys = "r{entered}\r{opening}{verb.name[..1]}{typed.join(" ")}{each("", " ")}"
+  frame = frame_after(keys, (columns, 24))
+
+  // The other numbers up there count the steps and the operations.
+  for row in frame.text().lines()[..2] {
+    expect whole_numbers(row).all(number => number == entered or number == "1")
+  }
+
+  // The prompt has the last keys on the line, and "…" if there are more.
+  (title, after_title) = prompt_row(frame).cut(':')
+  shown = whole_numbers(after_title else "")
+  expect shown == line.last_items(shown.size)
+  if columns < 12 { return }
+  expect title.lower_ascii().ends_with(verb.name)
+  expect prompt_row(frame).contains("…") == (shown.size < line.size)
+  expect frame.cursor is some((column, _)) and column < columns
+
+  // There's no excuse for hiding the last key if it fits after the verb.
+  if line.last() is some(last) and " Remove: … {last} _".char_count() <= columns {
+    expect shown.last() == last
+  }
 }
 
 // The keys that add the numbers from 1 to `count`.
