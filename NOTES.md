@@ -33,6 +33,8 @@
   `g` always goes to the end.
 - One word on the prompt that isn't a key refuses the whole line, which stays to be corrected. An
   empty line changes nothing.
+- A line that's too long for the prompt shows its last keys, after `…`. On a narrow screen, the
+  prompt leaves out which operation is being changed, to make room for them.
 - `d` is the same as `r`, `h` as `?`, Delete as `x`, and Backspace as `←`. Page Up and Page Down move by
   ten operations.
 - Changing the order runs the whole history again. The tour replaces the history and sets the order

@@ -9,11 +9,14 @@ pub fn draw(edit frame: Frame, operations: [Operation], current: Size) {
   if operations.is_empty() { return }
   (from, to) = window(operations, current, frame.columns - 2 * tui.display_width(more))
   var runs: List<Run> = [Run { text: if from > 0 { more } else { "" } }]
+
+  // The brackets mark the current one even where there's no color. Only it can be too wide to fit.
+  room = max(frame.columns - tui.row_width(runs), 0)
+  bracketed = tui.truncate("[{label(operations[current])}]", room)
   for at in from..to {
-    // The brackets mark the current one even where there's no color.
     runs.push(
       if at == current {
-        Run { text: "[{label(operations[at])}]", style: Style { bold: true, reverse: true } }
+        Run { text: bracketed, style: Style { bold: true, reverse: true } }
       } else {
         Run { text: " {label(operations[at])} ", style: Style { dim: at > current } }
       }

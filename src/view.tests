@@ -76,39 +76,43 @@ fn whole_numbers(row: Str) -> List<Text> {
     .map(word => copy word)
 }
 
-type Columns = Int where 1 <= it <= 100
-
 // A key of any length and either sign.
 fn any_key(edit rng: random.Rng) -> Text {
   "{(Int.max_value() - rng.below(1 << 62)) / Int(10).pow(rng.below(19)) * (1 - 2 * rng.below(2))}"
 }
 
-test "outside the panels, no part of a key passes for a whole one" (seed: u16, columns: Columns) {
-  var rng = random.new(seed)
-  (entered, verb) = (any_key(edit rng), Verb.all[rng.below(3)])
-  typed = List.filled_by(rng.below(6), _ => any_key(edit rng))
-  opening = each("a", "i", "e ")
-  line = if opening == "e " { [entered] + typed } else { typed }
-  keys = "r{entered}\r{opening}{verb.name[..1]}{typed.join(" ")}{each("", " ")}"
-  frame = frame_after(keys, (columns, 24))
-
-  // The other numbers up there count the steps and the operations.
-  for row in frame.text().lines()[..2] {
-    expect whole_numbers(row).all(number => number == entered or number == "1")
-  }
-
-  // The prompt has the last keys on the line, and "…" if there are more.
+// Expects the verb and the last keys on the line, with "…" if there are more.
+fn expect_prompt(frame: Frame, verb: Verb, line: [Text]) {
   (title, after_title) = prompt_row(frame).cut(':')
   shown = whole_numbers(after_title else "")
   expect shown == line.last_items(shown.size)
-  if columns < 12 { return }
+  if frame.columns < " Remove: …_".char_count() { return }
+
   expect title.lower_ascii().ends_with(verb.name)
   expect prompt_row(frame).contains("…") == (shown.size < line.size)
-  expect frame.cursor is some((column, _)) and column < columns
+  expect frame.cursor is some((column, _)) and column < frame.columns
 
-  // There's no excuse for hiding the last key if it fits after the verb.
-  if line.last() is some(last) and " Remove: … {last} _".char_count() <= columns {
+  // The last key is never hidden if it would fit after the verb.
+  if line.last() is some(last) and " Remove: … {last} _".char_count() <= frame.columns {
     expect shown.last() == last
+  }
+}
+
+test "outside the panels, no part of a key passes for a whole one" (seed: u16) {
+  var rng = random.new(seed), app = App.new(seed: 1), session = ui.Session.new((80, 6))
+  (entered, verb) = (any_key(edit rng), Verb.all[rng.below(3)])
+  typed = List.filled_by(rng.below(6), _ => any_key(edit rng))
+  opening = each("a", "i", "e ")
+  session.send_keys("r{entered}\r{opening}{verb.name[..1]}{typed.join(" ")}{each("", " ")}")
+  for columns in 1..=100 {
+    session.resize((columns, 6))
+    frame = render(edit session, edit app)
+    expect_prompt(frame, verb, if opening == "e " { [entered] + typed } else { typed })
+
+    // The heading's other numbers count the steps and the operations.
+    for row in frame.text().lines()[..2] {
+      expect whole_numbers(row).all(number => number == entered or number == "1")
+    }
   }
 }
 

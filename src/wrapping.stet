@@ -1,4 +1,4 @@
-// Breaks a node's label into rows, for a panel that's narrower than the node.
+// Fits a node's label, or a line of keys, into fewer columns than it has.
 import extra/tui
 
 // Stands for the keys that there's no row for, and closes the node.
@@ -29,4 +29,12 @@ fn cut_short(line: Str, columns: Size) -> Text {
   if tui.display_width(marked) <= columns { return marked }
   (front, some(_)) = line.cut_last(' ') else return marked
   cut_short(front, columns)
+}
+
+// Returns as many of a line's last keys as fit, after "… " if there are more. If not even one fits,
+// the "…" touches what's left of it.
+pub fn last_keys(line: Str, columns: Size) -> Text {
+  if line.size <= columns { return line }
+  end = line.last_bytes(max(columns - 1, 0))
+  if end.cut(' ') is (_, some(keys)) and not keys.is_blank() { "… {keys}" } else { "…{end}" }
 }

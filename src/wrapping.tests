@@ -10,3 +10,14 @@ test "a label breaks between keys, and says when some are left out" {
   )
   expect wrap("[100 200 -300 400]", columns, rows).join("|") == expected
 }
+
+test "a line loses its first keys, and says so" {
+  (columns, expected) = each<(Int, Text)>(
+    (12, "100 200 -300"),
+    (11, "… 200 -300"),
+    (9, "… -300"),
+    (6, "… -300"),
+    (4, "…300"),
+  )
+  expect last_keys("100 200 -300", columns) == expected
+}
