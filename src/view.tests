@@ -49,6 +49,10 @@ test "a mistake is named, and stays on the prompt" {
   expect not screen.contains("+7")
 }
 
+test "a mistake is named on a narrow screen, where it may have scrolled off the prompt" {
+  expect frame_after("a1 x3 {"1000 ".repeat(20)}\r", (45, 24)).text().contains("x3")
+}
+
 test "keys can be pasted" {
   expect screen_after("{escape}[200~3,\n4{escape}[201~\r").contains("[+3] +4")
 }
