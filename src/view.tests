@@ -120,6 +120,18 @@ test "outside the panels, no part of a key passes for a whole one" (seed: u16) {
   }
 }
 
+test "a refused word is named whole, if it takes no more than half the row" (seed: u16) {
+  var rng = random.new(seed), app = App.new(seed: 1), session = ui.Session.new((80, 6))
+  mistake = "{any_key(edit rng)}{each(".5", "é", "-", "0".repeat(19))}"
+  var line = List.filled_by(rng.below(8), _ => any_key(edit rng))
+  line.insert(rng.below(line.size + 1), mistake)
+  session.send_keys("a{line.join(" ")}\r")
+  for columns in max(30, 2 * mistake.char_count())..=100 {
+    session.resize((columns, 6))
+    expect render(edit session, edit app).text().lines()[5].words().has(mistake)
+  }
+}
+
 // The keys that add the numbers from 1 to `count`.
 fn adding(count: Int) -> Text { "a{List.filled_by(count, i => "{i + 1}").join(" ")}\r" }
 
