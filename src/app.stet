@@ -74,7 +74,7 @@ pub fn App.submit(edit self) {
 
   prompt = @prompt else return
   operations = prompt.operations() catch e {
-    @notice = "A key is a whole number that fits in 64 bits, and {e.word} isn't one."
+    @notice = "Not a key: {e.word} (keys are whole numbers that fit in 64 bits)"
     return
   }
 

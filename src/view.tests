@@ -45,7 +45,7 @@ test "the prompt can be corrected or canceled" {
 
 test "a mistake is named, and stays on the prompt" {
   screen = screen_after("a7 1.5\r")
-  expect screen.contains("1.5 isn't one") and screen.contains("Add: 7 1.5")
+  expect screen.contains("Not a key: 1.5 (keys are whole numbers") and screen.contains("Add: 7 1.5")
   expect not screen.contains("+7")
 }
 
