@@ -43,6 +43,11 @@ test "the prompt can be corrected or canceled" {
   expect screen_after("a1\ra2{escape}a3\r").contains("+1 [+3]")
 }
 
+test "Backspace may arrive as Ctrl-H, and Enter as a line feed" {
+  expect timeline_after("a12\x08\r") == "[+1]"
+  expect timeline_after("1\n2\n3\r") == "+1  +2 [+3]"
+}
+
 test "a mistake is named, and stays on the prompt" {
   screen = screen_after("a7 1.5\r")
   expect screen.contains("Not a key: 1.5 (keys are whole numbers") and screen.contains("Add: 7 1.5")
