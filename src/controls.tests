@@ -44,6 +44,23 @@ fn typed(verb: Verb, line: [SmallKey]) -> Text {
   "{verb.name[..1]}{line.map(key => "{key}").join(" ")}"
 }
 
+// Terminals differ in what they send for a key, and some commands have a second key.
+type Spelling = usual | other
+
+fn Spelling.of_keys(self, keys: Str) -> Text {
+  if self is :usual { return keys }
+  match keys {
+    "x" => "\x1b[3~"
+    " " => "\x1bOC"
+    "\x1b[D" => "\x08"
+    "\x1b[A" => "\x1bOA"
+    "\x1b[B" => "\x1bOB"
+    "\x1b[H" => "\x1b[1~"
+    "\x1b[F" => "\x1b[4~"
+    else => keys.replace("r", "d").replace("\x7f", "\x08").replace("\r", "\n")
+  }
+}
+
 type Model {
   operations: List<Operation> = [],
   // The operations before each change, and where that change began.
@@ -180,11 +197,11 @@ fn screen_after(edit session: ui.Session, edit app: App, keys: Str) -> List<Text
   frame.text().lines().map(line => copy line)
 }
 
-fn check_commands(commands: [Command]) {
+fn check_commands(commands: [Command], spelling: Spelling = :usual) {
   var app = App.new(seed: 1), session = ui.Session.new((80, 24)), model = Model {}
   var screen = screen_after(edit session, edit app, "")
   for command in commands {
-    screen = screen_after(edit session, edit app, model.keys_for(command))
+    screen = screen_after(edit session, edit app, spelling.of_keys(model.keys_for(command)))
     model.obey(command, app)
     expect app.player.history.operations == model.operations
     expect app.player.history.order() == model.order and app.prompt is none
@@ -210,4 +227,8 @@ test "any mix of commands ends as if its operations had been typed that way" (co
 
 test "so does undoing them all, one at a time" (commands: Commands) {
   check_commands(commands + List.filled(commands.size + 1, Command.undo))
+}
+
+test "so does a mix that's sent with the other spelling of each key" (commands: Commands) {
+  check_commands(commands + [Command.cut, :undo], :other)
 }
