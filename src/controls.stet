@@ -10,6 +10,9 @@ const page_size = 10
 // Returns whether the event was taken. Ctrl-C, Ctrl-Z and Ctrl-L are left to the event loop.
 pub fn handle(edit app: App, event: Event) -> Bool {
   match event {
+    // Some terminals send these for Backspace and Enter.
+    :key(:char('h'), :ctrl) => return handle(edit app, :key(:backspace, :plain))
+    :key(:char('j'), :ctrl) => return handle(edit app, :key(:enter, :plain))
     // These scroll the help, on a screen that's too short for it.
     :key(:page_up | :page_down, _) if app.shows_help => return false
     :key(_, :plain) if app.is_playing or app.shows_help => app.interrupt()
