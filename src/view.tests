@@ -59,7 +59,13 @@ test "a mistake is named on a narrow screen, where it may have scrolled off the 
 }
 
 test "keys can be pasted" {
-  expect screen_after("{escape}[200~3,\n4{escape}[201~\r").contains("[+3] +4")
+  expect screen_after("{pasting("3,\n4")}\r").contains("[+3] +4")
+}
+
+fn pasting(text: Str) -> Text { "{escape}[200~{text}{escape}[201~" }
+
+test "a paste clears the last refusal, so that the prompt's hints show" {
+  expect screen_after("u{pasting("5")}").lines()[23].contains("Esc cancel")
 }
 
 test "the end of a long line stays in view" {
