@@ -68,6 +68,14 @@ test "a paste clears the last refusal, so that the prompt's hints show" {
   expect screen_after("u{pasting("5")}").lines()[23].contains("Esc cancel")
 }
 
+test "pasting keys gives the screen that typing them does, whatever came before" (seed: u16) {
+  var rng = random.new(seed)
+  commands: List<Text> = ["u", "x", "e", "i", "r", "t", "o", "7", ".", " ", "\r", "\x7f", escape]
+  before = List.filled_by(rng.below(6), _ => commands[rng.below(commands.size)]).join("")
+  line = List.filled_by(rng.between(1, 3), _ => any_key(edit rng)).join(", ")
+  expect screen_after(before + pasting(line)) == screen_after(before + line)
+}
+
 test "the end of a long line stays in view" {
   expect screen_after("a{"10 ".repeat(50)}987").contains("10 987")
 }
