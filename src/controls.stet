@@ -73,6 +73,7 @@ fn press_at_prompt(edit app: App, key: Key) {
 // A number that's typed or pasted with no prompt open starts an addition.
 fn type_text(edit app: App, text: Str) {
   app.interrupt()
+  app.notice.clear()
   if app.prompt is none { app.ask(:add) }
   if edit app.prompt is some(prompt) { prompt.append(text) }
 }
