@@ -209,8 +209,16 @@ test "a tree that finishes first waits for the other" {
 
 test "the panels are stacked on a narrow or a tall screen" {
   (size, is_stacked) = each(((80, 24), false), ((50, 30), true), ((120, 50), true))
-  screen = frame_after("a1\r", size).text()
-  expect screen.lines().any(line => line.contains("AVL") and line.contains("B-tree")) != is_stacked
+  expect has_stacked_panels(frame_after("a1\r", size)) == is_stacked
+}
+
+fn has_stacked_panels(frame: Frame) -> Bool {
+  not frame.text().lines().any(line => line.contains("AVL") and line.contains("B-tree"))
+}
+
+test "opening the prompt doesn't rearrange the panels at 39 rows" {
+  expect has_stacked_panels(frame_after("t", (100, 39)))
+  expect has_stacked_panels(frame_after("ta", (100, 39)))
 }
 
 test "a successor is marked before it's copied" {
