@@ -221,6 +221,17 @@ test "opening the prompt doesn't rearrange the panels at 39 rows" {
   expect has_stacked_panels(frame_after("ta", (100, 39)))
 }
 
+test "only the screen's size decides how the panels are arranged" {
+  var app = App.new(seed: 1), session = ui.Session.new((80, 24))
+  session.send_keys(each("", "u", "t", "tp", "ta", "te", "ti", "ta.\r"))
+  for columns in [30, 69, 70, 130] {
+    for rows in 12..=50 {
+      session.resize((columns, rows))
+      expect has_stacked_panels(render(edit session, edit app)) == (columns < 70 or rows >= 39)
+    }
+  }
+}
+
 test "a successor is marked before it's copied" {
   expect colored(frame_after("{adding(7)}r4\r"), :yellow) == ["5", "[5]"]
 }
