@@ -39,7 +39,7 @@
   Ctrl-J is Enter. Page Up and Page Down move by ten operations.
 - Changing the order runs the whole history again. The tour replaces the history and sets the order
   to 3. `u` brings the history back, but never changes the order.
-- The panels are side by side, unless the screen has fewer than 70 columns or is about 40 rows tall.
+- The panels are side by side, unless the screen has fewer than 70 columns, or 39 rows or more.
 - What's nearest the highlighted node is unfolded first. To look inside a folded branch, find a key
   that's in it. In a very short panel, the sentence is cut before the picture is.
 - A highlighted node that's wider than its panel is wrapped between keys. If the panel hasn't the

@@ -16,14 +16,13 @@ const narrowest_pair = 70
 // From this many rows, stacked panels are deep enough, and each tree gets the whole width.
 const roomy_stack = 36
 
-pub fn show(player: Player, zoom: Zoom) {
-  ui.with_size((columns, rows) => {
-    if columns < narrowest_pair or rows >= roomy_stack {
-      ui.column(height: :fill, () => panels(player, zoom))
-    } else {
-      ui.row(height: :fill, () => panels(player, zoom))
-    }
-  })
+// The room includes the prompt's row, so that opening the prompt doesn't rearrange the panels.
+pub fn show(player: Player, zoom: Zoom, columns: Size, rows: Size) {
+  if columns < narrowest_pair or rows >= roomy_stack {
+    ui.column(height: :fill, () => panels(player, zoom))
+  } else {
+    ui.row(height: :fill, () => panels(player, zoom))
+  }
 }
 
 fn panels(player: Player, zoom: Zoom) {

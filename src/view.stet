@@ -28,10 +28,12 @@ pub fn show(edit app: App) {
     timeline.draw(edit frame, app.player.history.operations, app.player.at)
   })
 
-  panels.show(app.player, app.zoom)
-  if app.prompt is some(prompt) {
-    ui.canvas(height: :fixed(1), (edit frame) => draw_prompt(edit frame, app, prompt))
-  }
+  ui.with_size((columns, rows) => {
+    panels.show(app.player, app.zoom, columns, rows)
+    if app.prompt is some(prompt) {
+      ui.canvas(height: :fixed(1), (edit frame) => draw_prompt(edit frame, app, prompt))
+    }
+  })
 
   if app.notice.is_empty() {
     help.hints(app)
