@@ -66,8 +66,8 @@ These hold for any keys, any operations and any order of B-tree.
   node's height or count.
 
 The proofs stop at the recorded steps and the list of operations. They say nothing of a call that
-panics, apart from the last one above. The prover's one assumption is that `Trees.after` returns,
-which is a call that the code itself makes.
+panics, apart from the last one above. The prover assumes that `Trees.after` and `Tree.run` return,
+which are calls that the code itself makes.
 
 ## What's only tested
 Everything between those records and the terminal, which is all that a student sees. The tests use

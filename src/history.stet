@@ -32,6 +32,10 @@ pub fn History.films(self, at: Size) -> Films {
   claim result.avl.start() == @states[at].avl and result.avl.end == @states[at + 1].avl
   claim result.btree.start() == @states[at].btree and result.btree.end == @states[at + 1].btree
 
+  // They're each tree's own record of this very operation, so the claims of `run` hold for them.
+  claim result.avl == @states[at].avl.run(@operations[at])
+  claim result.btree == @states[at].btree.run(@operations[at], @states[at].order)
+
   @states[at].films(@operations[at])
 }
 
