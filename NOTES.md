@@ -5,6 +5,17 @@
 - Textbooks differ on B-trees, and SPEC.md doesn't choose. Here the *order* is the most children
   that a node may have, and repairs go from the bottom up, after the key is added or removed. So a
   node really is too full or too empty when it's highlighted. (CLRS repairs on the way down.)
+- A comma separates keys, so `1,000` adds 1 and 0, though the captions write counts that way. Should
+  a comma between digits be refused? Then `10,20,30` would need spaces.
+- A line has one verb, and a letter anywhere on it changes that for the whole line. So `a1 2 3r2`
+  removes 1, 2 and 32. Should a letter start a new operation instead?
+- The key that stops playing or closes the help does nothing else. So `123` while playing adds 23,
+  and `r50` from the help adds 50. The prompt shows that before Enter. Should digits and verbs count?
+- `u` after the tour leaves the order at 3, whatever it was before. Should it bring that back too?
+- A folded branch can only be opened by finding a key in it, and not in the middle of an operation.
+  Should there be a key that unfolds one?
+- Below 30 by 12 the screen is still drawn, but rule 4 can fail: at 60 by 10 the AVL panel has no
+  picture until Tab is pressed. Should it ask for a larger screen instead?
 
 ## Rules that must always hold
 1. After each completed operation, both trees hold exactly the keys that I've added and not removed
@@ -31,10 +42,11 @@
 - `a`, `f`, `r` and `g` always add to the end of the history, even from an earlier operation.
 - After a change or an undo, the screen goes to where that began, or to the end if nothing is there.
   `g` always goes to the end.
+- Spaces, commas and pasted line breaks separate the keys on the prompt.
 - One word on the prompt that isn't a key refuses the whole line, which stays to be corrected. An
   empty line changes nothing.
 - A line that's too long for the prompt shows its last keys, after `…`. On a narrow screen, the
-  prompt leaves out which operation is being changed, to make room for them.
+  prompt leaves out where in the history they'll go, to make room for them.
 - `d` is the same as `r`, `h` as `?`, Delete as `x`, and Backspace as `←`. Ctrl-H is Backspace, and
   Ctrl-J is Enter. Page Up and Page Down move by ten operations.
 - Changing the order runs the whole history again. The tour replaces the history and sets the order

@@ -81,7 +81,11 @@ drawn operations, in orders 3 to 6.
   tested that nothing panics.
 - **The keys.** Mixes of edits, cuts, undos, tours, orders and moves are compared with a plain
   model, and have to end on the screen that typing their operations afresh gives. That's what checks
-  that each key runs the right command, and that the prompt's operations go in the right place.
+  that each key runs the right command, that moving about leaves the operations alone, and that the
+  prompt's operations go in the right place. The keys are tried in two terminals' spellings.
+- **The prompt.** At every width up to 100, the prompt, the heading and the timeline never show part
+  of a key as if it were whole. From 30 columns, a refused word is named, if it fits in half the row.
+  Pasting keys has to give the screen that typing them does.
 - **Examples alone** check the help, playing, zooming, and which branches are unfolded first.
 - **Size.** test/large.py runs 75,000 operations through the built program, where running them all
   again after an edit takes about two seconds.
