@@ -3,7 +3,7 @@ import random
 import ./avl_story
 import ./btree_story
 import ./operation { Verb }
-import ./plain { OfferedOrder, Zeros }
+import ./plain { OfferedOrder, Plain, Zeros }
 import ./reader { Row }
 import ./still { Still }
 
@@ -52,6 +52,24 @@ test "a mistake is named, and stays on the prompt" {
   screen = screen_after("a7 1.5\r")
   expect screen.contains("Not a key: 1.5 (keys are whole numbers") and screen.contains("Add: 7 1.5")
   expect not screen.contains("+7")
+}
+
+test "add 5 is refused, and doesn't remove 5" {
+  refused = frame_after("a4 5 6\radd 5\r")
+  expect refused.text().contains("Not a key: dd") and prompt_row(refused) == "Add: dd 5"
+  expect_outcome("a4 5 6\radd 5\r{escape}", "+4 +5 +6", keys: [4, 5, 6])
+}
+
+// Types the keys and then End. Expects these operations on the timeline, and `keys` in both trees.
+fn expect_outcome(typed: Str, operations: Str, keys: [Int]) {
+  var app = App.new(seed: 1), session = ui.Session.new((80, 24))
+  session.send_keys(typed + end, uses_alt: false)
+  row = render(edit session, edit app).text().lines()[1].replace("[", " ").replace("]", " ")
+  expect row.words().list().join(" ") == operations
+
+  films = app.player.films() else panic("there are no operations")
+  expect Plain.of(:avl(films.avl.end)).listed() == keys
+  expect Plain.of(:btree(films.btree.end)).listed() == keys
 }
 
 test "a mistake is named on a narrow screen, where it may have scrolled off the prompt" {
