@@ -72,6 +72,24 @@ fn expect_outcome(typed: Str, operations: Str, keys: [Int]) {
   expect Plain.of(:btree(films.btree.end)).listed() == keys
 }
 
+test "any character that's no digit, separator, a, f or r refuses the line, typed or pasted" {
+  (opening, is_pasted) = (each("a", "d", "e ", "i"), each(false, true))
+  var app = App.new(seed: 1), session = ui.Session.new((80, 12))
+  session.send_keys("a4 5\r")
+  _ = render(edit session, edit app)
+  before = copy app.player
+  for code in u8(33)..127 {
+    if code is '0'..='9' | ',' | 'a' | 'f' | 'r' { continue }
+    for word in ["{Char(code)}", "1{Char(code)}2"] {
+      line = "{word} 5"
+      session.send_keys("{opening}{if is_pasted { pasting(line) } else { line }}\r")
+      expect render(edit session, edit app).text().contains("Not a key: {word} ")
+      expect app.player == before
+      session.send_keys(escape)
+    }
+  }
+}
+
 test "a mistake is named on a narrow screen, where it may have scrolled off the prompt" {
   expect frame_after("a1 x3 {"1000 ".repeat(20)}\r", (45, 24)).text().contains("x3")
 }
