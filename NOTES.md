@@ -47,8 +47,10 @@
   empty line changes nothing.
 - A line that's too long for the prompt shows its last keys, after `…`. On a narrow screen, the
   prompt leaves out where in the history they'll go, to make room for them.
-- `d` is the same as `r`, `h` as `?`, Delete as `x`, and Backspace as `←`. Ctrl-H is Backspace, and
-  Ctrl-J is Enter. Page Up and Page Down move by ten operations.
+- `d` opens the prompt to remove, as `r` does. On an open prompt it's a wrong character like any
+  other, so `add 5` is refused.
+- `h` is the same as `?`, Delete as `x`, and Backspace as `←`. Ctrl-H is Backspace, and Ctrl-J is
+  Enter. Page Up and Page Down move by ten operations.
 - Changing the order runs the whole history again. The tour replaces the history and sets the order
   to 3. `u` brings the history back, but never changes the order.
 - The panels are side by side, unless the screen has fewer than 70 columns, or 39 rows or more.

@@ -51,6 +51,7 @@ fn press(edit app: App, key: Key) {
     :char('?') | :char('h') => app.shows_help = true
     :char('q') => ui.quit()
     :char(digit) if digit is '0'..='9' | '-' => type_text(edit app, "{digit}")
+    :char('d') => app.ask(:remove)
     :char(letter) => if verb_for(letter) is some(verb) { app.ask(verb) }
     else => {}
   }
@@ -79,8 +80,8 @@ fn type_text(edit app: App, text: Str) {
 }
 
 table verb_for(letter: Char) -> Verb? {
-  'a'        => :add
-  'f'        => :find
-  'r' or 'd' => :remove
-  else       => none
+  'a'  => :add
+  'f'  => :find
+  'r'  => :remove
+  else => none
 }

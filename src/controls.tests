@@ -57,7 +57,11 @@ fn Spelling.of_keys(self, keys: Str) -> Text {
     "\x1b[B" => "\x1bOB"
     "\x1b[H" => "\x1b[1~"
     "\x1b[F" => "\x1b[4~"
-    else => keys.replace("r", "d").replace("\x7f", "\x08").replace("\r", "\n")
+    else => {
+      // Only the r that opens the prompt has a second key.
+      opened = keys.strip_prefix("r").map(line => "d{line}") else keys
+      opened.replace("\x7f", "\x08").replace("\r", "\n")
+    }
   }
 }
 
