@@ -38,6 +38,26 @@ test "a number by itself is added, unless a letter changes that" {
   expect screen_after("12\r12r\r").contains("+12 [×12]")
 }
 
+test "a letter is the verb of the keys after it, and one u undoes the whole line" {
+  expect_outcome("a1 2 3r2\r", "+1 +2 +3 ×2", keys: [1, 3])
+  expect screen_after("a1 2 3r2\r{end}u") == screen_after("")
+}
+
+test "a pasted line may have several verbs" {
+  line = pasting("10 20 r10 f 20,30 ra-5")
+  expect_outcome("{line}\r", "+10 +20 ×10 ?20 ?30 +-5", keys: [-5, 20])
+}
+
+test "a letter after the last key refuses the line, until Backspace takes it back" {
+  expect screen_after("a7 r\r").contains("key is missing") and timeline_after("a7 r\r") == ""
+  expect_outcome("a7 r\r\x7f\r", "+7", keys: [7])
+}
+
+test "a letter changes the verb of the key that e offers, until that's altered" {
+  expect_outcome("a1 2 3\r{end}ef\r", "+1 +2 ?3", keys: [1, 2])
+  expect_outcome("a1 2 3\r{end}ef\re\x7f2r1\r", "+1 +2 ?2 ×1", keys: [2])
+}
+
 test "the prompt can be corrected or canceled" {
   expect screen_after("a123\x7f").contains("Add: 12")
   expect screen_after("a1\ra2{escape}a3\r").contains("+1 [+3]")
