@@ -10,7 +10,7 @@ import ./view
 
 // With few keys, the operations often meet.
 type SmallKey = Int where -2 <= it < 10
-type Line = List<SmallKey> where it.size <= 4
+type Line = List<(Verb, SmallKey)> where it.size <= 4
 
 table Move    | keys: Str {
   forward     | " "
@@ -26,9 +26,10 @@ table Move    | keys: Str {
 }
 
 type Command =
-  | append(Verb, Line)
-  | insert(Verb, Line)
-  | change(Verb, Line)
+  | append(Line)
+  | paste(Line)
+  | insert(Line)
+  | change(Line)
   | cancel(Line)
   | mistype(Line)
   | cut
@@ -40,8 +41,15 @@ type Command =
 
 type Commands = List<Command> where it.size <= 40
 
-fn typed(verb: Verb, line: [SmallKey]) -> Text {
-  "{verb.name[..1]}{line.map(key => "{key}").join(" ")}"
+// Begins with a letter, and has another wherever the verb changes.
+fn typed(line: Line) -> Text {
+  if line.is_empty() { return "a" }
+  var text = ""
+  for at, (verb, key) in line {
+    text.add(if at > 0 and line[at - 1].0 == verb { " {key}" } else { "{verb.name[..1]}{key}" })
+  }
+
+  text
 }
 
 // Terminals differ in what they send for a key, and some commands have a second key.
@@ -76,15 +84,16 @@ type Model {
 
 fn Model.keys_for(self, command: Command) -> Text {
   match command {
-    :append(verb, line) => "{typed(verb, line)}\r"
-    :insert(verb, line) => "i{typed(verb, line)}\r"
-    :change(_, _) if @operations.is_empty() => "e"
-    :change(verb, line) => {
+    :append(line) => "{typed(line)}\r"
+    :paste(line) => "\x1b[200~{typed(line)}\r\x1b[201~\r"
+    :insert(line) => "i{typed(line)}\r"
+    :change(_) if @operations.is_empty() => "e"
+    :change(line) => {
       old_key = "{@operations[@at].key}"
-      "e{"\x7f".repeat(old_key.size)}{typed(verb, line)}\r"
+      "e{"\x7f".repeat(old_key.size)}{typed(line)}\r"
     }
-    :cancel(line) => "i{typed(:add, line)}\x1b"
-    :mistype(line) => "{typed(:add, line)} 1.5\r\x1b"
+    :cancel(line) => "i{typed(line)}\x1b"
+    :mistype(line) => "{typed(line)} 1.5\r\x1b"
     :cut => "x"
     :undo => "u"
     :tour => "t"
@@ -141,17 +150,19 @@ fn Model.replace(edit self, from: Int, to: Int, operations: [Operation]) {
   @go_to(from)
 }
 
-fn Model.enter(edit self, from: Int, to: Int, verb: Verb, line: [SmallKey]) {
-  if not line.is_empty() { @replace(from, to, line.map(key => Operation { verb, key })) }
+fn Model.enter(edit self, from: Int, to: Int, line: Line) {
+  if not line.is_empty() {
+    @replace(from, to, line.map(((verb, key)) => Operation { verb, key }))
+  }
 }
 
 // Only the random keys are taken from the program.
 fn Model.obey(edit self, command: Command, app: App) {
   (size, at) = (@operations.size, @at)
   match command {
-    :append(verb, line) => @enter(size, size, verb, line)
-    :insert(verb, line) => @enter(at, at, verb, line)
-    :change(verb, line) => if size > 0 { @enter(at, at + 1, verb, line) }
+    :append(line) | :paste(line) => @enter(size, size, line)
+    :insert(line) => @enter(at, at, line)
+    :change(line) => if size > 0 { @enter(at, at + 1, line) }
     :cancel(_) | :mistype(_) => {}
     :cut => if size > 0 { @replace(at, at + 1, []) }
     :undo => if @past.pop() is some((operations, from)) {

@@ -2,7 +2,7 @@
 import random
 import ./avl_story
 import ./btree_story
-import ./operation { Verb }
+import ./operation { Operation, Verb }
 import ./plain { OfferedOrder, Plain, Zeros }
 import ./reader { Row }
 import ./still { Still }
@@ -192,6 +192,84 @@ test "outside the panels, no part of a key passes for a whole one" (seed: u16) {
     for row in frame.text().lines()[..2] {
       expect whole_numbers(row).all(number => number == entered or number == "1")
     }
+  }
+}
+
+fn any_verb(edit rng: random.Rng) -> Verb { Verb.all[rng.below(3)] }
+
+fn any_operations(edit rng: random.Rng) -> List<Operation> {
+  List.filled_by(rng.between(1, 12), _ => {
+    key = any_key(edit rng).to_int() else panic("it's a key")
+    Operation { verb: any_verb(edit rng), key: if rng.below(2) == 0 { key % 100 } else { key } }
+  })
+}
+
+fn any_gap(edit rng: random.Rng) -> Text {
+  gaps: List<Text> = ["", "", " ", ",", "  "]
+  gaps[rng.below(gaps.size)]
+}
+
+// The verb's letter, with any spaces around it, and perhaps after a letter that doesn't count.
+fn any_spelling(edit rng: random.Rng, verb: Verb) -> Text {
+  verbs = if rng.below(3) == 0 { [any_verb(edit rng), verb][..] } else { [verb][..] }
+  any_gap(edit rng) + verbs.map(one => "{one.name[..1]}{any_gap(edit rng)}").join("")
+}
+
+// One of the ways to write the operations on a prompt to add.
+fn any_line(edit rng: random.Rng, operations: [Operation]) -> Text {
+  var line = "", verb = Verb.add
+  for operation in operations {
+    has_letter = operation.verb != verb or rng.below(3) == 0
+    line.add(if has_letter { any_spelling(edit rng, operation.verb) } else { " " })
+    line.add("{operation.key}")
+    verb = operation.verb
+  }
+
+  line + any_gap(edit rng)
+}
+
+test "Enter runs just the line's operations, however they're written, or else none" (seed: u16) {
+  var rng = random.new(seed), app = App.new(seed: 1), session = ui.Session.new((80, 24))
+  operations = any_operations(edit rng)
+  (line, letter) = (any_line(edit rng, operations), any_spelling(edit rng, any_verb(edit rng)))
+  session.send_keys("a{each(line + letter, pasting(line + letter))}\r")
+  expect render(edit session, edit app).text().contains("key is missing")
+  expect app.player == Player.new()
+
+  session.send_keys("\x7f\r")
+  _ = render(edit session, edit app)
+  expect app.player.history.operations == operations and app.prompt is none
+}
+
+// Reads the prompt as a student would: each whole key has the last verb that's named before it.
+fn operations_on_show(frame: Frame) -> List<Operation> {
+  var operations = List<Operation>(), verb: Verb? = none
+  for word in prompt_row(frame).lower_ascii().words() {
+    if word.strip_suffix(":") is some(name) { verb = Verb.from_name(name) }
+    if word.to_int() is some(key) {
+      operations.push(Operation { verb: verb else panic("{key} has no verb"), key })
+    }
+  }
+
+  operations
+}
+
+test "however far the line has scrolled, each key on show has its own verb" (seed: u16) {
+  var rng = random.new(seed), app = App.new(seed: 1), session = ui.Session.new((80, 12))
+  operations = any_operations(edit rng)
+  letter = if rng.below(3) == 0 { any_spelling(edit rng, any_verb(edit rng)) } else { "" }
+  opening = ["a", "i", "e\x7f"][rng.below(3)]
+  session.send_keys("a1\r{opening}{any_line(edit rng, operations)}{letter}")
+  _ = render(edit session, edit app)
+  for columns in List.filled_by(71, at => 30 + at) + [400] {
+    session.resize((columns, 12))
+    frame = render(edit session, edit app)
+    shown = operations_on_show(frame)
+    expect shown == operations.last_items(shown.size)
+    expect prompt_row(frame).contains("…") == (shown.size < operations.size)
+    expect frame.cursor is some((column, _)) and column < columns
+    if columns >= 45 { expect not shown.is_empty() }
+    if columns == 400 { expect shown == operations }
   }
 }
 
