@@ -7,8 +7,6 @@
   node really is too full or too empty when it's highlighted. (CLRS repairs on the way down.)
 - A comma separates keys, so `1,000` adds 1 and 0, though the captions write counts that way. Should
   a comma between digits be refused? Then `10,20,30` would need spaces.
-- A line has one verb, and a letter anywhere on it changes that for the whole line. So `a1 2 3r2`
-  removes 1, 2 and 32. Should a letter start a new operation instead?
 - The key that stops playing or closes the help does nothing else. So `123` while playing adds 23,
   and `r50` from the help adds 50. The prompt shows that before Enter. Should digits and verbs count?
 - `u` after the tour leaves the order at 3, whatever it was before. Should it bring that back too?
@@ -27,6 +25,8 @@
 5. Deleting an absent key changes nothing. Nor does a search, or adding a key that's there.
 6. When I change an earlier operation, I get the trees that I'd have had if I'd typed it that way
    the first time.
+7. Enter carries out exactly the operations on the line, in order, each with its own verb, or else
+   refuses the line and changes nothing.
 
 ## Other rules that a user would notice
 - Both trees remove a key that has a branch on each side by copying its successor over it, and then
@@ -42,11 +42,20 @@
 - `a`, `f`, `r` and `g` always add to the end of the history, even from an earlier operation.
 - After a change or an undo, the screen goes to where that began, or to the end if nothing is there.
   `g` always goes to the end.
-- Spaces, commas and pasted line breaks separate the keys on the prompt.
+- On the prompt, `a`, `f` or `r` ends the key before it, and is the verb of the keys after it.
+  Spaces around it don't matter. With no key between two such letters, the later replaces the other.
+- Before the line's first key, the letter changes the line's opening verb. So it does after `e`,
+  until anything else is typed or deleted, even a space: `er` changes the offered key's verb, and
+  `e r1` keeps that operation and then removes 1.
+- A letter after the last key refuses the line, because a key is missing. One Backspace takes it
+  back, along with any spaces after it.
+- Pasting is the same as typing, except that line breaks and tabs only separate keys, as spaces do.
+  With no prompt open, it goes onto a new prompt to add.
 - One word on the prompt that isn't a key refuses the whole line, which stays to be corrected. An
   empty line changes nothing.
-- A line that's too long for the prompt shows its last keys, after `…`. On a narrow screen, the
-  prompt leaves out where in the history they'll go, to make room for them.
+- A line that's too long for the prompt shows its last keys, after `…`, and the title then has the
+  verb of the first key on show. On a narrow screen, the prompt leaves out where in the history
+  they'll go, to make room for them.
 - `d` opens the prompt to remove, as `r` does. On an open prompt it's a wrong character like any
   other, so `add 5` is refused.
 - `h` is the same as `?`, Delete as `x`, and Backspace as `←`. Ctrl-H is Backspace, and Ctrl-J is

@@ -31,12 +31,12 @@ that's folded away, and `⋮` means that the top of the tree is.
 
 | Key | What it does |
 |-|-|
-| `a` `f` `r` | Add, find or remove: type one or more whole numbers, then Enter. At the prompt, these letters change the verb. A number by itself is added |
+| `a` `f` `r` | Add, find or remove: type one or more whole numbers, then Enter. At the prompt, each of these letters is the verb of the keys after it, so `a1 2 3r2` adds 1, 2 and 3, and then removes 2. A number by itself is added |
 | `→` or Space, `←` | One step forward, or back |
 | Enter, `n`, `p` | Finish this operation, skip to the next repair, or play by itself |
 | `↑` `↓`, Page Up, Page Down, Home, End | Revisit another operation |
 | `e` `i` `x` | Edit this operation, insert one before it, or cut it. The later ones are run again |
-| `u` | Undo the last change to the operations |
+| `u` | Undo the last change to the operations, such as a whole line |
 | `t`, `g` | Start the tour, or grow the trees by ten random keys |
 | `o` | Change the B-tree's order, from 3 to 6 |
 | Tab | Show one tree, the other, or both |
@@ -85,7 +85,9 @@ drawn operations, in orders 3 to 6.
   prompt's operations go in the right place. The keys are tried in two terminals' spellings.
 - **The prompt.** At every width up to 100, the prompt, the heading and the timeline never show part
   of a key as if it were whole. From 30 columns, a refused word is named, if it fits in half the row.
-  Pasting keys has to give the screen that typing them does.
+  Pasting keys has to give the screen that typing them does. Drawn lines of mixed verbs, spelled in
+  any way that's allowed, have to run just their operations, and each key on show has to read as
+  having its own verb. Every wrong character in printable ASCII has to refuse the line.
 - **Examples alone** check the help, playing, zooming, and which branches are unfolded first.
 - **Size.** test/large.py runs 75,000 operations through the built program, where running them all
   again after an edit takes about two seconds.
@@ -101,5 +103,5 @@ Outside the two trees, indexes and arithmetic are checked at run time, and aren'
 | app, player, prompt, samples, controls | The interface's state, and what each key does |
 | still, avl_story, btree_story | The caption and highlights for each scene |
 | branch, layout, wrapping, folding, picture | Drawing a tree in the room that there is |
-| main, view, panels, timeline, help | The screen |
+| main, view, panels, timeline, prompt_row, help | The screen |
 | plain.tests, reader.tests | For the tests: a plain copy of a tree, and a reader of pictures |

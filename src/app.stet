@@ -2,7 +2,7 @@
 import random
 import ./operation { Operation, Verb }
 import ./player { Player, first_order }
-import ./prompt { Prompt }
+import ./prompt { KeyMissing, NotAKey, Prompt }
 import ./samples
 
 // Where the operations on the prompt will go in the history.
@@ -65,7 +65,7 @@ pub fn App.ask_to_insert(edit self) { (@prompt, @place) = (Prompt.new(:add), :be
 
 pub fn App.ask_to_change(edit self) {
   current = @player.history.operations.get(@player.at) else return @refuse("change")
-  (@prompt, @place) = (Prompt.new(current.verb, "{current.key}"), :instead_of_current)
+  (@prompt, @place) = (Prompt.offering(current), :instead_of_current)
 }
 
 // Carries out what's on the prompt. A mistake leaves the prompt open, to be corrected.
@@ -74,7 +74,11 @@ pub fn App.submit(edit self) {
 
   prompt = @prompt else return
   operations = prompt.operations() catch e {
-    @notice = "Not a key: {e.word} (keys are whole numbers that fit in 64 bits)"
+    @notice = match e {
+      NotAKey(mistake) => "Not a key: {mistake.word} (keys are whole numbers that fit in 64 bits)"
+      KeyMissing(_) => "A key is missing after the last verb (type one, or press Backspace)"
+    }
+
     return
   }
 

@@ -2,7 +2,7 @@
 import extra/term_ui as ui
 import extra/tui { Event, Key }
 import ./app { App }
-import ./operation { Verb }
+import ./prompt { verb_for }
 
 // The number of operations that Page Up and Page Down skip.
 const page_size = 10
@@ -63,25 +63,15 @@ fn press_at_prompt(edit app: App, key: Key) {
     :enter => app.submit()
     :escape => app.prompt = none
     :backspace => prompt.backspace()
-    :char(char) => match verb_for(char) {
-      some(verb) => prompt.verb = verb
-      none => prompt.append("{char}")
-    }
+    :char(char) => prompt.append("{char}")
     else => {}
   }
 }
 
-// A number that's typed or pasted with no prompt open starts an addition.
+// With no prompt open, a number or a paste goes onto a new one, to add.
 fn type_text(edit app: App, text: Str) {
   app.interrupt()
   app.notice.clear()
   if app.prompt is none { app.ask(:add) }
   if edit app.prompt is some(prompt) { prompt.append(text) }
-}
-
-table verb_for(letter: Char) -> Verb? {
-  'a'  => :add
-  'f'  => :find
-  'r'  => :remove
-  else => none
 }

@@ -2,7 +2,7 @@
 // whole list of operations for each undo, and runs them from the start whenever it needs the trees.
 import ./avl_story
 import ./btree_story
-import ./operation { Operation }
+import ./operation { Operation, Verb }
 import ./plain
 import ./samples
 import ./trees { Films }

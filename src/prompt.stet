@@ -1,24 +1,76 @@
 // The line on which a student types the keys to add, find or remove.
 import ./operation { Operation, Verb }
 
-pub type Prompt { pub verb: Verb, pub readonly text: Text = "" }
+// A verb, and the keys that are typed after it. The text never begins with a space.
+pub data Clause { verb: Verb, text: Text = "" }
+
+pub type Prompt {
+  // Only the last can be empty, since a verb that has no key yet gives way to the next one.
+  pub readonly clauses: List<Clause>,
+  // Whether the line is just a key that was offered to be changed, with nothing typed in it yet.
+  is_as_offered: Bool = false,
+} where clauses.size > 0
+
 pub data NotAKey { word: Text }
+pub data KeyMissing {}
 
-const separators = ascii_set(" ,\t\r\n")
+pub table verb_for(letter: Char) -> Verb? {
+  'a'  => :add
+  'f'  => :find
+  'r'  => :remove
+  else => none
+}
 
-pub fn Prompt.new(verb: Verb, text: Str = "") -> Prompt { Prompt { verb, text } }
+pub fn Prompt.new(verb: Verb) -> Prompt { Prompt { clauses: [Clause { verb }] } }
 
-// Whatever is pasted is kept, so that "1.5" is refused at Enter and not quietly read as 15.
-pub fn Prompt.append(edit self, typed: Str) { @text.add(typed.split_in(separators).join(" ")) }
+pub fn Prompt.offering(operation: Operation) -> Prompt {
+  Prompt {
+    clauses: [Clause { verb: operation.verb, text: "{operation.key}" }],
+    is_as_offered: true,
+  }
+}
 
-pub fn Prompt.backspace(edit self) { _ = @text.pop() }
+// Takes what's typed or pasted.
+pub fn Prompt.append(edit self, typed: Str) {
+  for char in typed.chars {
+    if verb_for(char) is some(verb) { @choose(verb) } else { @write(char) }
+  }
+}
 
-// Returns an operation for each key on the line. One bad word refuses them all.
+fn Prompt.choose(edit self, verb: Verb) {
+  edit last = @clauses[@clauses.size - 1]
+  if last.text.is_empty() or @is_as_offered {
+    last.verb = verb
+  } else {
+    @clauses.push(Clause { verb })
+  }
+}
+
+// A wrong character is kept, so that "1.5" is refused at Enter and not quietly read as 15.
+fn Prompt.write(edit self, char: Char) {
+  @is_as_offered = false
+  edit text = @clauses[@clauses.size - 1].text
+  match char {
+    ' ' | ',' | '\t' | '\r' | '\n' => if not text.is_empty() { text.push(' ') }
+    else => text.push_char(char)
+  }
+}
+
+// Takes back the last character, or else the verb that has none after it.
+pub fn Prompt.backspace(edit self) {
+  @is_as_offered = false
+  if @clauses[@clauses.size - 1].text.pop() is none and @clauses.size > 1 { _ = @clauses.pop() }
+}
+
+// Returns an operation for each key on the line. One mistake refuses them all.
 pub fn Prompt.operations(self) -> List<Operation> {
   var operations = List<Operation>()
-  for word in @text.words() {
-    key = word.to_int() else fail NotAKey { word }
-    operations.push(Operation { verb: @verb, key })
+  for at, clause in @clauses {
+    if at > 0 and clause.text.is_empty() { fail KeyMissing {} }
+    for word in clause.text.words() {
+      key = word.to_int() else fail NotAKey { word }
+      operations.push(Operation { verb: clause.verb, key })
+    }
   }
 
   operations

@@ -1,5 +1,6 @@
 // A Session runs the view with no terminal.
 import random
+import extra/tui { Frame }
 import ./avl_story
 import ./btree_story
 import ./operation { Operation, Verb }
@@ -34,8 +35,8 @@ test "a letter chooses the verb, and each key on the line is an operation" {
   expect screen_after("a1 2\rf2\rr1\rd-3\r").contains("+1  +2  ?2  ×1 [×-3]")
 }
 
-test "a number by itself is added, unless a letter changes that" {
-  expect screen_after("12\r12r\r").contains("+12 [×12]")
+test "a number by itself is added, and a letter before the first key changes the verb" {
+  expect screen_after("12\rar12\r").contains("+12 [×12]")
 }
 
 test "a letter is the verb of the keys after it, and one u undoes the whole line" {
@@ -58,6 +59,18 @@ test "a letter changes the verb of the key that e offers, until that's altered" 
   expect_outcome("a1 2 3\r{end}ef\re\x7f2r1\r", "+1 +2 ?2 ×1", keys: [2])
 }
 
+test "the prompt shows where the verb changes, and a title that suits the keys on show" {
+  (keys, columns, expected) = each<(Text, Int, Text)>(
+    ("a1 2 3r2", 80, "Add: 1 2 3 remove: 2"),
+    ("a1 , r f 2a", 80, "Add: 1 find: 2 add:"),
+    ("a1\re f2", 80, "In place of operation 1, add: 1 find: 2"),
+    ("a100 200 300 400 500r1 2", 30, "Add: … 400 500 remove: 1 2"),
+    ("a1r100 200 300 400 500f6", 30, "Remove: … 400 500 find: 6"),
+    ("a1234567890123456r5", 30, "Remove: … 5"),
+  )
+  expect prompt_text(frame_after(keys, (columns, 24))) == expected
+}
+
 test "the prompt can be corrected or canceled" {
   expect screen_after("a123\x7f").contains("Add: 12")
   expect screen_after("a1\ra2{escape}a3\r").contains("+1 [+3]")
@@ -76,7 +89,7 @@ test "a mistake is named, and stays on the prompt" {
 
 test "add 5 is refused, and doesn't remove 5" {
   refused = frame_after("a4 5 6\radd 5\r")
-  expect refused.text().contains("Not a key: dd") and prompt_row(refused) == "Add: dd 5"
+  expect refused.text().contains("Not a key: dd") and prompt_text(refused) == "Add: dd 5"
   expect_outcome("a4 5 6\radd 5\r{escape}", "+4 +5 +6", keys: [4, 5, 6])
 }
 
@@ -137,11 +150,11 @@ test "the end of a long line stays in view" {
 }
 
 // The row above the hints.
-fn prompt_row(frame: Frame) -> Text { frame.text().lines()[frame.rows - 2].trim() }
+fn prompt_text(frame: Frame) -> Text { frame.text().lines()[frame.rows - 2].trim() }
 
 test "the key that's being edited is shown whole on a narrow screen" {
   columns = each(30, 40)
-  expect prompt_row(frame_after("r123456789\re", (columns, 24))).ends_with(": 123456789")
+  expect prompt_text(frame_after("r123456789\re", (columns, 24))).ends_with(": 123456789")
 }
 
 const number_bytes = ascii_set("-0123456789")
@@ -162,13 +175,13 @@ fn any_key(edit rng: random.Rng) -> Text {
 
 // Expects the verb and the last keys on the line, with "…" if there are more.
 fn expect_prompt(frame: Frame, verb: Verb, line: [Text]) {
-  (title, after_title) = prompt_row(frame).cut(':')
+  (title, after_title) = prompt_text(frame).cut(':')
   shown = whole_numbers(after_title else "")
   expect shown == line.last_items(shown.size)
   if frame.columns < " Remove: …_".char_count() { return }
 
   expect title.lower_ascii().ends_with(verb.name)
-  expect prompt_row(frame).contains("…") == (shown.size < line.size)
+  expect prompt_text(frame).contains("…") == (shown.size < line.size)
   expect frame.cursor is some((column, _)) and column < frame.columns
 
   // The last key is never hidden if it would fit after the verb.
@@ -181,12 +194,12 @@ test "outside the panels, no part of a key passes for a whole one" (seed: u16) {
   var rng = random.new(seed), app = App.new(seed: 1), session = ui.Session.new((80, 6))
   (entered, verb) = (any_key(edit rng), Verb.all[rng.below(3)])
   typed = List.filled_by(rng.below(6), _ => any_key(edit rng))
-  opening = each("a", "i", "e ")
-  session.send_keys("r{entered}\r{opening}{verb.name[..1]}{typed.join(" ")}{each("", " ")}")
+  opening = each("a", "i", "e")
+  session.send_keys("r{entered}\r{opening}{verb.name[..1]} {typed.join(" ")}{each("", " ")}")
   for columns in 1..=100 {
     session.resize((columns, 6))
     frame = render(edit session, edit app)
-    expect_prompt(frame, verb, if opening == "e " { [entered] + typed } else { typed })
+    expect_prompt(frame, verb, if opening == "e" { [entered] + typed } else { typed })
 
     // The heading's other numbers count the steps and the operations.
     for row in frame.text().lines()[..2] {
@@ -244,7 +257,7 @@ test "Enter runs just the line's operations, however they're written, or else no
 // Reads the prompt as a student would: each whole key has the last verb that's named before it.
 fn operations_on_show(frame: Frame) -> List<Operation> {
   var operations = List<Operation>(), verb: Verb? = none
-  for word in prompt_row(frame).lower_ascii().words() {
+  for word in prompt_text(frame).lower_ascii().words() {
     if word.strip_suffix(":") is some(name) { verb = Verb.from_name(name) }
     if word.to_int() is some(key) {
       operations.push(Operation { verb: verb else panic("{key} has no verb"), key })
@@ -266,7 +279,7 @@ test "however far the line has scrolled, each key on show has its own verb" (see
     frame = render(edit session, edit app)
     shown = operations_on_show(frame)
     expect shown == operations.last_items(shown.size)
-    expect prompt_row(frame).contains("…") == (shown.size < operations.size)
+    expect prompt_text(frame).contains("…") == (shown.size < operations.size)
     expect frame.cursor is some((column, _)) and column < columns
     if columns >= 45 { expect not shown.is_empty() }
     if columns == 400 { expect shown == operations }
