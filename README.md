@@ -60,6 +60,9 @@ These hold for any keys, any operations and any order of B-tree.
   records correctly whether the key was found. No other operation records a key as found or missing.
 - However the history is edited, it has the trees that its operations give when they're run in
   order from the start.
+- Enter puts all the operations that were read from the line in the prompt's place, in order, as one
+  change. If the line is refused or empty, the operations and the pause stay as they were. Reading
+  the line, and choosing the place, are only tested.
 - Each undo brings back exactly the operations from before the latest change that's not yet undone,
   and keeps the B-tree's order. Changing the order keeps the operations.
 - An operation on either tree ends, and can't panic short of running out of stack or overflowing a

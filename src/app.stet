@@ -47,6 +47,16 @@ spec fn adds_version(was: App, now: App) -> Bool {
   now.versions() == was.versions() + [now.player.history.operations[..]]
 }
 
+// The operations with a line of new ones in the prompt's place.
+spec fn App.with_line(self, line: [Operation]) -> [Operation] {
+  (operations, at) = (@player.history.operations[..], @player.at)
+  match @place {
+    :last => operations + line
+    :before_current => operations[..at] + line + operations[at..]
+    :instead_of_current => operations[..at] + line + operations[min(at + 1, operations.size)..]
+  }
+}
+
 pub fn App.new(seed: u64) -> App { App { player: Player.new(), rng: random.new(seed) } }
 
 pub fn App.next_zoom(edit self) { @zoom = Zoom.all[(Int(@zoom) + 1) % Zoom.all.size] }
@@ -71,6 +81,20 @@ pub fn App.ask_to_change(edit self) {
 // Carries out what's on the prompt. A mistake leaves the prompt open, to be corrected.
 pub fn App.submit(edit self) {
   claim adds_version(old self, self) or @versions() == (old self).versions()
+
+  // All the line's operations go in their place, as one change. Otherwise nothing changes.
+  spec was = old self
+  spec line = if was.prompt is some(typed) {
+    typed.operations() catch _ { [] }
+  } else {
+    []
+  }
+
+  claim if not line.is_empty() {
+    adds_version(was, self) and @player.history.operations == was.with_line(line)
+  } else {
+    @versions() == was.versions() and @player == was.player
+  }
 
   prompt = @prompt else return
   operations = prompt.operations() catch e {
