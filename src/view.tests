@@ -491,6 +491,16 @@ test "the help fits a standard screen, and any key closes it" {
   expect screen_after("t?x") == screen_after("t")
 }
 
+test "the key that stops playing, or closes the help, can begin a line" {
+  played = screen_after("tp123\r")
+  expect played.contains("Add 123 · step 1 of 1 · operation 17 of 17")
+  expect not played.contains("Playing")
+
+  helped = screen_after("tp123\r?r50\r")
+  expect helped.contains("Remove 50 · step 1") and helped.contains("operation 18 of 18")
+  expect not helped.contains("Keys and symbols")
+}
+
 test "the help scrolls on a short screen" {
   expect not frame_after("?", (80, 16)).text().contains("a search or a removal")
   expect frame_after("?{page_down}", (80, 16)).text().contains("a search or a removal")
