@@ -501,6 +501,19 @@ test "the key that stops playing, or closes the help, can begin a line" {
   expect not helped.contains("Keys and symbols")
 }
 
+test "while playing or in the help, a key does its usual job just if that's to open the prompt" {
+  // What's typed, and the keys that reach the same pause without playing or the help.
+  (busy, idle) = each(("tp", "t "), ("t?", "t"))
+  named: List<Text> = ["\r", "\t", "\x7f", "\x1b[3~", escape, up, down, left, right, home, end, "é"]
+  for key in List.filled_by(95, at => "{Char(u8(32 + at))}") + named {
+    usual = frame_after(idle + key, (50, 12))
+    opens_prompt = usual.cursor is not none
+    expect opens_prompt == "0123456789-afrdei".contains(key)
+    expect frame_after(busy + key, (50, 12)).text()
+      == if opens_prompt { usual.text() } else { frame_after(idle, (50, 12)).text() }
+  }
+}
+
 test "the help scrolls on a short screen" {
   expect not frame_after("?", (80, 16)).text().contains("a search or a removal")
   expect frame_after("?{page_down}", (80, 16)).text().contains("a search or a removal")
