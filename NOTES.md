@@ -7,8 +7,6 @@
   node really is too full or too empty when it's highlighted. (CLRS repairs on the way down.)
 - A comma separates keys, so `1,000` adds 1 and 0, though the captions write counts that way. Should
   a comma between digits be refused? Then `10,20,30` would need spaces.
-- The key that stops playing or closes the help does nothing else. So `123` while playing adds 23,
-  and `r50` from the help adds 50. The prompt shows that before Enter. Should digits and verbs count?
 - `u` after the tour leaves the order at 3, whatever it was before. Should it bring that back too?
 - A folded branch can only be opened by finding a key in it, and not in the middle of an operation.
   Should there be a key that unfolds one?
@@ -56,6 +54,9 @@
 - A line that's too long for the prompt shows its last keys, after `…`, and the title then has the
   verb of the first key on show. On a narrow screen, the prompt leaves out where in the history
   they'll go, to make room for them.
+- A key that opens the prompt (a digit, `-`, `a`, `f`, `r`, `d`, `e` or `i`), or a paste, stops the
+  playing or closes the help, and then does its usual job. Any other key that stops or closes them
+  does nothing else.
 - `d` opens the prompt to remove, as `r` does. On an open prompt it's a wrong character like any
   other, so `add 5` is refused.
 - `h` is the same as `?`, Delete as `x`, and Backspace as `←`. Ctrl-H is Backspace, and Ctrl-J is

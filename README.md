@@ -85,7 +85,8 @@ drawn operations, in orders 3 to 6.
 - **The keys.** Mixes of edits, cuts, undos, tours, orders and moves are compared with a plain
   model, and have to end on the screen that typing their operations afresh gives. That's what checks
   that each key runs the right command, that moving about leaves the operations alone, and that the
-  prompt's operations go in the right place. The keys are tried in two terminals' spellings.
+  prompt's operations go in the right place. The keys are tried in two terminals' spellings. Each
+  printable key is also tried while playing and in the help.
 - **The prompt.** At every width up to 100, the prompt, the heading and the timeline never show part
   of a key as if it were whole. From 30 columns, a refused word is named, if it fits in half the row.
   Pasting keys has to give the screen that typing them does. Drawn lines of mixed verbs, spelled in

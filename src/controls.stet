@@ -15,8 +15,10 @@ pub fn handle(edit app: App, event: Event) -> Bool {
     :key(:char('j'), :ctrl) => return handle(edit app, :key(:enter, :plain))
     // These scroll the help, on a screen that's too short for it.
     :key(:page_up | :page_down, _) if app.shows_help => return false
-    :key(_, :plain) if app.is_playing or app.shows_help => app.interrupt()
+    :key(key, :plain) if (app.is_playing or app.shows_help) and not opens_prompt(key) =>
+      app.interrupt()
     :key(key, :plain) => {
+      app.interrupt()
       app.notice.clear()
       if app.prompt is none { press(edit app, key) } else { press_at_prompt(edit app, key) }
     }
@@ -25,6 +27,11 @@ pub fn handle(edit app: App, event: Event) -> Bool {
   }
 
   true
+}
+
+// The rest of a line may be typed straight after one of these, so it mustn't be lost.
+fn opens_prompt(key: Key) -> Bool {
+  key is :char(char) and char is '0'..='9' | '-' | 'a' | 'f' | 'r' | 'd' | 'e' | 'i'
 }
 
 fn press(edit app: App, key: Key) {
