@@ -541,6 +541,30 @@ test "the node in trouble is on screen, however much is folded away" (seed: u8) 
   }
 }
 
+fn words_on(frame: Frame) -> Text { frame.text().words().list().join(" ") }
+
+test "a screen that's too small only asks for room, and then the pause and the line are back" {
+  var app = App.new(seed: 1), session = ui.Session.new((80, 24))
+  session.send_keys("a1 2 3\rnf9")
+  _ = render(edit session, edit app)
+  session.resize((60, 10))
+  expect words_on(render(edit session, edit app)) == "30 by 12 is needed to show the trees."
+
+  session.send_keys("8\rx")
+  _ = render(edit session, edit app)
+  session.resize((30, 12))
+  frame = render(edit session, edit app)
+  expect frame.text().contains("Rotate left at 1")
+  expect colored(frame, :red, reverse: true) == ["1", "[1 2 3]"]
+  expect app.player.history.size() == 3 and prompt_text(frame) == "Find: 9"
+
+  session.resize((29, 24))
+  expect words_on(render(edit session, edit app)) == "30 by 12 is needed to show the trees."
+  session.send_keys("q")
+  _ = render(edit session, edit app)
+  expect session.has_quit()
+}
+
 test "a node that's too full and too wide for its panel is shown whole" {
   frame = frame_after("ooo1000000 1000001 1000002 1000003 1000004 1000005\r{end}{left}")
   expect frame.text().contains("Split at 1000003")
