@@ -565,6 +565,84 @@ test "a screen that's too small only asks for room, and then the pause and the l
   expect session.has_quit()
 }
 
+// Expects as much of the request for room as fits, and nothing else.
+fn expect_request_for_room(frame: Frame) {
+  (whole, shown) = ("30by12isneededtoshowthetrees.", frame.text().words().list().join(""))
+  expect shown == whole or (shown.strip_suffix("…") is some(front) and whole.starts_with(front))
+  if frame.columns >= 19 { expect words_on(frame).starts_with("30 by 12 is needed") }
+  expect frame.cursor is none
+}
+
+test "on a screen of any size, each tree shows its highlighted node, or none is drawn" (
+  seed: u16,
+  order: OfferedOrder,
+  zeros: Zeros,
+) {
+  var rng = random.new(seed), app = App.new(seed: 1), session = ui.Session.new((80, 24))
+  operations = plain.lengthened(plain.rise_and_fall(edit rng, 12), zeros)
+  typed = operations.map(operation => "{operation.verb.name[..1]}{operation.key}").join("")
+  moves = "n".repeat(rng.below(6)) + " ".repeat(rng.below(3))
+  (tabs, prompt) = (rng.below(3), ["", "e", "f9", "a.\r"][rng.below(4)])
+  session.send_keys("{"o".repeat(order - 3)}a{typed}\r{moves}{"\t".repeat(tabs)}{prompt}")
+  _ = render(edit session, edit app)
+  films = app.player.films() else panic("there are operations")
+  avl_still = avl_story.still_at(films.avl, films.operation, app.player.scene)
+  btree_still = btree_story.still_at(films.btree, films.operation, app.player.scene)
+  for columns in [rng.between(1, 28), 29, 30, rng.between(31, 69), 70, rng.between(71, 130)] {
+    for rows in [1, rng.between(2, 10), 11, 12, 13, rng.between(14, 45)] {
+      session.resize((columns, rows))
+      frame = render(edit session, edit app)
+      if columns < 30 or rows < 12 {
+        expect_request_for_room(frame)
+        continue
+      }
+
+      if tabs != 2 {
+        expect_panel(panel_cells(frame, "AVL tree"), avl_still, is_roomy: false)
+      }
+
+      if tabs != 1 {
+        expect_panel(panel_cells(frame, "B-tree of order {order}"), btree_still, is_roomy: false)
+      }
+    }
+  }
+}
+
+test "on a screen that's too small, playing stops, q quits, and nothing else has any effect" {
+  // What's typed, and the keys that give the screen that should come back.
+  (before, after) = each(("tn", "tn"), ("tp", "t "), ("t?", "t?"), ("u", "u"), ("tea.\r", "tea.\r"))
+  var app = App.new(seed: 1), session = ui.Session.new((80, 24))
+  session.send_keys(before)
+  _ = render(edit session, edit app)
+
+  named: List<Text> = [
+    "\r",
+    "\n",
+    "\t",
+    "\x08",
+    "\x7f",
+    escape,
+    down,
+    end,
+    page_down,
+    pasting("5q"),
+  ]
+  for key in List.filled_by(95, at => "{Char(u8(32 + at))}").filter(key => key != "q") + named {
+    // The key arrives before the smaller screen has been drawn.
+    session.resize((29, 11))
+    session.send_keys(key, uses_alt: false)
+    expect_request_for_room(render(edit session, edit app))
+    session.resize((80, 24))
+    session.advance(step_time)
+    expect render(edit session, edit app).text() == screen_after(after) and not session.has_quit()
+  }
+
+  session.resize((29, 11))
+  session.send_keys("q")
+  _ = render(edit session, edit app)
+  expect session.has_quit()
+}
+
 test "a node that's too full and too wide for its panel is shown whole" {
   frame = frame_after("ooo1000000 1000001 1000002 1000003 1000004 1000005\r{end}{left}")
   expect frame.text().contains("Split at 1000003")
