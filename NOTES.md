@@ -10,16 +10,14 @@
 - `u` after the tour leaves the order at 3, whatever it was before. Should it bring that back too?
 - A folded branch can only be opened by finding a key in it, and not in the middle of an operation.
   Should there be a key that unfolds one?
-- Below 30 by 12 the screen is still drawn, but rule 4 can fail: at 60 by 10 the AVL panel has no
-  picture until Tab is pressed. Should it ask for a larger screen instead?
 
 ## Rules that must always hold
 1. After each completed operation, both trees hold exactly the keys that I've added and not removed
    since, in sorted order.
 2. After each completed operation, both trees meet their balance conditions.
 3. The repair named on screen is the one performed, and nothing else changes in that step.
-4. A node that's highlighted as out of balance, too full or too empty really is, and I can see it
-   however much of the tree is folded away.
+4. A node that's highlighted as out of balance, too full or too empty really is. Whenever the trees
+   are drawn, I can see the highlighted node, however much of the tree is folded away.
 5. Deleting an absent key changes nothing. Nor does a search, or adding a key that's there.
 6. When I change an earlier operation, I get the trees that I'd have had if I'd typed it that way
    the first time.
@@ -63,6 +61,10 @@
   Enter. Page Up and Page Down move by ten operations.
 - Changing the order runs the whole history again. The tour replaces the history and sets the order
   to 3. `u` brings the history back, but never changes the order.
+- With fewer than 30 columns or 12 rows, the screen only says that 30 by 12 is needed, and playing
+  stops. `q` quits, even if the prompt or the help was open, and Ctrl-C and Ctrl-Z work as ever.
+  Other keys and pastes do nothing. Once there's room, the same pause is back, with any prompt.
+- The help lies over the trees, and may cover the highlighted node until it's closed.
 - The panels are side by side, unless the screen has fewer than 70 columns, or 39 rows or more.
 - What's nearest the highlighted node is unfolded first. To look inside a folded branch, find a key
   that's in it. In a very short panel, the sentence is cut before the picture is.

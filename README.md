@@ -2,7 +2,7 @@
 
 A full-screen terminal program that feeds the same insertions and deletions to an AVL tree and a
 B-tree. It pauses at every rotation, split, borrow and merge, highlights the node in trouble, and
-says what the cure will be.
+says what the cure will be. It needs a screen of at least 30 by 12.
 
     stet build && tmp/main
 
@@ -80,15 +80,15 @@ drawn operations, in orders 3 to 6.
 - **Pictures.** A test reads each picture off the screen by following its lines. Every child, count
   of folded keys, balance factor and highlight has to be true of the tree, and the highlighted node
   has to be there. That's tried with keys of up to 20 characters, on screens from 30 by 12 up to 130
-  by 45. At 80 by 24, neither that node nor the caption may be cut short. Below 30 by 12, it's only
-  tested that nothing panics.
+  by 45. At 80 by 24, neither that node nor the caption may be cut short. Below 30 by 12, there has
+  to be just the request for room, and no printable key but `q` may have any effect.
 - **The keys.** Mixes of edits, cuts, undos, tours, orders and moves are compared with a plain
   model, and have to end on the screen that typing their operations afresh gives. That's what checks
   that each key runs the right command, that moving about leaves the operations alone, and that the
   prompt's operations go in the right place. The keys are tried in two terminals' spellings. Each
   printable key is also tried while playing and in the help.
-- **The prompt.** At every width up to 100, the prompt, the heading and the timeline never show part
-  of a key as if it were whole. From 30 columns, a refused word is named, if it fits in half the row.
+- **The prompt.** At every width from 30 to 100, the prompt, the heading and the timeline never show part
+  of a key as if it were whole. A refused word is named, if it fits in half the row.
   Pasting keys has to give the screen that typing them does. Drawn lines of mixed verbs, spelled in
   any way that's allowed, have to run just their operations, and each key on show has to read as
   having its own verb. Every wrong character in printable ASCII has to refuse the line.

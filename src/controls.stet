@@ -29,6 +29,13 @@ pub fn handle(edit app: App, event: Event) -> Bool {
   true
 }
 
+// The same, on a screen that's too small to show what a key would do.
+pub fn handle_without_room(event: Event) -> Bool {
+  if event is not :key(:char('q'), :plain) { return false }
+  ui.quit()
+  true
+}
+
 // The rest of a line may be typed straight after one of these, so it mustn't be lost.
 fn opens_prompt(key: Key) -> Bool {
   key is :char(char) and char is '0'..='9' | '-' | 'a' | 'f' | 'r' | 'd' | 'e' | 'i'

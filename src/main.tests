@@ -42,3 +42,26 @@ test "a key that comes straight after Esc isn't lost" {
   Stdin.after(1s, "a1\x1bq")
   expect main() == 0
 }
+
+test "shrinking the terminal stops the playing, with no key pressed" {
+  run_as_written()
+  Stdin.after(1s, "tp")
+  for (time, rows) in [(2s, 10), (10s, 24)] {
+    Terminal.after(time, 80, rows)
+    Signals.after(time, :winch)
+  }
+
+  Stdin.after(20s, "q")
+  expect main() == 0
+  (before, some(after)) = Stdout.out.cut_bytes("needed") else panic("it didn't ask for room")
+  expect before.contains("Playing") and not after.contains("Playing")
+  expect after.contains("[+90]")
+}
+
+test "q and Ctrl-C work on a terminal that's too small from the start" {
+  run_as_written()
+  (key, code) = each<(Text, u8)>(("q", 0), ("\x03", 130))
+  Terminal.columns = 29
+  Stdin.after(1s, "a1{key}")
+  expect main() == code and Stdout.out.contains("needed")
+}

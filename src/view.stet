@@ -12,10 +12,31 @@ import ./timeline
 // Long enough to read the captions.
 const step_time = 2s
 
+// The smallest screen on which each panel has a row for its highlighted node, with the prompt open.
+const least_columns = 30
+const least_rows = 12
+
 const bold = Style { bold: true }
 const dim = Style { dim: true }
 
 pub fn show(edit app: App) {
+  ui.with_size((columns, rows) => {
+    if columns < least_columns or rows < least_rows {
+      ask_for_room(edit app)
+    } else {
+      show_trees(edit app)
+    }
+  })
+}
+
+// The size comes first, since it's the last thing that should be cut off.
+fn ask_for_room(edit app: App) {
+  ui.intercept_keys(controls.handle_without_room)
+  app.is_playing = false
+  ui.text("{least_columns} by {least_rows} is needed to show the trees.")
+}
+
+fn show_trees(edit app: App) {
   ui.intercept_keys(event => controls.handle(edit app, event))
   if app.is_playing and ui.every("play", step_time) { app.play_one_step() }
 

@@ -178,8 +178,6 @@ fn expect_prompt(frame: Frame, verb: Verb, line: [Text]) {
   (title, after_title) = prompt_text(frame).cut(':')
   shown = whole_numbers(after_title else "")
   expect shown == line.last_items(shown.size)
-  if frame.columns < " Remove: …_".char_count() { return }
-
   expect title.lower_ascii().ends_with(verb.name)
   expect prompt_text(frame).contains("…") == (shown.size < line.size)
   expect frame.cursor is some((column, _)) and column < frame.columns
@@ -191,13 +189,13 @@ fn expect_prompt(frame: Frame, verb: Verb, line: [Text]) {
 }
 
 test "outside the panels, no part of a key passes for a whole one" (seed: u16) {
-  var rng = random.new(seed), app = App.new(seed: 1), session = ui.Session.new((80, 6))
+  var rng = random.new(seed), app = App.new(seed: 1), session = ui.Session.new((80, 12))
   (entered, verb) = (any_key(edit rng), Verb.all[rng.below(3)])
   typed = List.filled_by(rng.below(6), _ => any_key(edit rng))
   opening = each("a", "i", "e")
   session.send_keys("r{entered}\r{opening}{verb.name[..1]} {typed.join(" ")}{each("", " ")}")
-  for columns in 1..=100 {
-    session.resize((columns, 6))
+  for columns in 30..=100 {
+    session.resize((columns, 12))
     frame = render(edit session, edit app)
     expect_prompt(frame, verb, if opening == "e" { [entered] + typed } else { typed })
 
@@ -287,14 +285,14 @@ test "however far the line has scrolled, each key on show has its own verb" (see
 }
 
 test "a refused word is named whole, if it takes no more than half the row" (seed: u16) {
-  var rng = random.new(seed), app = App.new(seed: 1), session = ui.Session.new((80, 6))
+  var rng = random.new(seed), app = App.new(seed: 1), session = ui.Session.new((80, 12))
   mistake = "{any_key(edit rng)}{each(".5", "é", "-", "0".repeat(19))}"
   var line = List.filled_by(rng.below(8), _ => any_key(edit rng))
   line.insert(rng.below(line.size + 1), mistake)
   session.send_keys("a{line.join(" ")}\r")
   for columns in max(30, 2 * mistake.char_count())..=100 {
-    session.resize((columns, 6))
-    expect render(edit session, edit app).text().lines()[5].words().has(mistake)
+    session.resize((columns, 12))
+    expect render(edit session, edit app).text().lines()[11].words().has(mistake)
   }
 }
 
