@@ -453,6 +453,14 @@ test "the tour takes the place of the history, until it's undone" {
   expect timeline_after("t").starts_with("[+90] +50") and timeline_after("a1 2\rtu") == "[+1] +2"
 }
 
+test "undoing the tour brings back the order too, and any other undo leaves it alone" {
+  keys = "ooa1 2 3 4 5\rtou{end}"
+  screen = screen_after(keys)
+  expect screen.contains("order 5") and ["[3]", "[1 2]", "[4 5]"].all(node => screen.contains(node))
+  expect screen == screen_after("ooa1 2 3 4 5\r{end}")
+  expect screen_after("{keys}ou") == screen_after("ooo")
+}
+
 test "n skips to the next repair in either tree, or to the end" {
   (keys, expected) =
     each(("n", "Add 3 · step 2"), ("nn", "Add 5 · step 2"), ("nnn", "Add 5 · done"))
