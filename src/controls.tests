@@ -77,6 +77,8 @@ type Model {
   operations: List<Operation> = [],
   // The operations before each change, and where that change began.
   past: List<(List<Operation>, Int)> = [],
+  // The order before each tour that's not yet undone, by the number of changes before that tour.
+  orders_before_tours: Map<Int, Int> = Map(),
   order: Int = 3,
   at: Int = 0,
   scene: Int = 0,
@@ -167,9 +169,11 @@ fn Model.obey(edit self, command: Command, app: App) {
     :cut => if size > 0 { @replace(at, at + 1, []) }
     :undo => if @past.pop() is some((operations, from)) {
       @operations = operations
+      if @orders_before_tours.swap_remove(@past.size) is some(order) { @order = order }
       @go_to(from)
     }
     :tour => {
+      @orders_before_tours[@past.size] = @order
       @order = 3
       @replace(0, size, samples.tour())
     }
@@ -246,4 +250,28 @@ test "so does undoing them all, one at a time" (commands: Commands) {
 
 test "so does a mix that's sent with the other spelling of each key" (commands: Commands) {
   check_commands(commands + [Command.cut, :undo], :other)
+}
+
+test "undoing a tour brings back the very trees, whatever was done before and since" (
+  before: Commands,
+  since: Commands,
+) {
+  var app = App.new(seed: 1), session = ui.Session.new((80, 24)), model = Model {}
+  obey_all(edit session, edit app, edit model, before)
+  (history, changes) = (copy app.player.history, model.past.size)
+  obey_all(
+    edit session,
+    edit app,
+    edit model,
+    [Command.tour] + since.filter(one => one is not :undo),
+  )
+  obey_all(edit session, edit app, edit model, List.filled(model.past.size - changes, Command.undo))
+  expect app.player.history == history
+}
+
+fn obey_all(edit session: ui.Session, edit app: App, edit model: Model, commands: [Command]) {
+  for command in commands {
+    _ = screen_after(edit session, edit app, model.keys_for(command))
+    model.obey(command, app)
+  }
 }
