@@ -7,7 +7,6 @@
   node really is too full or too empty when it's highlighted. (CLRS repairs on the way down.)
 - A comma separates keys, so `1,000` adds 1 and 0, though the captions write counts that way. Should
   a comma between digits be refused? Then `10,20,30` would need spaces.
-- `u` after the tour leaves the order at 3, whatever it was before. Should it bring that back too?
 - A folded branch can only be opened by finding a key in it, and not in the middle of an operation.
   Should there be a key that unfolds one?
 
@@ -23,6 +22,7 @@
    the first time.
 7. Enter carries out exactly the operations on the line, in order, each with its own verb, or else
    refuses the line and changes nothing.
+8. Undoing a tour gives me back the very trees that I had before it.
 
 ## Other rules that a user would notice
 - Both trees remove a key that has a branch on each side by copying its successor over it, and then
@@ -60,7 +60,8 @@
 - `h` is the same as `?`, Delete as `x`, and Backspace as `←`. Ctrl-H is Backspace, and Ctrl-J is
   Enter. Page Up and Page Down move by ten operations.
 - Changing the order runs the whole history again. The tour replaces the history and sets the order
-  to 3. `u` brings the history back, but never changes the order.
+  to 3. Undoing it brings back the history and the order from just before it, even if `o` was
+  pressed since. Every other undo leaves the order alone.
 - With fewer than 30 columns or 12 rows, the screen only says that 30 by 12 is needed, and playing
   stops. `q` quits, even if the prompt or the help was open, and Ctrl-C and Ctrl-Z work as ever.
   Other keys and pastes do nothing. Once there's room, the same pause is back, with any prompt.

@@ -36,7 +36,7 @@ that's folded away, and `⋮` means that the top of the tree is.
 | Enter, `n`, `p` | Finish this operation, skip to the next repair, or play by itself |
 | `↑` `↓`, Page Up, Page Down, Home, End | Revisit another operation |
 | `e` `i` `x` | Edit this operation, insert one before it, or cut it. The later ones are run again |
-| `u` | Undo the last change to the operations, such as a whole line |
+| `u` | Undo the last change to the operations, such as a whole line. Undoing the tour also brings back the B-tree's order |
 | `t`, `g` | Start the tour, or grow the trees by ten random keys |
 | `o` | Change the B-tree's order, from 3 to 6 |
 | Tab | Show one tree, the other, or both |
@@ -63,8 +63,9 @@ These hold for any keys, any operations and any order of B-tree.
 - Enter puts all the operations that were read from the line in the prompt's place, in order, as one
   change. If the line is refused or empty, the operations and the pause stay as they were. Reading
   the line, and choosing the place, are only tested.
-- Each undo brings back exactly the operations from before the latest change that's not yet undone,
-  and keeps the B-tree's order. Changing the order keeps the operations.
+- Each undo brings back exactly the operations from before the latest change that's not yet undone.
+  Undoing a tour also brings back the B-tree's order from just before it, and every other undo keeps
+  the order. Changing the order keeps the operations.
 - An operation on either tree ends, and can't panic short of running out of stack or overflowing a
   node's height or count.
 

@@ -1,5 +1,6 @@
 // The state of the interface, and what a student can do to it. It knows nothing about the screen.
 import random
+import ./btree { Order }
 import ./operation { Operation, Verb }
 import ./player { Player, first_order }
 import ./prompt { KeyMissing, NotAKey, Prompt }
@@ -10,8 +11,9 @@ pub type Place = last | before_current | instead_of_current
 
 pub type Zoom = both | avl | btree
 
-// An edit of the history, which puts `operations` in place of those in `from..to`.
-data Change { from: Size, to: Size, operations: Frozen<List<Operation>> }
+// An edit of the history, which puts `operations` in place of those in `from..to`. Only the one
+// that undoes a tour has an order for the B-tree.
+data Change { from: Size, to: Size, operations: Frozen<List<Operation>>, order: Order? }
 
 pub type App {
   pub player: Player,
@@ -42,9 +44,18 @@ spec fn changed(operations: [Operation], change: Change) -> [Operation] {
 
 spec fn App.versions(self) -> [[Operation]] { versions(@player.history.operations, @undos) }
 
-// `now` has one more version than `was`, and none of the earlier ones is lost or altered.
-spec fn adds_version(was: App, now: App) -> Bool {
+// The order that each undo would bring back, if any, oldest first.
+spec fn App.orders(self) -> [Order?] { @undos.map(undo => undo.order) }
+
+// `now` has one more version than `was`, and none of the earlier ones is lost or altered. Undoing
+// it would bring back `order`.
+spec fn adds_version(was: App, now: App, order: Order?) -> Bool {
   now.versions() == was.versions() + [now.player.history.operations[..]]
+    and now.orders() == was.orders() + [order]
+}
+
+spec fn keeps_versions(was: App, now: App) -> Bool {
+  now.versions() == was.versions() and now.orders() == was.orders()
 }
 
 // The operations with a line of new ones in the prompt's place.
@@ -80,7 +91,7 @@ pub fn App.ask_to_change(edit self) {
 
 // Carries out what's on the prompt. A mistake leaves the prompt open, to be corrected.
 pub fn App.submit(edit self) {
-  claim adds_version(old self, self) or @versions() == (old self).versions()
+  claim adds_version(old self, self, order: none) or keeps_versions(old self, self)
 
   // All the line's operations go in their place, as one change. Otherwise nothing changes.
   spec was = old self
@@ -91,9 +102,9 @@ pub fn App.submit(edit self) {
   }
 
   claim if not line.is_empty() {
-    adds_version(was, self) and @player.history.operations == was.with_line(line)
+    adds_version(was, self, order: none) and @player.history.operations == was.with_line(line)
   } else {
-    @versions() == was.versions() and @player == was.player
+    keeps_versions(was, self) and @player == was.player
   }
 
   prompt = @prompt else return
@@ -117,9 +128,9 @@ pub fn App.submit(edit self) {
 
 pub fn App.cut_current(edit self) {
   claim if old @player.history.size() == 0 {
-    @versions() == (old self).versions()
+    keeps_versions(old self, self)
   } else {
-    adds_version(old self, self)
+    adds_version(old self, self, order: none)
       and @player.history.operations == (old @player).history.operations.without(old @player.at)
   }
 
@@ -129,27 +140,35 @@ pub fn App.cut_current(edit self) {
 
 // The point is a larger tree, so this skips to the end. The additions can still be revisited.
 pub fn App.grow(edit self) {
-  claim adds_version(old self, self)
+  claim adds_version(old self, self, order: none)
 
   @append(samples.random_additions(@player.history.value, edit @rng))
   @player.go_to(@player.history.size())
 }
 
 pub fn App.start_tour(edit self) {
-  claim adds_version(old self, self)
+  claim adds_version(old self, self, (old @player).history.order())
   claim @player.history.operations == samples.tour() and @player.history.order() == 3
 
-  @change(0, @player.history.size(), samples.tour())
+  @change(0, @player.history.size(), samples.tour(), order_to_restore: @player.history.order())
   @player.set_order(first_order)
 }
 
 pub fn App.undo(edit self) {
-  // It goes back by exactly one version, unless there's only the first, and keeps the order.
+  // It goes back by exactly one version, unless there's only the first.
   spec before = (old self).versions()
   claim @versions() == before[..max(before.size - 1, 1)]
-  claim @player.history.order() == (old @player).history.order()
+
+  // It keeps the order, unless one was recorded with that version.
+  spec orders = (old self).orders()
+  claim @orders() == orders[..max(orders.size - 1, 0)]
+  claim @player.history.order()
+    == if orders.last() is some(some(order)) { order } else { (old @player).history.order() }
 
   undo = @undos.pop() else return @refuse("undo")
+
+  // The order goes first, so that the student's own operations are only run once.
+  if undo.order is some(order) { @player.set_order(order) }
   @player.replace(undo.from, undo.to, undo.operations.value)
 }
 
@@ -158,11 +177,23 @@ fn App.append(edit self, operations: [Operation]) {
   @change(end, end, operations)
 }
 
-fn App.change(edit self, from: Size, to: Size, operations: [Operation]) {
-  claim adds_version(old self, self)
+fn App.change(
+  edit self,
+  from: Size,
+  to: Size,
+  operations: [Operation],
+  order_to_restore: Order? = none,
+) {
+  claim adds_version(old self, self, order_to_restore)
 
   replaced = Frozen.of(copy @player.history.operations[from..to])
-  @undos.push(Change { from, to: from + operations.size, operations: replaced })
+  @undos.push(Change {
+    from,
+    to: from + operations.size,
+    operations: replaced,
+    order: order_to_restore,
+  })
+
   @player.replace(from, to, operations)
 }
 
