@@ -1,14 +1,7 @@
 # Notes
 
 ## Open questions
-- SPEC.md doesn't say what a key is. Here it's a whole number of 64 bits, which may be negative.
-- Textbooks differ on B-trees, and SPEC.md doesn't choose. Here the *order* is the most children
-  that a node may have, and repairs go from the bottom up, after the key is added or removed. So a
-  node really is too full or too empty when it's highlighted. (CLRS repairs on the way down.)
-- A comma separates keys, so `1,000` adds 1 and 0, though the captions write counts that way. Should
-  a comma between digits be refused? Then `10,20,30` would need spaces.
-- A folded branch can only be opened by finding a key in it, and not in the middle of an operation.
-  Should there be a key that unfolds one?
+None.
 
 ## Rules that must always hold
 1. After each completed operation, both trees hold exactly the keys that I've added and not removed
@@ -25,6 +18,9 @@
 8. Undoing a tour gives me back the very trees that I had before it.
 
 ## Other rules that a user would notice
+- A key is a whole number of 64 bits, which may be negative.
+- A B-tree's *order* is the most children that a node may have. Repairs go from the bottom up, after
+  the key is added or removed, so a node really is too full or too empty when it's highlighted.
 - Both trees remove a key that has a branch on each side by copying its successor over it, and then
   removing the old successor. So for one pause that key is in the tree twice.
 - An AVL tree is repaired from the lowest unbalanced node up. A double rotation is two pauses. If
@@ -67,8 +63,9 @@
   Other keys and pastes do nothing. Once there's room, the same pause is back, with any prompt.
 - The help lies over the trees, and may cover the highlighted node until it's closed.
 - The panels are side by side, unless the screen has fewer than 70 columns, or 39 rows or more.
-- What's nearest the highlighted node is unfolded first. To look inside a folded branch, find a key
-  that's in it. In a very short panel, the sentence is cut before the picture is.
+- What's nearest the highlighted node is unfolded first. No key on the keyboard unfolds a branch, so
+  to look inside one, find a key that's in it. In a very short panel, the sentence is cut before the
+  picture is.
 - A highlighted node that's wider than its panel is wrapped between keys. If the panel hasn't the
   rows for that either, the node ends in `…]`, and Tab gives it more room. If its folded branches don't
   fit side by side, one triangle counts them all.

@@ -42,6 +42,8 @@ that's folded away, and `⋮` means that the top of the tree is.
 | Tab | Show one tree, the other, or both |
 | `?`, `q` | Help, and quit |
 
+Spaces and commas separate the keys on a line. A comma always does, so `1,000` is 1 and 0.
+
 ## What's proved
 These hold for any keys, any operations and any order of B-tree.
 - After each operation, both trees hold the same keys in sorted order: those that they held before,

@@ -6,6 +6,7 @@ fn keys_in(typed: Str) -> List<Int> {
 
 test "keys are separated by spaces, commas or lines" {
   expect keys_in(" 5,-3\r\n007\t 5 ") == [5, -3, 7, 5]
+  expect keys_in("1,000") == [1, 0]
   expect keys_in(" , ").is_empty()
 }
 
