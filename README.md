@@ -97,7 +97,8 @@ drawn operations, in orders 3 to 6.
   having its own verb. Every wrong character in printable ASCII has to refuse the line.
 - **Examples alone** check the help, playing, zooming, and which branches are unfolded first.
 - **Size.** test/large.py runs 75,000 operations through the built program, where running them all
-  again after an edit takes about two seconds.
+  again after an edit takes about two seconds. Then it pastes a line of 50,000 mixed verbs, and undoes
+  a tour and that line.
 
 Outside the two trees, indexes and arithmetic are checked at run time, and aren't proved safe.
 

@@ -49,6 +49,12 @@ try:
     expect("o" + REDRAW, "order 4")
     expect("u" + END + REDRAW, f"{COUNT // 2:,} keys", times=2)
     expect("f3\r" + REDRAW, "Found 3", times=2)
+    # One line with a verb for each key takes out the odd keys, and puts back the even ones.
+    mixed = [f"{'ar'[key % 2]}{key}" for key in range(1, COUNT + 1)] + ["r2"]
+    expect(paste(mixed) + END + REDRAW, f"{COUNT // 2 - 1:,} keys", times=2)
+    expect("t" + REDRAW, "order 3")
+    expect("u" + REDRAW, "order 4")
+    expect("u" + END + REDRAW, f"{COUNT // 2:,} keys", times=2)
     os.write(ours, b"q")
     deadline = time.monotonic() + TIME_LIMIT
     while program.poll() is None and time.monotonic() < deadline:
