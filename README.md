@@ -63,8 +63,8 @@ These hold for any keys, any operations and any order of B-tree.
 - However the history is edited, it has the trees that its operations give when they're run in
   order from the start.
 - Enter puts all the operations that were read from the line in the prompt's place, in order, as one
-  change. If the line is refused or empty, the operations and the pause stay as they were. Reading
-  the line, and choosing the place, are only tested.
+  change. If the line is refused or empty, the operations and the pause stay as they were. Typing
+  the line, reading it and choosing the place are only tested.
 - Each undo brings back exactly the operations from before the latest change that's not yet undone.
   Undoing a tour also brings back the B-tree's order from just before it, and every other undo keeps
   the order. Changing the order keeps the operations.
@@ -90,15 +90,15 @@ drawn operations, in orders 3 to 6.
   that each key runs the right command, that moving about leaves the operations alone, and that the
   prompt's operations go in the right place. The keys are tried in two terminals' spellings. Each
   printable key is also tried while playing and in the help.
-- **The prompt.** At every width from 30 to 100, the prompt, the heading and the timeline never show part
-  of a key as if it were whole. A refused word is named, if it fits in half the row.
+- **The prompt.** At every width from 30 to 100, the prompt, the heading and the timeline never show
+  part of a key as if it were whole. A refused word is named, if it fits in half the row.
   Pasting keys has to give the screen that typing them does. Drawn lines of mixed verbs, spelled in
   any way that's allowed, have to run just their operations, and each key on show has to read as
   having its own verb. Every wrong character in printable ASCII has to refuse the line.
 - **Examples alone** check the help, playing, zooming, and which branches are unfolded first.
 - **Size.** test/large.py runs 75,000 operations through the built program, where running them all
-  again after an edit takes about two seconds. Then it pastes a line of 50,000 mixed verbs, and undoes
-  a tour and that line.
+  again after an edit takes about two seconds. Then it pastes a line of 50,000 mixed verbs, and
+  undoes a tour and that line.
 
 Outside the two trees, indexes and arithmetic are checked at run time, and aren't proved safe.
 
