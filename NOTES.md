@@ -16,6 +16,12 @@ None.
 7. Enter carries out exactly the operations on the line, in order, each with its own verb, or else
    refuses the line and changes nothing.
 8. Undoing a tour gives me back the very trees that I had before it.
+9. While a question is unanswered, nothing on screen at its pause, or at any earlier one, tells me
+   its answer.
+10. I'm marked correct exactly when I chose the repair that's performed, and no answer of mine
+    changes the trees or the operations.
+11. The score counts each question at most once, and only questions that the present operations and
+    order give.
 
 ## Other rules that a user would notice
 - A key is a whole number of 64 bits, which may be negative.
@@ -50,7 +56,7 @@ None.
   they'll go, to make room for them.
 - A key that opens the prompt (a digit, `-`, `a`, `f`, `r`, `d`, `e` or `i`), or a paste, stops the
   playing or closes the help, and then does its usual job. Any other key that stops or closes them
-  does nothing else.
+  does nothing else, and nor does a digit that closes the help over a question.
 - `d` opens the prompt to remove, as `r` does. On an open prompt it's a wrong character like any
   other, so `add 5` is refused.
 - `h` is the same as `?`, Delete as `x`, and Backspace as `←`. Ctrl-H is Backspace, and Ctrl-J is
@@ -69,4 +75,20 @@ None.
 - A highlighted node that's wider than its panel is wrapped between keys. If the panel hasn't the
   rows for that either, the node ends in `…]`, and Tab gives it more room. If its folded branches don't
   fit side by side, one triangle counts them all.
+- The quiz asks about each rotation, split, borrow and merge, but not the second half of a double
+  rotation, which has no mark either. A hidden tree asks nothing, and the AVL tree asks first.
+- Space, `→`, Enter, `n` and `p` don't leave a question that's being asked. Every other move does, and
+  the pauses after a skipped question are shown as usual, though they give its answer away. `n` still
+  stops at every repair, even one that's answered or in a hidden tree.
+- At a question, `0` and any other digit that isn't a choice are refused. `-` and a paste still open
+  the prompt, and the question stays on show above it.
+- A question keeps the green marks of the step before it. It always gives the taller child's balance,
+  or the neighbors' keys, in words if they fit, even when the picture shows them too.
+- In a short panel, a question gives up its sentences and then shortens its choices, as in
+  `1 borrow L`. What's wrong with the node, or "Correct" or "Incorrect", goes in the panel's title if
+  there's no row for it. What the student chose is only shown if the whole caption fits too.
+- A change forgets the answers from where it began, which is where the screen goes, even if it puts
+  the same operations back. So a tour or its undo forgets them all, and `e`, Enter forgets those of
+  this operation and the later ones. `o` forgets the B-tree's, and turning the quiz off forgets all.
+- With the quiz off, `m` does nothing.
 - Nothing is saved. The exit code is 0 after `q`, 130 after Ctrl-C, and 1 if there's no terminal.
