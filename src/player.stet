@@ -1,7 +1,9 @@
-// A place in the history, and the ways to move it.
+// A place in the history, the ways to move it, and the answers that were given along the way.
 import ./btree { Order }
 import ./history { History }
 import ./operation { Operation }
+import ./question { Question, TreeKind, question_at }
+import ./quiz { Answer, Quiz, Spot }
 import ./trees { Films }
 
 // The B-tree's orders that are on offer. Nodes of higher orders are too wide to watch.
@@ -15,6 +17,8 @@ pub type Player {
   pub readonly at: Size = 0,
   // How many of its scenes have been played. After the last, the screen shows the finished trees.
   pub readonly scene: Size = 0,
+  // It's none while the quiz is off.
+  pub readonly quiz: Quiz? = none,
 }
   claim @at < @history.operations.size or @at == 0
 
@@ -69,7 +73,8 @@ pub fn Player.replace(edit self, from: Size, to: Size, operations: [Operation]) 
     == (old @history).operations[..from] + operations + (old @history).operations[to..]
   claim @history.order() == (old @history).order()
 
-  self = Player { history: Frozen.of(@history.replaced(from, to, operations)) }
+  if edit @quiz is some(quiz) { quiz.answers.retain((spot, _) => spot.at < from) }
+  self = Player { history: Frozen.of(@history.replaced(from, to, operations)), quiz: @quiz }
   @go_to(from)
 }
 
@@ -86,6 +91,34 @@ pub fn Player.set_order(edit self, order: Order) {
   claim @history.operations == (old @history).operations and @at == old @at
   claim @history.order() == order
 
+  if edit @quiz is some(quiz) { quiz.answers.retain((spot, _) => spot.tree is :avl) }
   history = History.new(order).replaced(0, 0, @history.operations)
-  self = Player { history: Frozen.of(history), at: @at }
+  self = Player { history: Frozen.of(history), at: @at, quiz: @quiz }
+}
+
+pub fn Player.toggle_quiz(edit self) {
+  @quiz = if @quiz is none { Quiz {} } else { none }
+}
+
+fn Player.spot(self, tree: TreeKind) -> Spot { Spot { at: @at, scene: @scene, tree } }
+
+// The tree's question at this pause, answered or not. There are none while the quiz is off.
+pub fn Player.question(self, tree: TreeKind) -> Question? {
+  if @quiz is none { none } else { question_at(try @films(), tree, @scene) }
+}
+
+pub fn Player.given_answer(self, tree: TreeKind) -> Answer? { (try @quiz).answers.get(@spot(tree)) }
+
+pub fn Player.open_question(self, tree: TreeKind) -> Question? {
+  if @given_answer(tree) is none { @question(tree) } else { none }
+}
+
+// Returns false unless the digit is a choice in the tree's open question.
+pub fn Player.answer(edit self, tree: TreeKind, digit: Int) -> Bool {
+  question = @open_question(tree) else return false
+  if not 1 <= digit <= question.last_digit { return false }
+  spot = @spot(tree)
+  edit quiz = @quiz else panic("only the quiz has questions")
+  quiz.answers[spot] = Answer { digit, is_correct: digit == question.right_digit }
+  true
 }

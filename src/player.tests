@@ -38,3 +38,45 @@ test "with no operations, there's nowhere to go" {
   player.go_to(each(-1, 0, 1))
   expect place(player) == (0, 0) and player.films() is none
 }
+
+// Adding 3 and adding 5 each ask about both trees. Only the AVL tree's second answer is incorrect.
+fn four_answers() -> Player {
+  var player = Player.new()
+  player.toggle_quiz()
+  player.replace(0, 0, [1, 2, 3, 4, 5].map(key => Operation { verb: :add, key }))
+  for digit in [1, 2] {
+    player.skip_to_repair()
+    expect player.answer(:avl, digit) and player.answer(:btree, 2)
+  }
+
+  player
+}
+
+fn score(player: Player) -> (Int, Int)? { player.quiz.map(quiz => quiz.score()) }
+
+test "only a choice in an open question counts, and only once" {
+  var player = three_additions()
+  player.skip_to_repair()
+  expect not player.answer(:avl, 1) and score(player) is none
+  player.toggle_quiz()
+  expect not player.answer(:avl, each(0, 5)) and not player.answer(:btree, 4)
+  expect player.answer(:avl, 4) and not player.answer(:avl, 1)
+  player.step_back()
+  expect not player.answer(:btree, 2) and score(player) == (0, 1)
+}
+
+test "a change forgets the answers from its place onward" {
+  (from, expected) = each((2, (0, 0)), (3, (2, 2)), (4, (2, 2)), (5, (3, 4)))
+  var player = four_answers()
+  player.replace(from, from, [Operation { verb: :find, key: 1 }])
+  expect score(player) == expected
+}
+
+test "a new order forgets the B-tree's answers, and turning the quiz off forgets them all" {
+  var player = four_answers()
+  player.next_order()
+  expect score(player) == (1, 2)
+  player.toggle_quiz()
+  player.toggle_quiz()
+  expect score(player) == (0, 0)
+}

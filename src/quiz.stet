@@ -1,0 +1,14 @@
+// The answers that a student has given.
+import ./question { TreeKind }
+
+// Where a question is: one tree, at one pause of the operation `at`.
+pub data Spot { at: Size, scene: Size, tree: TreeKind }
+
+pub data Answer { digit: Int, is_correct: Bool }
+
+pub data Quiz { answers: Map<Spot, Answer> = Map() }
+
+// The number of correct answers, and the number given.
+pub fn Quiz.score(self) -> (Int, Int) {
+  (@answers.count((_, answer) => answer.is_correct), @answers.size)
+}
