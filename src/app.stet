@@ -4,12 +4,17 @@ import ./btree { Order }
 import ./operation { Operation, Verb }
 import ./player { Player, first_order }
 import ./prompt { KeyMissing, NotAKey, Prompt }
+import ./question { Question, TreeKind }
 import ./samples
 
 // Where the operations on the prompt will go in the history.
 pub type Place = last | before_current | instead_of_current
 
 pub type Zoom = both | avl | btree
+
+pub fn Zoom.shows(self, tree: TreeKind) -> Bool {
+  (self, tree) is (:both, _) | (:avl, :avl) | (:btree, :btree)
+}
 
 // An edit of the history, which puts `operations` in place of those in `from..to`. Only the one
 // that undoes a tour has an order for the B-tree.
@@ -72,9 +77,32 @@ pub fn App.new(seed: u64) -> App { App { player: Player.new(), rng: random.new(s
 
 pub fn App.next_zoom(edit self) { @zoom = Zoom.all[(Int(@zoom) + 1) % Zoom.all.size] }
 
+// The question that's being asked, which is the first unanswered one in a tree on show.
+pub fn App.asked(self) -> (TreeKind, Question)? {
+  for tree in TreeKind.all {
+    if @zoom.shows(tree) and @player.open_question(tree) is some(question) {
+      return (tree, question)
+    }
+  }
+
+  none
+}
+
+pub fn App.answer(edit self, digit: Int) {
+  (tree, question) = @asked() else panic("no question is being asked")
+  if not @player.answer(tree, digit) {
+    @notice = "{digit} isn't a choice (1 to {question.last_digit})."
+  }
+}
+
+// Goes to the end of this operation, unless a question comes first.
+pub fn App.finish(edit self) {
+  while not @player.is_finished() and @asked() is none { @player.step_forward() }
+}
+
 pub fn App.play_one_step(edit self) {
   @player.step_forward()
-  @is_playing = not @player.is_at_end()
+  @is_playing = not @player.is_at_end() and @asked() is none
 }
 
 // Stops playing, or closes the help.

@@ -15,7 +15,7 @@ pub fn handle(edit app: App, event: Event) -> Bool {
     :key(:char('j'), :ctrl) => return handle(edit app, :key(:enter, :plain))
     // These scroll the help, on a screen that's too short for it.
     :key(:page_up | :page_down, _) if app.shows_help => return false
-    :key(key, :plain) if (app.is_playing or app.shows_help) and not opens_prompt(key) =>
+    :key(key, :plain) if (app.is_playing or app.shows_help) and not opens_prompt(app, key) =>
       app.interrupt()
     :key(key, :plain) => {
       app.interrupt()
@@ -37,15 +37,19 @@ pub fn handle_without_room(event: Event) -> Bool {
 }
 
 // The rest of a line may be typed straight after one of these, so it mustn't be lost.
-fn opens_prompt(key: Key) -> Bool {
-  key is :char(char) and char is '0'..='9' | '-' | 'a' | 'f' | 'r' | 'd' | 'e' | 'i'
+fn opens_prompt(app: App, key: Key) -> Bool {
+  if key is :char('0'..='9') { return app.asked() is none }
+  key is :char('-' | 'a' | 'f' | 'r' | 'd' | 'e' | 'i')
 }
 
 fn press(edit app: App, key: Key) {
   match key {
+    :char(' ' | 'n' | 'p') | :right | :enter if app.asked() is some((_, question)) =>
+      app.notice = "Answer first: press 1 to {question.last_digit}."
+    :char(char) if char.to_digit(10) is some(digit) and app.asked() is not none => app.answer(digit)
     :char(' ') | :right => app.player.step_forward()
     :backspace | :left => app.player.step_back()
-    :enter => app.player.finish()
+    :enter => app.finish()
     :char('n') => app.player.skip_to_repair()
     :char('p') => app.play_one_step()
     :up => app.player.go_to(app.player.at - 1)
@@ -61,6 +65,7 @@ fn press(edit app: App, key: Key) {
     :char('g') => app.grow()
     :char('t') => app.start_tour()
     :char('o') => app.player.next_order()
+    :char('z') => app.player.toggle_quiz()
     :tab => app.next_zoom()
     :char('?') | :char('h') => app.shows_help = true
     :char('q') => ui.quit()

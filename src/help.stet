@@ -14,6 +14,7 @@ const first_hints: List<Hint> = [
   ("t", "take the tour"),
   ("a", "add keys"),
   ("g", "add random keys"),
+  ("z", "quiz"),
   ("?", "help"),
   ("q", "quit"),
 ]
@@ -25,6 +26,16 @@ const main_hints: List<Hint> = [
   ("f", "find"),
   ("r", "remove"),
   ("e", "edit"),
+  ("?", "help"),
+  ("q", "quit"),
+]
+
+// These follow the digits that answer.
+const question_hints: List<Hint> = [
+  ("←", "back"),
+  ("↓", "skip"),
+  ("m", "mistakes"),
+  ("z", "end the quiz"),
   ("?", "help"),
   ("q", "quit"),
 ]
@@ -46,6 +57,7 @@ const all_keys: List<Hint> = [
   ("u", "undo the last change to the operations"),
   ("t  g", "start the tour, or grow the trees by ten random keys"),
   ("o", "change the B-tree's order: the most children a node has"),
+  ("z", "turn the quiz on or off: name each repair by a digit"),
   ("Tab", "show one tree, the other, or both"),
   ("q", "quit"),
 ]
@@ -56,6 +68,8 @@ pub fn hints(app: App) {
   if app.is_playing { return ui.label(" Playing. Press any key to pause.", dim) }
   shown = if app.prompt is not none {
     prompt_hints
+  } else if app.asked() is some((_, question)) {
+    [("1-{question.last_digit}", "answer")] + question_hints
   } else if app.player.history.size() == 0 {
     first_hints
   } else {

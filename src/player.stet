@@ -58,7 +58,7 @@ pub fn Player.skip_to_repair(edit self) {
   }
 }
 
-pub fn Player.finish(edit self) { @scene = @scene_count() }
+fn Player.finish(edit self) { @scene = @scene_count() }
 
 // Goes to the start of an operation. Going past either end of the history stops at that end.
 pub fn Player.go_to(edit self, operation: Int) {

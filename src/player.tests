@@ -52,7 +52,9 @@ fn four_answers() -> Player {
   player
 }
 
-fn score(player: Player) -> (Int, Int)? { player.quiz.map(quiz => quiz.score()) }
+fn score(player: Player) -> (Int, Int)? {
+  player.quiz.map(quiz => (quiz.correct_count(), quiz.answers.size))
+}
 
 test "only a choice in an open question counts, and only once" {
   var player = three_additions()

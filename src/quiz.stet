@@ -8,7 +8,4 @@ pub data Answer { digit: Int, is_correct: Bool }
 
 pub data Quiz { answers: Map<Spot, Answer> = Map() }
 
-// The number of correct answers, and the number given.
-pub fn Quiz.score(self) -> (Int, Int) {
-  (@answers.count((_, answer) => answer.is_correct), @answers.size)
-}
+pub fn Quiz.correct_count(self) -> Int { @answers.count((_, answer) => answer.is_correct) }

@@ -62,9 +62,17 @@ fn show_trees(edit app: App) {
 }
 
 fn heading(player: Player) {
-  films = player.films() else return ui.label(" Search Trees in Slow Motion", bold)
+  score = Run {
+    text: player.quiz.map(quiz => " · score {quiz.correct_count()}/{quiz.answers.size}") else "",
+  }
+
+  title = Run { text: " Search Trees in Slow Motion", style: bold }
+  films = player.films() else return ui.styled_text([title, score], wraps: false)
   progress = if player.is_finished() {
     "done"
+  } else if player.quiz is not none {
+    // The total would tell a single rotation from a double one, or a borrow from a merge.
+    "step {player.scene + 1}"
   } else {
     "step {player.scene + 1} of {films.scene_count()}"
   }
@@ -73,6 +81,7 @@ fn heading(player: Player) {
     runs: [
       Run { text: " {films.operation.verb.title} {films.operation.key}", style: bold },
       Run { text: " · {progress}" },
+      score,
       Run { text: " · operation {player.at + 1} of {player.history.size()}", style: dim },
     ],
     wraps: false,

@@ -751,6 +751,7 @@ test "no keys, on a screen of any size, cause a panic" (seed: u8) {
     "g",
     "t",
     "o",
+    "z",
     "?",
     "\t",
     " ",

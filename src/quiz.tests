@@ -1,0 +1,98 @@
+// The quiz as a student meets it.
+import ./student { Student, down, end, escape, home, left, right, up }
+
+test "z is in the opening hints and the help, and shows the score at once" {
+  var user = Student.new()
+  expect not user.press("").text().contains("score")
+  user.sees("", ["z quiz", "q quit"])
+  user.sees("z", ["score 0/0"])
+  user.sees("?", ["turn the quiz on or off"])
+}
+
+test "a question holds the pause until each tree has had its answer" {
+  var user = Student.new()
+  heading = "Add 3 · step 2 · score 0/0 · operation 3 of 3"
+  user.sees("za1 2 3\rn", [heading, "1-4 answer"])
+  for key in [" ", right, "\r", "n", "p"] {
+    user.sees(key, [heading, "Answer first: press 1 to 4."])
+    expect not user.app.is_playing
+  }
+
+  for key in ["7", "5", "0"] { user.sees(key, [heading, "{key} isn't a choice (1 to 4)."]) }
+  user.sees("1", ["step 2 · score 1/1", "1-3 answer"])
+  user.sees(" 4", ["step 2 · score 1/1", "4 isn't a choice (1 to 3)."])
+  user.sees("3", ["step 2 · score 1/2"])
+  user.sees(" ", ["done · score 1/2", "[2]", "1   3", "[1]   [3]"])
+}
+
+test "Enter and playing stop at a question, unless its tree is hidden or it's answered" {
+  // Only the B-tree has a repair in the last operation.
+  (keys, progress) = each(("", "step 2"), ("\t", "done"), ("\t\t", "step 2"), (" 4{left}", "done"))
+  var user = Student.new()
+  _ = user.press("za1 2 3\rr1\r{keys}{each("\r", "p")}")
+  wait(edit user)
+  user.sees("", ["Remove 1 · {progress} ·"])
+  expect not user.app.is_playing
+}
+
+fn wait(edit user: Student) {
+  for _ in 0..10 {
+    user.session.advance(2s)
+    _ = user.press("")
+  }
+}
+
+// Goes to the end by Space, and expects these digits to be the answers to all that's asked.
+fn answer_all(edit user: Student, digits: Str) {
+  var given = 0
+  while not user.app.player.is_at_end() {
+    if user.press(" ").text().contains("Answer first") {
+      _ = user.press(digits[given..given + 1])
+      given += 1
+    }
+  }
+
+  expect given == digits.size
+}
+
+test "a hidden tree asks nothing until it's shown" {
+  var user = Student.new()
+  _ = user.press("zt\t\t")
+  answer_all(edit user, "222212334")
+  user.sees("\t{home}", ["score 9/9"])
+  answer_all(edit user, "2342124")
+  user.sees("", ["score 16/16"])
+}
+
+test "a cut forgets the later answers, and undo doesn't bring them back" {
+  var user = Student.new()
+  user.sees("za1 2 3 4 5\rn12n22", ["score 3/4"])
+  user.sees("a6\r", ["score 3/4"])
+  user.sees("{up}{up}x", ["score 2/2", "+3 [+5]"])
+  user.sees("u", ["score 2/2"])
+  user.sees("n", ["score 2/2 · operation 5 of 6", "1-4 answer"])
+  user.sees("12", ["score 4/4"])
+}
+
+test "a tour forgets every answer, and so does undoing it" {
+  var user = Student.new()
+  user.sees("za1 2 3\rn12t", ["score 0/0"])
+  user.sees("n22", ["score 2/2"])
+  user.sees("u", ["score 0/0"])
+}
+
+test "a question that's skipped can be answered later" {
+  var user = Student.new()
+  user.sees("za1 2 3 4\rn{down}", ["Add 4 · step 1 · score 0/0"])
+  user.sees("{left}{left}12", ["Add 3 · step 2 · score 2/2"])
+}
+
+test "a digit doesn't answer from the help, on the prompt or in a paste" {
+  var user = Student.new((30, 12))
+  asking = user.press("za1 2 3\rn").text()
+  expect user.press("?1").text() == asking
+  for (keys, line) in [("\x1b[200~1\x1b[201~", "Add: 1"), ("f1", "Find: 1"), ("?-1", "Add: -1")] {
+    user.sees(keys, [line])
+    expect user.press(escape).text() == asking
+  }
+}
