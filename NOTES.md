@@ -82,8 +82,9 @@ None.
   stops at every repair, even one that's answered or in a hidden tree.
 - At a question, `0` and any other digit that isn't a choice are refused. `-` and a paste still open
   the prompt, and the question stays on show above it.
-- A question keeps the green marks of the step before it. It always gives the taller child's balance,
-  or the neighbors' keys, in words if they fit, even when the picture shows them too.
+- An unanswered question marks only the node in trouble. Even the keys that just moved are plain,
+  since one may be about to take part. It gives the taller child's balance, or the neighbors' numbers
+  of keys, in words whenever they fit, even if the picture shows them too.
 - In a short panel, a question gives up its sentences and then shortens its choices, as in
   `1 borrow L`. What's wrong with the node, or "Correct" or "Incorrect", goes in the panel's title if
   there's no row for it. What the student chose is only shown if the whole caption fits too.

@@ -88,6 +88,10 @@ pub fn App.asked(self) -> (TreeKind, Question)? {
   none
 }
 
+pub fn App.is_asking(self, tree: TreeKind) -> Bool {
+  @asked() is some((asker, _)) and asker == tree
+}
+
 pub fn App.answer(edit self, digit: Int) {
   (tree, question) = @asked() else panic("no question is being asked")
   if not @player.answer(tree, digit) {

@@ -45,7 +45,23 @@ fn describe(scene: Scene, operation: Operation) -> Still {
   mood: Mood = if scene.action.is_repair() { :repairing } else { :searching }
   var partners = turning_nodes(scene).map(path => route_of(path)).filter(route => route != focus)
   if scene.action is :copy_successor(_) { partners.push(tree.leftmost_below(focus + [1])) }
-  Still { tree, mood, focus, partners, headline, sentence }
+  (trouble, clue) = diagnosis(scene)
+  Still { tree, mood, focus, partners, headline, sentence, trouble, clue }
+}
+
+// What the quiz says before a rotation. It's worded from the tree, and not from the cure.
+fn diagnosis(scene: Scene) -> (Text, Text) {
+  if scene.action is not :rotate(_) | :begin_double(_) { return ("", "") }
+  tall: Side = if site(scene).lean(:left) > 0 { :left } else { :right }
+  child = site(scene).child(tall).top()
+  balance = match child.lean(:right) {
+    -1 => "leans left (-1)"
+    0 => "is level (0)"
+    1 => "leans right (+1)"
+    else => panic("a repair begins at the lowest node that's out of balance")
+  }
+
+  (imbalance(scene, tall), "Its taller child, {child.key}, {balance}.")
 }
 
 fn empty_place(scene: Scene, key: Int) -> Text {

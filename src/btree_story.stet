@@ -1,6 +1,6 @@
 // Puts the B-tree's scenes into words.
 import ./branch { Branch, Route }
-import ./btree { Film, Order, Scene, max_keys, min_keys, separator }
+import ./btree { Action, Film, Order, Scene, max_keys, min_keys, separator }
 import ./operation { Operation }
 import ./side { Side }
 import ./still { Mood, Still }
@@ -65,7 +65,27 @@ fn describe(scene: Scene, operation: Operation, order: Order) -> Still {
   }
 
   mood: Mood = if scene.action.is_repair() { :repairing } else { :searching }
-  Still { tree, mood, focus, partners, headline, sentence }
+  (trouble, clue) = diagnosis(node, scene.action, order)
+  Still { tree, mood, focus, partners, headline, sentence, trouble, clue }
+}
+
+// What the quiz says before a repair. It's worded from the tree, and not from the cure.
+fn diagnosis(node: Branch, action: Action, order: Order) -> (Text, Text) {
+  match action {
+    :split(at) => (excess(node.at([at]), order), "")
+    :split_root => (excess(node, order), "")
+    :borrow(at, _) | :merge(at, _) => (
+      shortage(node.at([at]), order),
+      "{neighbor_size(node, at, :left)} {neighbor_size(node, at, :right)}",
+    )
+    else => ("", "")
+  }
+}
+
+fn neighbor_size(parent: Branch, at: Size, side: Side) -> Text {
+  children = parent.children()
+  sibling = children.get(neighbor(at, side)) else return "It has no {side.name} neighbor."
+  "Its {side.name} neighbor has {sibling.own_keys().size.with_noun("key")}."
 }
 
 fn dead_end(leaf: Branch) -> Text {
@@ -81,8 +101,12 @@ fn split(node: Branch, order: Order, destination: Str) -> (Text, Text) {
   middle = middle_key(node, order)
   (
     "Split at {middle}",
-    "{node.label()} is too full: the most is {max_keys(order)} keys. So it splits in two, and {middle} goes up to {destination}.",
+    "{excess(node, order)} So it splits in two, and {middle} goes up to {destination}.",
   )
+}
+
+fn excess(node: Branch, order: Order) -> Text {
+  "{node.label()} is too full: the most is {max_keys(order)} keys."
 }
 
 fn shortage(node: Branch, order: Order) -> Text {
@@ -131,7 +155,7 @@ fn moved_keys(scene: Scene, operation: Operation, order: Order) -> List<Int> {
   }
 }
 
-fn neighbor(at: Size, sibling: Side) -> Size {
+fn neighbor(at: Size, sibling: Side) -> Int {
   if sibling is :left { at - 1 } else { at + 1 }
 }
 

@@ -1,13 +1,14 @@
 // The two trees' panels, each with a picture and a caption.
 import extra/term_ui as ui
-import extra/tui { Run, Style }
-import ./app { Zoom }
+import extra/tui { Style }
+import ./app { App }
 import ./avl_story
 import ./branch { Branch }
 import ./btree { Order, max_keys, min_keys }
 import ./btree_story
+import ./caption { Caption, Room }
 import ./picture
-import ./player { Player }
+import ./question { TreeKind }
 import ./still { Still }
 
 // Two panels side by side need this many columns to be worth reading.
@@ -16,16 +17,25 @@ const narrowest_pair = 70
 // From this many rows, stacked panels are deep enough, and each tree gets the whole width.
 const roomy_stack = 36
 
+// With fewer rows than this, only one of two stacked panels can have two rows of choices. That's
+// the B-tree's, unless it gives way.
+const shortest_even_stack = 10
+
+// The columns, or the rows, that a panel's border takes.
+const borders = 2
+
 // The room includes the prompt's row, so that opening the prompt doesn't rearrange the panels.
-pub fn show(player: Player, zoom: Zoom, columns: Size, rows: Size) {
+pub fn show(app: App, columns: Size, rows: Size) {
   if columns < narrowest_pair or rows >= roomy_stack {
-    ui.column(height: :fill, () => panels(player, zoom))
+    gives_way = rows < shortest_even_stack and app.is_asking(:avl)
+    ui.column(height: :fill, () => panels(app, if gives_way { :fixed(rows / 2) } else { :fill }))
   } else {
-    ui.row(height: :fill, () => panels(player, zoom))
+    ui.row(height: :fill, () => panels(app, :fill))
   }
 }
 
-fn panels(player: Player, zoom: Zoom) {
+fn panels(app: App, btree_height: ui.Length) {
+  player = app.player
   (avl_still, btree_still) = match player.films() {
     some(films) => (
       avl_story.still_at(films.avl, films.operation, player.scene),
@@ -37,9 +47,15 @@ fn panels(player: Player, zoom: Zoom) {
     )
   }
 
-  if zoom is not :btree { panel("AVL tree", avl_still) }
-  if zoom is not :avl {
-    panel("B-tree of order {player.history.order()}", btree_still)
+  if app.zoom.shows(:avl) {
+    ui.with_size((columns, rows) => panel(app, :avl, avl_still, columns, rows))
+  }
+
+  if app.zoom.shows(:btree) {
+    ui.with_size(
+      height: btree_height,
+      (columns, rows) => panel(app, :btree, btree_still, columns, rows),
+    )
   }
 }
 
@@ -52,25 +68,39 @@ fn btree_rule(order: Order) -> Text {
   "A node holds {min_keys(order)} to {max_keys(order)} keys{exception}. All leaves are on one level."
 }
 
-fn panel(title: Str, still: Still) {
-  color = picture.color(still.mood)
-  border = if still.mood is :repairing { Style { color } } else { Style { dim: true } }
-  ui.panel(title, width: :fill, height: :fill, border_style: border, children: () => {
-    ui.with_size((columns, rows) => {
-      ui.canvas((edit frame) => picture.draw(edit frame, still))
-
-      // In a short panel, the caption is cut to leave room for the focus.
-      ui.column(
-        height: :at_most(max(rows - picture.least_rows(still, columns), 1)),
-        padding: (1, 0),
-        children: () => caption(still),
-      )
-    })
+fn panel(app: App, tree: TreeKind, still: Still, columns: Size, rows: Size) {
+  room = Room.new(still, max(columns - borders, 0), max(rows - borders, 0))
+  (shown, words) = contents(app, tree, still, room)
+  color = picture.color(shown.mood)
+  border = if shown.mood is :repairing { Style { color } } else { Style { dim: true } }
+  name = title(tree, app.player.history.order(), words.tag)
+  ui.panel(name, width: :fill, height: :fill, border_style: border, children: () => {
+    ui.canvas((edit frame) => picture.draw(edit frame, shown))
+    ui.column(
+      height: :at_most(words.most_rows),
+      padding: (caption.margin, 0),
+      children: () => ui.styled_text(words.runs),
+    )
   })
 }
 
-// This is one piece of text, so that it's cut from its end, and the headline is the last to go.
-fn caption(still: Still) {
-  style = Style { color: picture.color(still.mood), bold: true }
-  ui.styled_text([Run { text: still.headline, style }, Run { text: "\n{still.sentence}" }])
+fn contents(app: App, tree: TreeKind, still: Still, room: Room) -> (Still, Caption) {
+  question = app.player.open_question(tree) else return (still, caption.usual(still, room))
+  if app.is_asking(tree) {
+    hidden = still.without_cure(question.problem.title)
+    (hidden, caption.asking(hidden, question.problem, room))
+  } else {
+    hidden = still.without_cure("Waiting for the AVL tree")
+    (hidden, caption.usual(hidden, room))
+  }
+}
+
+// With a tag, the B-tree's title only just fits the narrowest panel.
+fn title(tree: TreeKind, order: Order, tag: Str) -> Text {
+  match (tree, tag) {
+    (:avl, "") => "AVL tree"
+    (:avl, _) => "AVL tree · {tag}"
+    (:btree, "") => "B-tree of order {order}"
+    (:btree, _) => "B-tree order {order} · {tag}"
+  }
 }

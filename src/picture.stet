@@ -21,10 +21,12 @@ pub table color(mood: Mood) -> Color {
   :settled   => :green
 }
 
-// The rows that the focus takes, with one above it for "⋮" and one below for its lines.
-pub fn least_rows(still: Still, columns: Size) -> Int {
-  wrapping.wrap(still.tree.at(still.focus).label(), columns, Size.largest()).size + 2
+pub fn focus_rows(still: Still, columns: Size) -> Int {
+  wrapping.wrap(still.tree.at(still.focus).label(), columns, Size.largest()).size
 }
+
+// The rows that the focus takes, with one above it for "⋮" and one below for its lines.
+pub fn least_rows(still: Still, columns: Size) -> Int { focus_rows(still, columns) + 2 }
 
 // The focus stays in view, however small the frame is.
 pub fn draw(edit frame: Frame, still: Still) {

@@ -1,4 +1,5 @@
 // The quiz as a student meets it.
+import ./reader { colored }
 import ./student { Student, down, end, escape, home, left, right, up }
 
 test "z is in the opening hints and the help, and shows the score at once" {
@@ -95,4 +96,26 @@ test "a digit doesn't answer from the help, on the prompt or in a paste" {
     user.sees(keys, [line])
     expect user.press(escape).text() == asking
   }
+}
+
+test "a question highlights its node alone, and the B-tree's waits with its cure hidden" {
+  var user = Student.new()
+  frame = user.press("za1 2 3\rn")
+  expect colored(frame, :red, reverse: true) == ["1", "[1 2 3]"]
+  expect colored(frame, :yellow).is_empty() and colored(frame, :green).is_empty()
+  expect not frame.text().contains("Rotate left at") and not frame.text().contains("Split")
+  user.sees("", ["1 is out of balance", "4 right then left", "Waiting for the AVL tree"])
+  user.sees("1", ["Rotate left at 1", "Which key goes up?", "1) 1  2) 2  3) 3"])
+  expect colored(user.press(""), :yellow) == ["2"]
+}
+
+test "the choices can be read on the smallest screen, and z brings the cures back" {
+  var user = Student.new((30, 12))
+  user.sees("za1 2 3\rn", ["Out of balance", "1 left  2 right", "3 left-right  4 right-left"])
+  expect colored(user.press(""), :red, reverse: true) == ["1", "[1 2 3]"]
+  user.sees("z", ["step 2 of 2", "Rotate left at 1", "Split at 2"])
+
+  var other = Student.new((30, 12))
+  expect user.press("").runs() == other.press("a1 2 3\rn").runs()
+  expect user.press("z13z").runs() == other.press("").runs()
 }

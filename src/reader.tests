@@ -19,6 +19,29 @@ pub fn cells_of(frame: Frame) -> List<Row> {
 
 pub fn text_of(cells: [Cell]) -> Text { cells.map(cell => "{cell.char}").join("") }
 
+// The pieces of text that are drawn in a color, from the top of the screen down.
+pub fn colored(frame: Frame, color: tui.Color, reverse: Bool = false) -> List<Text> {
+  runs = frame.runs().flat_map(row => row)
+  runs
+    .filter(run => run.style.color == color and run.style.reverse == reverse)
+    .map(run => "{run.text.trim_end()}")
+}
+
+// The cells inside the border of the panel that has this title.
+pub fn panel_cells(frame: Frame, title: Str) -> List<Row> {
+  rows = cells_of(frame)
+  for top, row in rows {
+    for first, cell in row {
+      if cell.char != '╭' or not text_of(row[first..]).starts_with("╭ {title} ") { continue }
+      width = row[first..].find_where(other => other.char == '╮') else panic("a panel has no side")
+      height = rows[top..].find_where(other => other[first].char == '╰') else panic("it has no end")
+      return rows[top + 1..top + height].map(other => copy other[first + 1..first + width])
+    }
+  }
+
+  panic("there's no panel for the {title}")
+}
+
 fn goes_up(cell: Cell) -> Bool { cell.char is '│' | '┼' | '┴' | '┘' | '└' }
 fn goes_down(cell: Cell) -> Bool { cell.char is '│' | '┼' | '┬' | '┐' | '┌' }
 fn goes_left(cell: Cell) -> Bool { cell.char is '─' | '┼' | '┴' | '┬' | '┘' | '┐' }

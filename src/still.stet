@@ -17,6 +17,15 @@ pub data Still {
   moved_keys: List<Int> = [],
   headline: Text,
   sentence: Text,
+  // For the quiz: what's wrong with the focus, and what else the choice of its cure depends on.
+  trouble: Text = "",
+  clue: Text = "",
+}
+
+// The same pause with nothing that tells the cure. With no partners, the focus alone decides what's
+// unfolded.
+pub fn Still.without_cure(self, headline: Str) -> Still {
+  Still { ..self, partners: [], moved_keys: [], headline, sentence: @trouble }
 }
 
 // The search has reached the operation's key, and there's nothing more to do.

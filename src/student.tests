@@ -1,6 +1,6 @@
 // Someone at the keyboard, for tests that type and read the screen by turns.
 import extra/term_ui as ui
-import extra/tui { Frame, Style }
+import extra/tui { Frame }
 import ./app { App }
 import ./view
 

@@ -46,7 +46,7 @@ fn show_trees(edit app: App) {
   })
 
   ui.with_size((columns, rows) => {
-    panels.show(app.player, app.zoom, columns, rows)
+    panels.show(app, columns, rows)
     if app.prompt is some(prompt) {
       ui.canvas(height: :fixed(1), (edit frame) => prompt_row.draw(edit frame, app, prompt))
     }

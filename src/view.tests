@@ -5,7 +5,7 @@ import ./avl_story
 import ./btree_story
 import ./operation { Operation, Verb }
 import ./plain { OfferedOrder, Plain, Zeros }
-import ./reader { Row }
+import ./reader { Row, colored, panel_cells }
 import ./still { Still }
 
 const escape = "\x1b"
@@ -320,14 +320,6 @@ test "the timeline follows the operation on show" {
 
 test "a new operation goes at the end, even from an earlier one" {
   expect screen_after("a1 2\r{home}r1\r").contains("+1  +2 [×1]")
-}
-
-// The pieces of text that are drawn in a color, from the top of the screen down.
-fn colored(frame: Frame, color: tui.Color, reverse: Bool = false) -> List<Text> {
-  runs = frame.runs().flat_map(row => row)
-  runs
-    .filter(run => run.style.color == color and run.style.reverse == reverse)
-    .map(run => "{run.text.trim_end()}")
 }
 
 test "a pause highlights the node in trouble, and names its cure" {
@@ -654,21 +646,6 @@ test "a node that's too full and too wide for its panel is shown whole" {
   expect frame.text().contains("Split at 1000003")
   expect colored(frame, :red, reverse: true)
     == ["1000001", "[1000000 1000001 1000002 1000003", "1000004 1000005]"]
-}
-
-// The cells inside the border of the panel that has this title.
-fn panel_cells(frame: Frame, title: Str) -> List<Row> {
-  rows = reader.cells_of(frame)
-  for top, row in rows {
-    for first, cell in row {
-      if cell.char != '╭' or not reader.text_of(row[first..]).starts_with("╭ {title} ") { continue }
-      width = row[first..].find_where(other => other.char == '╮') else panic("a panel has no side")
-      height = rows[top..].find_where(other => other[first].char == '╰') else panic("it has no end")
-      return rows[top + 1..top + height].map(other => copy other[first + 1..first + width])
-    }
-  }
-
-  panic("there's no panel for the {title}")
 }
 
 // Expects a true picture, and below it the caption. On a small screen, either may end in "…".

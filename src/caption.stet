@@ -1,0 +1,58 @@
+// Chooses a panel's words for the room that it has.
+import extra/tui { Run, Style }
+import ./choices
+import ./picture
+import ./question { Problem }
+import ./still { Still }
+
+// The blank columns on each side of a caption.
+pub const margin = 1
+
+pub data Caption {
+  // This is one piece of text, so that it's cut from its end, and the headline is the last to go.
+  runs: List<Run>,
+  most_rows: Size,
+  // What goes in the panel's title, because there's no row for it.
+  tag: Text = "",
+}
+
+// The columns for a caption, and the rows that leave the focus with its lines, or else by itself.
+pub data Room { columns: Size, rows: Size, tight_rows: Size }
+
+pub fn Room.new(still: Still, columns: Size, rows: Size) -> Room {
+  Room {
+    columns: max(columns - 2 * margin, 0),
+    rows: max(rows - picture.least_rows(still, columns), 1),
+    tight_rows: max(rows - picture.focus_rows(still, columns), 1),
+  }
+}
+
+fn Room.holds(self, caption: Caption) -> Bool {
+  tui.wrap(caption.runs, @columns).size <= caption.most_rows
+}
+
+// In a short panel, it's cut to leave room for the focus.
+pub fn usual(still: Still, room: Room) -> Caption {
+  Caption { runs: under_headline(still, [still.sentence]), most_rows: room.rows }
+}
+
+// A choice mustn't be cut off, so this takes the fullest wording that fits.
+pub fn asking(still: Still, problem: Problem, room: Room) -> Caption {
+  menus = choices.menus(problem, still.tree.at(still.focus).own_keys(), room.columns)
+  (whole, most_rows) = ("{still.trouble} {still.clue}", room.tight_rows)
+  wordings = [
+    Caption { runs: under_headline(still, [whole.trim_end(), menus.full]), most_rows: room.rows },
+    Caption { runs: under_headline(still, [still.clue, menus.full]), most_rows },
+    Caption { runs: under_headline(still, [still.clue, menus.short]), most_rows },
+    Caption { runs: under_headline(still, [menus.short]), most_rows },
+    Caption { runs: [Run { text: menus.short }], most_rows, tag: still.headline },
+  ]
+  if wordings.first_where(wording => room.holds(wording)) is some(fullest) { return fullest }
+  Caption { runs: [Run { text: menus.one_row }], most_rows, tag: still.headline }
+}
+
+fn under_headline(still: Still, paragraphs: [Str]) -> List<Run> {
+  style = Style { color: picture.color(still.mood), bold: true }
+  text = paragraphs.filter(paragraph => not paragraph.is_empty()).join("\n")
+  [Run { text: still.headline, style }, Run { text: "\n{text}" }]
+}

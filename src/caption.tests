@@ -1,0 +1,167 @@
+// Reads each question off screens of many sizes. What may be shown is worked out from the tree and
+// the node in trouble alone, so nothing that depends on the answer can pass.
+import random
+import extra/tui { Frame }
+import ./branch { Branch }
+import ./examiner { Exercise }
+import ./plain { OfferedOrder, Zeros }
+import ./question { TreeKind }
+import ./reader { Row, panel_cells, text_of }
+import ./student { Student, escape }
+import ./trees { Films }
+
+// The ways to offer the choices, with the full one first.
+fn menus(exercise: Exercise) -> List<Text> {
+  keys = exercise.tree.at(exercise.route).keys
+  items = List.filled_by(keys.size, at => "{at + 1}) {keys[at]}").join(" ")
+  match exercise.question.problem {
+    :out_of_balance => [
+      "Which repair comes next? 1 rotate left 2 rotate right 3 left then right 4 right then left",
+      "Rotate: 1 left 2 right 3 left-right 4 right-left",
+      "1 L 2 R 3 L-R 4 R-L",
+    ]
+    :too_full => [
+      "Which key goes up? {items}",
+      "Goes up? {items}",
+      "Which goes up? {"1 2 3 4 5 6"[..2 * keys.size - 1]}",
+    ]
+    :too_empty => [
+      "Which repair comes next? 1 borrow from the left 2 borrow from the right 3 merge with the left 4 merge with the right",
+      "1 borrow L 2 borrow R 3 merge L 4 merge R",
+      "Borrow 1L 2R Merge 3L 4R",
+    ]
+  }
+}
+
+fn trouble(exercise: Exercise, order: Int) -> Text {
+  (tree, route) = (exercise.tree, exercise.route)
+  node = tree.at(route)
+  match exercise.question.problem {
+    :out_of_balance => {
+      above = List.filled_by(route.size, depth => tree.at(route[..depth]).tilt())
+      rank = if above.any(tilt => tilt.abs() > 1) { "the lowest node " } else { "" }
+      side = if node.tilt() < 0 { "left" } else { "right" }
+      "{node.keys[0]} is {rank}out of balance: its {side} side is 2 levels taller."
+    }
+    :too_full => "{node.bracketed()} is too full: the most is {order - 1} keys."
+    :too_empty =>
+      "{node.bracketed()} is too empty: it needs {(node.keys.size + 1).with_noun("key")}."
+  }
+}
+
+fn clue(exercise: Exercise) -> Text {
+  (tree, route) = (exercise.tree, exercise.route)
+  match exercise.question.problem {
+    :out_of_balance => {
+      child = tree.at(route).children.max_by(one => one.levels()) else panic("it has children")
+      balance = ["leans left (-1)", "is level (0)", "leans right (+1)"][child.tilt() + 1]
+      "Its taller child, {child.keys[0]}, {balance}."
+    }
+    :too_full => ""
+    :too_empty => [("left", -1), ("right", 1)]
+      .map(((side, step)) => {
+        match tree.at(route[..route.size - 1]).children.get(route[route.size - 1] + step) {
+          some(other) => "Its {side} neighbor has {other.keys.size.with_noun("key")}."
+          none => "It has no {side} neighbor."
+        }
+      })
+      .join(" ")
+  }
+}
+
+fn spaced(parts: [Text]) -> Text { parts.join(" ").words().list().join(" ") }
+
+data Panel { tag: Text, picture: List<Row>, words: Text }
+
+fn read_panel(frame: Frame, tree: TreeKind) -> Panel {
+  name = if tree is :avl { "AVL tree" } else { "B-tree" }
+  title = (frame.text().cut_text("╭ {name}").1 else panic("there's no panel")).cut_text("╮").0
+  tag = (title.cut_text(" · ").1 else "").replace("─", "").trim()
+
+  // A picture has no capitals, and a caption's first row always has one.
+  rows = panel_cells(frame, name)
+  start = rows.find_where(row => row.any(cell => cell.char is 'A'..='Z')) else panic("no caption")
+  Panel { tag, picture: rows[..start], words: spaced(rows[start..].map(row => text_of(row))) }
+}
+
+fn is_cut_from(words: Str, whole: Str) -> Bool {
+  words == whole or (words.strip_suffix("…") is some(front) and whole.starts_with(front.trim_end()))
+}
+
+// Expects the very picture that the tree and the node give, with no other marks.
+fn expect_neutral_picture(panel: Panel, tree: Branch, exercise: Exercise) {
+  neutral = Still { tree, mood: :repairing, focus: exercise.route, headline: "", sentence: "" }
+  reader.expect_picture(panel.picture, neutral)
+  var frame = Frame.new((panel.picture[0].size, panel.picture.size))
+  picture.draw(edit frame, neutral)
+  expect panel.picture == reader.cells_of(frame)
+}
+
+fn expect_question(panel: Panel, exercise: Exercise, order: Int, is_roomy: Bool) {
+  (title, offers) = (exercise.question.problem.title, menus(exercise))
+  menu = offers.first_where(one => panel.words.ends_with(one)) else panic("it says {panel.words}")
+  opening = spaced([panel.tag, panel.words.trim_suffix(menu)])
+  has_clue = opening == spaced([title, trouble(exercise, order), clue(exercise)])
+    or opening == spaced([title, clue(exercise)])
+  expect has_clue or opening == title
+  if is_roomy { expect has_clue and menu == offers[0] }
+}
+
+fn some_sizes(edit rng: random.Rng) -> List<(Int, Int)> {
+  [
+    (30, 12),
+    (rng.between(30, 79), rng.between(12, 23)),
+    (rng.between(30, 130), rng.between(12, 45)),
+    (80, 24),
+  ]
+}
+
+fn check_unanswered(frame: Frame, films: Films, scene: Size, tree: TreeKind, is_asked: Bool) {
+  exercise = examiner.exercise_at(films, tree, scene) else return
+  (panel, order) = (read_panel(frame, tree), films.btree.order)
+  branch: Branch = if tree is :avl {
+    :avl(films.avl.scenes[scene].tree)
+  } else {
+    :btree(films.btree.scenes[scene].tree)
+  }
+
+  expect_neutral_picture(panel, branch, exercise)
+  if is_asked {
+    expect_question(panel, exercise, order, is_roomy: frame.columns >= 80 and frame.rows >= 24)
+  } else {
+    expect panel.tag == "" and panel.words.starts_with("Waiting")
+    expect is_cut_from(panel.words, "Waiting for the AVL tree {trouble(exercise, order)}")
+  }
+}
+
+test "at any size, a question has all its choices, and nothing that depends on its answer" (
+  seed: u8,
+  order: OfferedOrder,
+  zeros: Zeros,
+) {
+  var rng = random.new(seed), user = Student.new()
+  operations = plain.lengthened(plain.rise_and_fall(edit rng, 14), zeros)
+  typed = operations.map(operation => "{operation.verb.name[..1]}{operation.key}").join("")
+  _ = user.press("z{"o".repeat(order - 3)}\x1b[200~{typed}\x1b[201~\r")
+  all_films = plain.filmed(operations, order)
+  while not user.app.player.is_at_end() {
+    _ = user.press("n")
+    (films, scene) = (all_films[user.app.player.at], user.app.player.scene)
+    for tree in TreeKind.all {
+      exercise = examiner.exercise_at(films, tree, scene) else continue
+      for size in some_sizes(edit rng) {
+        user.session.resize(size)
+        frame = user.press(["", "a"][rng.below(2)])
+        check_unanswered(frame, films, scene, tree, is_asked: true)
+        if tree is :avl {
+          check_unanswered(frame, films, scene, :btree, is_asked: false)
+        }
+
+        _ = user.press(escape)
+      }
+
+      digit = rng.between(1, exercise.question.last_digit)
+      _ = user.press("{digit}")
+    }
+  }
+}

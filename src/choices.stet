@@ -1,0 +1,69 @@
+// Puts a question's choices into words.
+import ./question { Problem }
+
+data Choice { name: Text, short_name: Text }
+
+const rotations: List<Choice> = [
+  Choice { name: "rotate left", short_name: "left" },
+  Choice { name: "rotate right", short_name: "right" },
+  Choice { name: "left then right", short_name: "left-right" },
+  Choice { name: "right then left", short_name: "right-left" },
+]
+
+const refills: List<Choice> = [
+  Choice { name: "borrow from the left", short_name: "borrow L" },
+  Choice { name: "borrow from the right", short_name: "borrow R" },
+  Choice { name: "merge with the left", short_name: "merge L" },
+  Choice { name: "merge with the right", short_name: "merge R" },
+]
+
+// Three ways to offer the choices. The last takes one row of the narrowest panel.
+pub data Menus { full: Text, short: Text, one_row: Text }
+
+// `keys` are those of the node in trouble.
+pub fn menus(problem: Problem, keys: [Int], columns: Size) -> Menus {
+  match problem {
+    :out_of_balance => Menus {
+      full: full_menu(rotations, columns),
+      short: in_rows(["Rotate:"] + numbered(rotations.map(one => one.short_name)), columns),
+      one_row: "1 L  2 R  3 L-R  4 R-L",
+    }
+    :too_empty => Menus {
+      full: full_menu(refills, columns),
+      short: in_rows(numbered(refills.map(one => one.short_name)), columns),
+      one_row: "Borrow 1L 2R  Merge 3L 4R",
+    }
+    :too_full => {
+      // The bracket tells a digit from a key.
+      items = List.filled_by(keys.size, at => "{at + 1}) {keys[at]}")
+      digits = List.filled_by(keys.size, at => "{at + 1}").join(" ")
+      Menus {
+        full: "Which key goes up?\n{in_rows(items, columns)}",
+        short: in_rows(["Goes up?"] + items, columns),
+        one_row: "Which goes up? {digits}",
+      }
+    }
+  }
+}
+
+fn full_menu(choices: [Choice], columns: Size) -> Text {
+  "Which repair comes next?\n{in_rows(numbered(choices.map(one => one.name)), columns)}"
+}
+
+fn numbered(names: [Text]) -> List<Text> {
+  List.filled_by(names.size, at => "{at + 1} {names[at]}")
+}
+
+// A row only breaks between items, so that a digit stays with its choice.
+fn in_rows(items: [Text], columns: Size) -> Text {
+  var rows = List<Text>()
+  for item in items {
+    if edit rows.last() is some(row) and row.size + 2 + item.size <= columns {
+      row.add("  {item}")
+    } else {
+      rows.push(item)
+    }
+  }
+
+  rows.join("\n")
+}
