@@ -86,8 +86,9 @@ None.
   since one may be about to take part. It gives the taller child's balance, or the neighbors' numbers
   of keys, in words whenever they fit, even if the picture shows them too.
 - In a short panel, a question gives up its sentences and then shortens its choices, as in
-  `1 borrow L`. What's wrong with the node, or "Correct" or "Incorrect", goes in the panel's title if
-  there's no row for it. What the student chose is only shown if the whole caption fits too.
+  `1 borrow L`. What's wrong with the node goes in the panel's title if there's no row for it.
+- "Correct", or "Incorrect" with what the student chose, goes above the usual caption if all of that
+  fits. Otherwise just the one word is shown, in the panel's title.
 - A change forgets the answers from where it began, which is where the screen goes, even if it puts
   the same operations back. So a tour or its undo forgets them all, and `e`, Enter forgets those of
   this operation and the later ones. `o` forgets the B-tree's, and turning the quiz off forgets all.

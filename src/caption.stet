@@ -3,6 +3,7 @@ import extra/tui { Run, Style }
 import ./choices
 import ./picture
 import ./question { Problem }
+import ./quiz { Answer }
 import ./still { Still }
 
 // The blank columns on each side of a caption.
@@ -49,6 +50,23 @@ pub fn asking(still: Still, problem: Problem, room: Room) -> Caption {
   ]
   if wordings.first_where(wording => room.holds(wording)) is some(fullest) { return fullest }
   Caption { runs: [Run { text: menus.one_row }], most_rows, tag: still.headline }
+}
+
+// The verdict only takes a row if that costs the usual caption nothing.
+pub fn marked(still: Still, problem: Problem, answer: Answer, room: Room) -> Caption {
+  choice = choices.chosen(problem, still.tree.at(still.focus).own_keys(), answer.digit)
+  (mark, detail) = if answer.is_correct {
+    (Run { text: "Correct", style: Style { color: :green, bold: true } }, "\n")
+  } else {
+    (
+      Run { text: "Incorrect", style: Style { color: :red, bold: true } },
+      ": you chose to {choice}\n",
+    )
+  }
+
+  unmarked = usual(still, room)
+  whole = Caption { runs: [mark, Run { text: detail }] + unmarked.runs, most_rows: room.tight_rows }
+  if room.holds(whole) { whole } else { Caption { ..unmarked, tag: mark.text } }
 }
 
 fn under_headline(still: Still, paragraphs: [Str]) -> List<Run> {

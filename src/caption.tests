@@ -2,7 +2,9 @@
 // the node in trouble alone, so nothing that depends on the answer can pass.
 import random
 import extra/tui { Frame }
+import ./avl_story
 import ./branch { Branch }
+import ./btree_story
 import ./examiner { Exercise }
 import ./plain { OfferedOrder, Zeros }
 import ./question { TreeKind }
@@ -134,7 +136,38 @@ fn check_unanswered(frame: Frame, films: Films, scene: Size, tree: TreeKind, is_
   }
 }
 
-test "at any size, a question has all its choices, and nothing that depends on its answer" (
+fn verdict(exercise: Exercise, digit: Int) -> Text {
+  if digit == exercise.question.right_digit { return "Correct" }
+  (side, other) = if digit % 2 == 1 { ("left", "right") } else { ("right", "left") }
+  choice = match (exercise.question.problem, digit) {
+    (:out_of_balance, 1 | 2) => "rotate {side}"
+    (:out_of_balance, _) => "rotate {side} then {other}"
+    (:too_full, _) => "send {exercise.tree.at(exercise.route).keys[digit - 1]} up"
+    (:too_empty, 1 | 2) => "borrow from the {side}"
+    (:too_empty, _) => "merge with the {side}"
+  }
+
+  "Incorrect: you chose to {choice}"
+}
+
+fn check_answered(frame: Frame, films: Films, scene: Size, tree: TreeKind, digit: Int) {
+  exercise = examiner.exercise_at(films, tree, scene) else panic("there was no question")
+  usual_still = match tree {
+    :avl => avl_story.still_at(films.avl, films.operation, scene)
+    :btree => btree_story.still_at(films.btree, films.operation, scene)
+  }
+
+  (panel, told) = (read_panel(frame, tree), "{usual_still.headline} {usual_still.sentence}")
+  reader.expect_picture(panel.picture, usual_still)
+  if panel.tag == "" {
+    expect panel.words == "{verdict(exercise, digit)} {told}"
+  } else {
+    expect panel.tag == verdict(exercise, digit).cut(':').0 and is_cut_from(panel.words, told)
+    expect frame.columns < 80 or frame.rows < 24
+  }
+}
+
+test "at any size, a question has all its choices but not its answer, and then it's marked" (
   seed: u8,
   order: OfferedOrder,
   zeros: Zeros,
@@ -162,6 +195,10 @@ test "at any size, a question has all its choices, and nothing that depends on i
 
       digit = rng.between(1, exercise.question.last_digit)
       _ = user.press("{digit}")
+      for size in some_sizes(edit rng) {
+        user.session.resize(size)
+        check_answered(user.press(""), films, scene, tree, digit)
+      }
     }
   }
 }

@@ -46,6 +46,15 @@ pub fn menus(problem: Problem, keys: [Int], columns: Size) -> Menus {
   }
 }
 
+// The words that follow "you chose to".
+pub fn chosen(problem: Problem, keys: [Int], digit: Int) -> Text {
+  match problem {
+    :out_of_balance => "rotate {rotations[digit - 1].name.trim_prefix("rotate ")}"
+    :too_full => "send {keys[digit - 1]} up"
+    :too_empty => refills[digit - 1].name
+  }
+}
+
 fn full_menu(choices: [Choice], columns: Size) -> Text {
   "Which repair comes next?\n{in_rows(numbered(choices.map(one => one.name)), columns)}"
 }

@@ -85,8 +85,10 @@ fn panel(app: App, tree: TreeKind, still: Still, columns: Size, rows: Size) {
 }
 
 fn contents(app: App, tree: TreeKind, still: Still, room: Room) -> (Still, Caption) {
-  question = app.player.open_question(tree) else return (still, caption.usual(still, room))
-  if app.is_asking(tree) {
+  question = app.player.question(tree) else return (still, caption.usual(still, room))
+  if app.player.given_answer(tree) is some(answer) {
+    (still, caption.marked(still, question.problem, answer, room))
+  } else if app.is_asking(tree) {
     hidden = still.without_cure(question.problem.title)
     (hidden, caption.asking(hidden, question.problem, room))
   } else {

@@ -20,9 +20,9 @@ test "a question holds the pause until each tree has had its answer" {
   }
 
   for key in ["7", "5", "0"] { user.sees(key, [heading, "{key} isn't a choice (1 to 4)."]) }
-  user.sees("1", ["step 2 · score 1/1", "1-3 answer"])
+  user.sees("1", ["step 2 · score 1/1", "Correct", "Rotate left at 1", "1-3 answer"])
   user.sees(" 4", ["step 2 · score 1/1", "4 isn't a choice (1 to 3)."])
-  user.sees("3", ["step 2 · score 1/2"])
+  user.sees("3", ["step 2 · score 1/2", "Incorrect: you chose to send 3 up", "Split at 2"])
   user.sees(" ", ["done · score 1/2", "[2]", "1   3", "[1]   [3]"])
 }
 
@@ -118,4 +118,34 @@ test "the choices can be read on the smallest screen, and z brings the cures bac
   var other = Student.new((30, 12))
   expect user.press("").runs() == other.press("a1 2 3\rn").runs()
   expect user.press("z13z").runs() == other.press("").runs()
+}
+
+test "a double rotation is one question, and looks the same when it's revisited" {
+  var user = Student.new()
+  _ = user.press("za3 1 2\rp")
+  wait(edit user)
+  user.sees("", ["step 2 · score 0/0 · operation 3", "1-4 answer"])
+  user.sees("32", ["score 2/2", "Rotate left at 1 (1/2)"])
+  answered = user.press("")
+  expect answered.text().count("Correct") == 2
+  user.sees(" ", ["Rotate right at 3 (2/2)"])
+  expect user.app.asked() is none and user.press(left).runs() == answered.runs()
+  user.sees("4", ["Add: 4", "score 2/2"])
+}
+
+test "a node that's too empty comes with its neighbors' sizes, and neither is marked" {
+  var user = Student.new()
+  line = "a1010 1020 1030 1040 1050 1060 1070 1080 1090 1100 r1040"
+  user.sees("ooz{line}\r{end}{left}", ["left neighbor has 2 keys", "right neighbor has 4 keys"])
+  frame = user.press("")
+  expect colored(frame, :red, reverse: true) == ["[1050]"] and colored(frame, :yellow).is_empty()
+  user.sees("2", ["Correct", "Borrow from the right", "score 1/1"])
+}
+
+test "the widest node's choices, and then its verdict, fit a standard screen" {
+  var user = Student.new()
+  keys = List.filled_by(6, at => "{Int.min_value() + at}")
+  _ = user.press("zoooa{keys.join(" ")}\r{end}{left}1")
+  for at, key in keys { user.sees("", ["{at + 1}) {key}"]) }
+  user.sees("1", ["Incorrect: you chose", "{keys[0]} up", "a new root."])
 }
