@@ -99,6 +99,16 @@ pub fn App.answer(edit self, digit: Int) {
   }
 }
 
+pub fn App.go_to_mistake(edit self) {
+  quiz = @player.quiz else return
+  on_show = quiz.mistakes().filter(spot => @zoom.shows(spot.tree))
+  if on_show.is_empty() {
+    @notice = "There's no incorrect answer{if @zoom is :both { "" } else { " in this tree" }}."
+  } else {
+    @player.go_to_next(on_show)
+  }
+}
+
 // Goes to the end of this operation, unless a question comes first.
 pub fn App.finish(edit self) {
   while not @player.is_finished() and @asked() is none { @player.step_forward() }

@@ -66,6 +66,7 @@ fn press(edit app: App, key: Key) {
     :char('t') => app.start_tour()
     :char('o') => app.player.next_order()
     :char('z') => app.player.toggle_quiz()
+    :char('m') => app.go_to_mistake()
     :tab => app.next_zoom()
     :char('?') | :char('h') => app.shows_help = true
     :char('q') => ui.quit()

@@ -58,6 +58,7 @@ const all_keys: List<Hint> = [
   ("t  g", "start the tour, or grow the trees by ten random keys"),
   ("o", "change the B-tree's order: the most children a node has"),
   ("z", "turn the quiz on or off: name each repair by a digit"),
+  ("m", "in the quiz, go to the next incorrect answer"),
   ("Tab", "show one tree, the other, or both"),
   ("q", "quit"),
 ]

@@ -66,6 +66,14 @@ pub fn Player.go_to(edit self, operation: Int) {
   if operation >= @history.size() { @finish() }
 }
 
+// Goes to the first of these pauses that's after this one, or else wraps around to the earliest.
+pub fn Player.go_to_next(edit self, spots: [Spot]) {
+  next = spots.min_by(spot => ((spot.at, spot.scene) <= (@at, @scene), spot.at, spot.scene))
+    else panic("there's no pause to go to")
+  @go_to(next.at)
+  @scene = next.scene
+}
+
 // Puts `operations` in place of those in `from..to`, and goes to the first of them.
 pub fn Player.replace(edit self, from: Size, to: Size, operations: [Operation]) {
   require from <= to <= @history.operations.size

@@ -9,3 +9,7 @@ pub data Answer { digit: Int, is_correct: Bool }
 pub data Quiz { answers: Map<Spot, Answer> = Map() }
 
 pub fn Quiz.correct_count(self) -> Int { @answers.count((_, answer) => answer.is_correct) }
+
+pub fn Quiz.mistakes(self) -> List<Spot> {
+  @answers.filter_map((spot, answer) => if answer.is_correct { none } else { spot })
+}

@@ -7,7 +7,7 @@ test "z is in the opening hints and the help, and shows the score at once" {
   expect not user.press("").text().contains("score")
   user.sees("", ["z quiz", "q quit"])
   user.sees("z", ["score 0/0"])
-  user.sees("?", ["turn the quiz on or off"])
+  user.sees("?", ["turn the quiz on or off", "go to the next incorrect answer"])
 }
 
 test "a question holds the pause until each tree has had its answer" {
@@ -148,4 +148,29 @@ test "the widest node's choices, and then its verdict, fit a standard screen" {
   _ = user.press("zoooa{keys.join(" ")}\r{end}{left}1")
   for at, key in keys { user.sees("", ["{at + 1}) {key}"]) }
   user.sees("1", ["Incorrect: you chose", "{keys[0]} up", "a new root."])
+}
+
+test "m goes to a mistake, a new order keeps the AVL tree's answers, and z forgets them" {
+  var user = Student.new()
+  user.sees("za1 2 3 4 5\rn12n22{home}m", ["step 2 · score 3/4 · operation 5", "Rotate left at 3"])
+  user.sees("m", ["step 2 · score 3/4 · operation 5", "Incorrect: you chose to rotate right"])
+  user.sees("o", ["score 1/2"])
+  user.sees("{home}n", ["Rotate left at 1", "Correct"])
+  user.sees("n", ["[1 2 3 4] is too full", "1-4 answer"])
+  user.sees("3", ["score 2/3"])
+  user.sees("zz", ["score 0/0", "[1 2 3 4] is too full", "1-4 answer"])
+  user.sees("m", ["There's no incorrect answer."])
+}
+
+test "m takes the mistakes on show in the history's order, and wraps around" {
+  var user = Student.new()
+
+  // The AVL tree's answers are wrong in operations 7 and 3, and the B-tree's in operation 5.
+  user.sees("za1 2 3 4 5 6 7\r{down.repeat(6)}n42{home}n42n11", ["score 3/6"])
+  for (keys, at) in [("m", 7), ("m", 3), ("m", 5), ("\tm", 7), ("m", 3), ("m", 7), ("\tm", 5)] {
+    user.sees(keys, ["step 2 · score 3/6 · operation {at}"])
+  }
+
+  user.sees("om", ["There's no incorrect answer in this tree."])
+  expect user.press("z").text() == user.press("m").text()
 }

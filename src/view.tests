@@ -729,6 +729,7 @@ test "no keys, on a screen of any size, cause a panic" (seed: u8) {
     "t",
     "o",
     "z",
+    "m",
     "?",
     "\t",
     " ",
