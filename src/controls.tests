@@ -1,9 +1,12 @@
 // Drawn mixes of every command are typed into the program, and into a plain model that keeps a
 // whole list of operations for each undo, and runs them from the start whenever it needs the trees.
+import random
 import ./avl_story
 import ./btree_story
+import ./examiner
 import ./operation { Operation, Verb }
 import ./plain
+import ./question { Question, TreeKind }
 import ./samples
 import ./trees { Films }
 import ./view
@@ -25,6 +28,9 @@ table Move    | keys: Str {
   last        | "\x1b[F"
 }
 
+type Digit = Int where 0 <= it <= 9
+type QuizCommand = toggle | zoom | next_mistake | digit(Digit)
+
 type Command =
   | append(Line)
   | paste(Line)
@@ -38,6 +44,7 @@ type Command =
   | grow
   | next_order
   | move(Move)
+  | quiz(QuizCommand)
 
 type Commands = List<Command> where it.size <= 40
 
@@ -73,6 +80,9 @@ fn Spelling.of_keys(self, keys: Str) -> Text {
   }
 }
 
+// A digit that was given. Whether it's correct is worked out afresh each time that it's needed.
+data Given { at: Int, scene: Int, tree: TreeKind, digit: Int }
+
 type Model {
   operations: List<Operation> = [],
   // The operations before each change, and where that change began.
@@ -82,6 +92,9 @@ type Model {
   order: Int = 3,
   at: Int = 0,
   scene: Int = 0,
+  tabs: Int = 0,
+  is_quiz: Bool = false,
+  given: List<Given> = [],
 }
 
 fn Model.keys_for(self, command: Command) -> Text {
@@ -102,6 +115,10 @@ fn Model.keys_for(self, command: Command) -> Text {
     :grow => "g"
     :next_order => "o"
     :move(move) => copy move.keys
+    :quiz(:toggle) => "z"
+    :quiz(:zoom) => "\t"
+    :quiz(:next_mistake) => "m"
+    :quiz(:digit(digit)) => if @asker() is none { "{digit}\x1b" } else { "{digit}" }
   }
 }
 
@@ -124,7 +141,47 @@ fn Model.go_to(edit self, at: Int) {
 
 fn Model.is_at_end(self) -> Bool { @at + 1 >= @operations.size and @scene == @last_scene() }
 
+fn Model.question(self, tree: TreeKind) -> Question? {
+  if not @is_quiz or @operations.is_empty() { return none }
+  examiner.exercise_at(@films(), tree, @scene)?.question
+}
+
+fn Model.shows(self, tree: TreeKind) -> Bool { @tabs == 0 or @tabs == Int(tree) + 1 }
+
+fn Model.asker(self) -> TreeKind? {
+  [TreeKind.avl, :btree].first_where(tree => {
+    is_answered = @given.any(one => (one.at, one.scene, one.tree) == (@at, @scene, tree))
+    @shows(tree) and not is_answered and @question(tree) is not none
+  })
+}
+
+fn Model.at_answer(self, one: Given) -> Model { Model { ..self, at: one.at, scene: one.scene } }
+
+fn Model.is_correct(self, one: Given) -> Bool {
+  asked = @at_answer(one).question(one.tree) else panic("an answer has outlived its question")
+  one.digit == asked.right_digit
+}
+
+fn Model.obey_quiz(edit self, command: QuizCommand) {
+  match command {
+    :toggle => (@is_quiz, @given) = (not @is_quiz, [])
+    :zoom => @tabs = (@tabs + 1) % 3
+    :next_mistake => {
+      wrong = @given.filter(one => @shows(one.tree) and not @is_correct(one))
+      pauses = wrong.map(one => (one.at, one.scene)).sorted()
+      later = pauses.filter(pause => pause > (@at, @scene))
+      if (later + pauses).first() is some(next) { (@at, @scene) = next }
+    }
+    :digit(digit) => if @asker() is some(tree) and @question(tree) is some(asked) {
+      if 1 <= digit <= asked.last_digit {
+        @given.push(Given { at: @at, scene: @scene, tree, digit })
+      }
+    }
+  }
+}
+
 fn Model.move(edit self, move: Move) {
+  if move is :forward | :finish | :next_repair and @asker() is not none { return }
   match move {
     :forward => if @scene < @last_scene() { @scene += 1 } else { @go_to(@at + 1) }
     :back if @scene > 0 => @scene -= 1
@@ -132,7 +189,7 @@ fn Model.move(edit self, move: Move) {
       @at -= 1
       @scene = @last_scene()
     }
-    :finish => @scene = @last_scene()
+    :finish => while @scene < @last_scene() and @asker() is none { @scene += 1 }
     :next_repair => {
       @move(:forward)
       while not @is_at_end() and not @shows_repair() { @move(:forward) }
@@ -148,6 +205,7 @@ fn Model.move(edit self, move: Move) {
 
 fn Model.replace(edit self, from: Int, to: Int, operations: [Operation]) {
   @past.push((@operations, from))
+  @given.retain(one => one.at < from)
   @operations = @operations[..from] + operations + @operations[to..]
   @go_to(from)
 }
@@ -169,6 +227,7 @@ fn Model.obey(edit self, command: Command, app: App) {
     :cut => if size > 0 { @replace(at, at + 1, []) }
     :undo => if @past.pop() is some((operations, from)) {
       @operations = operations
+      @given.retain(one => one.at < from)
       if @orders_before_tours.swap_remove(@past.size) is some(order) { @order = order }
       @go_to(from)
     }
@@ -183,21 +242,49 @@ fn Model.obey(edit self, command: Command, app: App) {
       @replace(size, size, added)
       @move(:last)
     }
-    :next_order => (@order, @scene) = (if @order == 6 { 3 } else { @order + 1 }, 0)
+    :next_order => {
+      (@order, @scene) = (if @order == 6 { 3 } else { @order + 1 }, 0)
+      @given.retain(one => one.tree is :avl)
+    }
     :move(move) => @move(move)
+    :quiz(inner) => @obey_quiz(inner)
   }
 }
 
 // The keys that reach the same place on a fresh start, with no edits on the way.
 fn Model.typed_afresh(self) -> Text {
   lines = @operations.map(operation => "{operation.verb.name[..1]}{operation.key}\r").join("")
-  "{"o".repeat(@order - 3)}{lines}{Move.first.keys}{Move.down.keys.repeat(@at)}{" ".repeat(@scene)}"
+  var keys = "{"o".repeat(@order - 3)}{lines}"
+  keys.add("{Move.first.keys}{Move.down.keys.repeat(@at)}{" ".repeat(@scene)}")
+  if @is_quiz {
+    keys.add("z\t{@typed_answers(:avl)}\t{@typed_answers(:btree)}\t{@way_back()}")
+  }
+
+  keys + "\t".repeat(@tabs)
+}
+
+fn Model.typed_answers(self, tree: TreeKind) -> Text {
+  own = @given.filter(one => one.tree == tree)
+  own.map(one => "{@at_answer(one).way_back()}{one.digit}").join("")
+}
+
+// The keys that reach this pause from a later one, so that no question is in the way.
+fn Model.way_back(self) -> Text {
+  steps = @last_scene() - @scene + if @at + 1 < @operations.size { 1 } else { 0 }
+  "{Move.first.keys}{Move.down.keys.repeat(@at + 1)}{Move.back.keys.repeat(steps)}"
 }
 
 // The heading, and the timeline as it is on a screen that's wide enough for all of it.
 fn Model.top_rows(self) -> List<Text> {
-  current = @operations.get(@at) else return ["Search Trees in Slow Motion", ""]
-  progress = if @scene == @last_scene() { "done" } else { "step {@scene + 1} of {@last_scene()}" }
+  correct = @given.count(one => @is_correct(one))
+  (score, total) = if @is_quiz {
+    (" · score {correct}/{@given.size}", "")
+  } else {
+    ("", " of {@last_scene()}")
+  }
+
+  current = @operations.get(@at) else return ["Search Trees in Slow Motion{score}", ""]
+  progress = if @scene == @last_scene() { "done" } else { "step {@scene + 1}{total}" }
   var timeline = ""
   for at, operation in @operations {
     label = "{operation.verb.sign}{operation.key}"
@@ -205,7 +292,7 @@ fn Model.top_rows(self) -> List<Text> {
   }
 
   [
-    "{current.verb.title} {current.key} · {progress} · operation {@at + 1} of {@operations.size}",
+    "{current.verb.title} {current.key} · {progress}{score} · operation {@at + 1} of {@operations.size}",
     copy timeline.trim(),
   ]
 }
@@ -250,6 +337,29 @@ test "so does undoing them all, one at a time" (commands: Commands) {
 
 test "so does a mix that's sent with the other spelling of each key" (commands: Commands) {
   check_commands(commands + [Command.cut, :undo], :other)
+}
+
+// Drawn evenly, commands would seldom reach a question.
+test "so does a quiz with many answers, between a mix of commands" (commands: Commands, seed: u16) {
+  var rng = random.new(seed), mix: List<Command> = [:tour, :quiz(:toggle)]
+  common: List<Command> = [
+    :move(:forward),
+    :move(:finish),
+    :move(:down),
+    :move(:first),
+    :quiz(:next_mistake),
+    :quiz(:zoom),
+    :next_order,
+    :cut,
+  ]
+  for round in 0..12 {
+    mix.push(:move(:next_repair))
+    for _ in 0..2 { mix.push(:quiz(:digit(rng.between(1, 4)))) }
+    mix.push(common[rng.below(common.size)])
+    if commands.get(round) is some(command) { mix.push(command) }
+  }
+
+  check_commands(mix)
 }
 
 test "undoing a tour brings back the very trees, whatever was done before and since" (

@@ -12,7 +12,7 @@ import time
 
 COUNT = int(sys.argv[1]) if len(sys.argv) > 1 else 50_000
 TIME_LIMIT = 50
-HOME, END, REDRAW = "\x1b[H", "\x1b[F", "\x0c"
+HOME, END, DOWN, REDRAW = "\x1b[H", "\x1b[F", "\x1b[B", "\x0c"
 
 ours, theirs = pty.openpty()
 fcntl.ioctl(theirs, termios.TIOCSWINSZ, struct.pack("HHHH", 60, 200, 0, 0))
@@ -55,6 +55,14 @@ try:
     expect("t" + REDRAW, "order 3")
     expect("u" + REDRAW, "order 4")
     expect("u" + END + REDRAW, f"{COUNT // 2:,} keys", times=2)
+    # The quiz finds a mistake from the far end of the history, and keeps it through a new order.
+    expect("z" + HOME + "n4" + END + "m" + REDRAW, "Incorrect")
+    expect(END + "om" + REDRAW, "Incorrect")
+    # With rising keys, the AVL tree rotates left for each one that's not a power of two.
+    answers = "".join(DOWN + "\r" + "1" * (key.bit_count() > 1) for key in range(4, 100))
+    correct = answers.count("1")
+    expect("\t" + answers + REDRAW, f"score {correct}/{correct + 1}")
+    expect(HOME + "x" + REDRAW, "score 0/0")
     os.write(ours, b"q")
     deadline = time.monotonic() + TIME_LIMIT
     while program.poll() is None and time.monotonic() < deadline:
