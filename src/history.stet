@@ -2,6 +2,8 @@
 import ./btree { Order }
 import ./keys { keys_after }
 import ./operation { Operation }
+import ./question { Question, about_avl, about_btree }
+import ./quiz { Spot }
 import ./trees { Films, Trees }
 
 // `states[i]` is the trees just before `operations[i]`. The states share most of their nodes.
@@ -15,6 +17,7 @@ spec fn is_replay(operations: [Operation], states: [Trees]) -> Bool {
     and every i, operation in operations {
       states[i + 1] == states[i].after(operation)
         and states[i + 1].keys() == keys_after(states[i].keys(), operation)
+        and states[i + 1].avl == states[i].avl.run(operation).end
     }
 }
 
@@ -37,6 +40,37 @@ pub fn History.films(self, at: Size) -> Films {
   claim result.btree == @states[at].btree.run(@operations[at], @states[at].order)
 
   @states[at].films(@operations[at])
+}
+
+pub fn History.question(self, spot: Spot) -> Question? {
+  operation = try @operations.get(spot.at)
+  before = @states[spot.at]
+  match spot.tree {
+    :avl => about_avl(before.avl.run(operation), spot.scene)
+    :btree => about_btree(before.btree.run(operation, before.order), spot.scene)
+  }
+}
+
+// A question only depends on the operations up to its own, and in the B-tree, on the order.
+pub proof fn same_question(a: History, b: History, spot: Spot) {
+  require spot.at < a.size() and spot.at < b.size()
+  require a.operations[..=spot.at] == b.operations[..=spot.at]
+  require spot.tree is :avl or a.order() == b.order()
+  claim a.question(spot) == b.question(spot)
+
+  same_trees(a, b, spot.at)
+  prove a.operations[spot.at] == b.operations[spot.at]
+}
+
+proof fn same_trees(a: History, b: History, at: Size) {
+  require at <= a.size() and at <= b.size() and a.operations[..at] == b.operations[..at]
+  claim a.states[at].avl == b.states[at].avl
+  claim if a.order() == b.order() { a.states[at] == b.states[at] }
+
+  if at > 0 {
+    same_trees(a, b, at - 1)
+    prove a.operations[at - 1] == b.operations[at - 1]
+  }
 }
 
 pub fn History.ends_with_key(self, key: Int) -> Bool {

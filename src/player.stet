@@ -1,8 +1,8 @@
 // A place in the history, the ways to move it, and the answers that were given along the way.
 import ./btree { Order }
-import ./history { History }
+import ./history { History, same_question }
 import ./operation { Operation }
-import ./question { Question, TreeKind, question_at }
+import ./question { Question, TreeKind }
 import ./quiz { Answer, Quiz, Spot }
 import ./trees { Films }
 
@@ -21,6 +21,12 @@ pub type Player {
   pub readonly quiz: Quiz? = none,
 }
   claim @at < @history.operations.size or @at == 0
+  // Each answer is a choice in a question that this very history gives, and is rightly marked.
+  claim if @quiz is some(quiz) {
+    every spot, answer in quiz.answers { answer.suits(@history.question(spot)) }
+  }
+
+spec fn Player.answer_at(self, spot: Spot) -> Answer? { (try @quiz).answers.get(spot) }
 
 pub fn Player.new() -> Player { Player { history: Frozen.of(History.new(first_order)) } }
 
@@ -80,9 +86,19 @@ pub fn Player.replace(edit self, from: Size, to: Size, operations: [Operation]) 
   claim @history.operations
     == (old @history).operations[..from] + operations + (old @history).operations[to..]
   claim @history.order() == (old @history).order()
+  claim every spot: Spot {
+    @answer_at(spot) == if spot.at < from { (old self).answer_at(spot) } else { none }
+  }
+
+  history = @history.replaced(from, to, operations)
+  prove every spot: Spot {
+    if spot.at < from { history.question(spot) == @history.question(spot) }
+  } by {
+    same_question(history, @history.value, spot)
+  }
 
   if edit @quiz is some(quiz) { quiz.answers.retain((spot, _) => spot.at < from) }
-  self = Player { history: Frozen.of(@history.replaced(from, to, operations)), quiz: @quiz }
+  self = Player { history: Frozen.of(history), quiz: @quiz }
   @go_to(from)
 }
 
@@ -98,9 +114,18 @@ pub fn Player.next_order(edit self) {
 pub fn Player.set_order(edit self, order: Order) {
   claim @history.operations == (old @history).operations and @at == old @at
   claim @history.order() == order
+  claim every spot: Spot {
+    @answer_at(spot) == if spot.tree is :avl { (old self).answer_at(spot) } else { none }
+  }
+
+  history = History.new(order).replaced(0, 0, @history.operations)
+  prove every spot: Spot {
+    if spot.tree is :avl { history.question(spot) == @history.question(spot) }
+  } by {
+    same_question(history, @history.value, spot)
+  }
 
   if edit @quiz is some(quiz) { quiz.answers.retain((spot, _) => spot.tree is :avl) }
-  history = History.new(order).replaced(0, 0, @history.operations)
   self = Player { history: Frozen.of(history), at: @at, quiz: @quiz }
 }
 
@@ -112,7 +137,7 @@ fn Player.spot(self, tree: TreeKind) -> Spot { Spot { at: @at, scene: @scene, tr
 
 // The tree's question at this pause, answered or not. There are none while the quiz is off.
 pub fn Player.question(self, tree: TreeKind) -> Question? {
-  if @quiz is none { none } else { question_at(try @films(), tree, @scene) }
+  if @quiz is none { none } else { @history.question(@spot(tree)) }
 }
 
 pub fn Player.given_answer(self, tree: TreeKind) -> Answer? { (try @quiz).answers.get(@spot(tree)) }
@@ -123,6 +148,16 @@ pub fn Player.open_question(self, tree: TreeKind) -> Question? {
 
 // Returns false unless the digit is a choice in the tree's open question.
 pub fn Player.answer(edit self, tree: TreeKind, digit: Int) -> Bool {
+  claim result == ((old self).open_question(tree) is some(open) and 1 <= digit <= open.last_digit)
+  claim if result { @answer_at(@spot(tree))?.digit == digit } else { self == old self }
+
+  // It never changes the trees, the operations, the pause or an answer that was given before.
+  claim @history == old @history and @at == old @at and @scene == old @scene
+  claim every other: Spot {
+    @answer_at(other) == (old self).answer_at(other)
+      or (other == @spot(tree) and (old self).answer_at(other) is none)
+  }
+
   question = @open_question(tree) else return false
   if not 1 <= digit <= question.last_digit { return false }
   spot = @spot(tree)

@@ -1,7 +1,6 @@
 // Which pauses the quiz asks about, and which digit is the right answer.
 import ./avl
-import ./btree { Order }
-import ./trees { Films }
+import ./btree
 
 // They're listed in the order in which they ask.
 pub type TreeKind = avl | btree
@@ -15,14 +14,8 @@ pub table Problem | title: Str {
 // The choices are the digits from 1 to `last_digit`.
 pub data Question { problem: Problem, right_digit: Int, last_digit: Int = 4 }
 
-pub fn question_at(films: Films, tree: TreeKind, scene: Size) -> Question? {
-  match tree {
-    :avl => about_avl((try films.avl.scenes.get(scene)).action)
-    :btree => about_btree((try films.btree.scenes.get(scene)).action, films.btree.order)
-  }
-}
-
-fn about_avl(action: avl.Action) -> Question? {
+pub fn about_avl(film: avl.Film, scene: Size) -> Question? {
+  action = (try film.scenes.get(scene)).action
   right_digit = match action {
     :rotate(:left) => 1
     :rotate(:right) => 2
@@ -34,7 +27,8 @@ fn about_avl(action: avl.Action) -> Question? {
   Question { problem: :out_of_balance, right_digit }
 }
 
-fn about_btree(action: btree.Action, order: Order) -> Question? {
+pub fn about_btree(film: btree.Film, scene: Size) -> Question? {
+  (action, order) = ((try film.scenes.get(scene)).action, film.order)
   right_digit = match action {
     :borrow(_, :left) => 1
     :borrow(_, :right) => 2

@@ -1,6 +1,8 @@
 import random
 import ./examiner
+import ./history { History }
 import ./plain
+import ./quiz { Spot }
 import ./samples
 
 test "the tour asks about every kind of repair" {
@@ -9,9 +11,10 @@ test "the tour asks about every kind of repair" {
     (:btree, [2, 2, 2, 2, 1, 2, 3, 3, 4]),
   )
   var digits = List<Int>()
-  for films in plain.filmed(samples.tour(), 3) {
-    for scene in 0..=films.scene_count() {
-      if question_at(films, tree, scene) is some(asked) { digits.push(asked.right_digit) }
+  tour = History.new(3).replaced(0, 0, samples.tour())
+  for at in 0..tour.size() {
+    for scene in 0..=tour.films(at).scene_count() {
+      if tour.question(Spot { at, scene, tree }) is some(asked) { digits.push(asked.right_digit) }
     }
   }
 
@@ -20,10 +23,13 @@ test "the tour asks about every kind of repair" {
 
 test "each repair has one question, whose answer is what then happens to the tree" (seed: u16) {
   var rng = random.new(seed)
-  for films in plain.filmed(plain.rise_and_fall(edit rng, 25), each(3, 4, 5, 6)) {
+  (operations, order) = (plain.rise_and_fall(edit rng, 25), each(3, 4, 5, 6))
+  lesson = History.new(order).replaced(0, 0, operations)
+  for at, films in plain.filmed(operations, order) {
     for scene in 0..=films.scene_count() {
       for tree in TreeKind.all {
-        expect question_at(films, tree, scene) == examiner.exercise_at(films, tree, scene)?.question
+        expect lesson.question(Spot { at, scene, tree })
+          == examiner.exercise_at(films, tree, scene)?.question
       }
     }
   }

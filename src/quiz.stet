@@ -1,10 +1,16 @@
 // The answers that a student has given.
-import ./question { TreeKind }
+import ./question { Question, TreeKind }
 
 // Where a question is: one tree, at one pause of the operation `at`.
 pub data Spot { at: Size, scene: Size, tree: TreeKind }
 
 pub data Answer { digit: Int, is_correct: Bool }
+
+pub spec fn Answer.suits(self, question: Question?) -> Bool {
+  question is some(asked)
+    and 1 <= @digit <= asked.last_digit
+    and @is_correct == (@digit == asked.right_digit)
+}
 
 pub data Quiz { answers: Map<Spot, Answer> = Map() }
 

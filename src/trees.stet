@@ -28,6 +28,9 @@ pub fn Trees.films(self, operation: Operation) -> Films {
 pub fn Trees.after(self, operation: Operation) -> Trees {
   claim result.keys() == keys_after(@keys(), operation) and result.order == @order
 
+  // The AVL tree doesn't depend on the B-tree's order.
+  claim result.avl == @avl.run(operation).end
+
   // Deleting an absent key changes nothing. Nor does a search, or adding a key again.
   claim if has_no_effect(@keys(), operation) { result == self }
 
