@@ -39,10 +39,26 @@ that's folded away, and `⋮` means that the top of the tree is.
 | `u` | Undo the last change to the operations, such as a whole line. Undoing the tour also brings back the B-tree's order |
 | `t`, `g` | Start the tour, or grow the trees by ten random keys |
 | `o` | Change the B-tree's order, from 3 to 6 |
+| `z` | Turn the quiz on or off |
+| `m` | In the quiz, go to the next incorrect answer in a tree on show |
 | Tab | Show one tree, the other, or both |
 | `?`, `q` | Help, and quit |
 
 Spaces and commas separate the keys on a line. A comma always does, so `1,000` is 1 and 0.
+
+## The quiz
+Press `z`, and each rotation, split, borrow and merge is a question. The panel says what's wrong
+with the highlighted node, and you choose the repair by a digit. Try `z`, `t` and then `n`.
+
+| The node is | 1 | 2 | 3 | 4 |
+|-|-|-|-|-|
+| Out of balance | Rotate left | Rotate right | Left then right | Right then left |
+| Too empty | Borrow from the left | Borrow from the right | Merge with the left | Merge with the right |
+| Too full | Its first key goes up | Its second | Its third | And so on |
+
+Space, `→`, Enter, `n` and `p` wait for your answer. The other moves, such as `↓`, leave the question
+for later. The heading has your score. Changing the operations forgets the answers from there
+onward, `o` forgets the B-tree's, and turning the quiz off forgets them all.
 
 ## What's proved
 These hold for any keys, any operations and any order of B-tree.
@@ -68,12 +84,20 @@ These hold for any keys, any operations and any order of B-tree.
 - Each undo brings back exactly the operations from before the latest change that's not yet undone.
   Undoing a tour also brings back the B-tree's order from just before it, and every other undo keeps
   the order. Changing the order keeps the operations.
+- Every answer that the quiz keeps is a choice in a question that the present operations and order
+  give, and is recorded as correct exactly when it's that question's right digit. Which steps are
+  questions, and that the right digit names the repair that's performed, are only tested.
+- Any choice in an unanswered question is accepted, and no other digit is. Recording an answer never
+  changes the trees, the operations, the pause or an earlier answer.
+- Replacing operations keeps exactly the answers before that place, and changing the order keeps
+  exactly the AVL tree's.
 - An operation on either tree ends, and can't panic short of running out of stack or overflowing a
   node's height or count.
 
-The proofs stop at the recorded steps and the list of operations. They say nothing of a call that
-panics, apart from the last one above. The prover assumes that `Trees.after` and `Tree.run` return,
-which are calls that the code itself makes.
+The proofs stop at the recorded steps, the list of operations and the recorded answers. They say
+nothing of a call that panics, apart from the last one above. The prover assumes that `Trees.after`,
+`Tree.run`, `History.question` and `Player.open_question` return, which are calls that the code
+itself makes.
 
 ## What's only tested
 Everything between those records and the terminal, which is all that a student sees. The tests use
@@ -85,20 +109,25 @@ drawn operations, in orders 3 to 6.
   has to be there. That's tried with keys of up to 20 characters, on screens from 30 by 12 up to 130
   by 45. At 80 by 24, neither that node nor the caption may be cut short. Below 30 by 12, there has
   to be just the request for room, and no printable key but `q` may have any effect.
-- **The keys.** Mixes of edits, cuts, undos, tours, orders and moves are compared with a plain
-  model, and have to end on the screen that typing their operations afresh gives. That's what checks
-  that each key runs the right command, that moving about leaves the operations alone, and that the
-  prompt's operations go in the right place. The keys are tried in two terminals' spellings. Each
-  printable key is also tried while playing and in the help.
+- **The keys.** Mixes of edits, cuts, undos, tours, orders, moves and the quiz's keys are compared
+  with a plain model, which also keeps the score. They have to end on the screen that typing their
+  operations afresh gives. That's what checks that each key runs the right command, that moving
+  about leaves the operations alone, and that the prompt's operations go in the right place. The
+  keys are tried in two terminals' spellings. Each printable key is also tried while playing and in
+  the help.
 - **The prompt.** At every width from 30 to 100, the prompt, the heading and the timeline never show
   part of a key as if it were whole. A refused word is named, if it fits in half the row.
   Pasting keys has to give the screen that typing them does. Drawn lines of mixed verbs, spelled in
   any way that's allowed, have to run just their operations, and each key on show has to read as
   having its own verb. Every wrong character in printable ASCII has to refuse the line.
-- **Examples alone** check the help, playing, zooming, and which branches are unfolded first.
+- **The quiz.** Each question and its answer are worked out afresh from the trees before and after
+  its step. From 30 by 12 up, an unanswered panel has to show just what the tree and the node in
+  trouble give, so that nothing in it depends on the answer. The one that's asking has to offer every
+  choice. From 80 by 24 up, it has to give what the answer depends on, and then any incorrect choice.
+ check the help, playing, zooming, and which branches are unfolded first.
 - **Size.** test/large.py runs 75,000 operations through the built program, where running them all
   again after an edit takes about two seconds. Then it pastes a line of 50,000 mixed verbs, and
-  undoes a tour and that line.
+  undoes a tour and that line. Last, it answers about 90 questions in that history.
 
 Outside the two trees, indexes and arithmetic are checked at run time, and aren't proved safe.
 
@@ -109,7 +138,10 @@ Outside the two trees, indexes and arithmetic are checked at run time, and aren'
 | keys, avl_spec, btree_spec, btree_lemmas | The terms that the claims use, and their lemmas |
 | operation, trees, history | The pair of trees, and every operation so far |
 | app, player, prompt, samples, controls | The interface's state, and what each key does |
+| question, quiz | The quiz's questions, and the answers given |
+| caption, choices | A panel's words, fitted to its room |
 | still, avl_story, btree_story | The caption and highlights for each scene |
 | branch, layout, wrapping, folding, picture | Drawing a tree in the room that there is |
 | main, view, panels, timeline, prompt_row, help | The screen |
 | plain.tests, reader.tests | For the tests: a plain copy of a tree, and a reader of pictures |
+| examiner.tests, student.tests | For the quiz's tests: its questions worked out afresh, and someone to type |
