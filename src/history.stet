@@ -59,7 +59,6 @@ pub proof fn same_question(a: History, b: History, spot: Spot) {
   claim a.question(spot) == b.question(spot)
 
   same_trees(a, b, spot.at)
-  prove a.operations[spot.at] == b.operations[spot.at]
 }
 
 proof fn same_trees(a: History, b: History, at: Size) {
@@ -67,10 +66,7 @@ proof fn same_trees(a: History, b: History, at: Size) {
   claim a.states[at].avl == b.states[at].avl
   claim if a.order() == b.order() { a.states[at] == b.states[at] }
 
-  if at > 0 {
-    same_trees(a, b, at - 1)
-    prove a.operations[at - 1] == b.operations[at - 1]
-  }
+  if at > 0 { same_trees(a, b, at - 1) }
 }
 
 pub fn History.ends_with_key(self, key: Int) -> Bool {
