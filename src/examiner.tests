@@ -23,7 +23,7 @@ pub fn exercise_at(films: Films, kind: TreeKind, scene: Size) -> Exercise? {
   }
 
   is_second_half = scene > 0
-    and rotation(pictures[scene - 1], before) is some(earlier)
+    and exercise_at(films, kind, scene - 1) is some(earlier)
     and earlier.question.right_digit > 2
   if is_second_half { none } else { rotation(before, after) }
 }

@@ -22,6 +22,13 @@ test "the tour asks about every kind of repair" {
 }
 
 test "each repair has one question, whose answer is what then happens to the tree" (seed: u16) {
+  check_questions(seed)
+}
+
+// Halfway through that double rotation, the node's child is out of balance too.
+test "a rotation that comes straight after a double one is asked about" { check_questions(41987) }
+
+fn check_questions(seed: u16) {
   var rng = random.new(seed)
   (operations, order) = (plain.rise_and_fall(edit rng, 25), each(3, 4, 5, 6))
   lesson = History.new(order).replaced(0, 0, operations)
