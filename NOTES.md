@@ -1,7 +1,10 @@
 # Notes
 
 ## Open questions
-None.
+- Should the quiz show something in place of totals that would give an answer away? They're meant to
+  be there whenever the panel is, and to cover the whole operation on show. But then they'd tell a
+  single rotation from a double one, or a borrow from a merge, against rule 9. That rule wins, so
+  for now they're left out at just those pauses.
 
 ## Rules that must always hold
 1. After each completed operation, both trees hold exactly the keys that I've added and not removed
@@ -22,6 +25,9 @@ None.
     changes the trees or the operations.
 11. The score counts each question at most once, and only questions that the present operations and
     order give.
+12. The totals on show are what I'd count by stepping through those operations, however I've edited
+    them.
+13. Moving about in a history of 50,000 operations is as quick with the totals as it was without.
 
 ## Other rules that a user would notice
 - A key is a whole number of 64 bits, which may be negative.
@@ -75,6 +81,10 @@ None.
 - A highlighted node that's wider than its panel is wrapped between keys. If the panel hasn't the
   rows for that either, the node ends in `…]`, and Tab gives it more room. If its folded branches don't
   fit side by side, one triangle counts them all.
+- Totals are at the left of the bottom border, and need room for a space on each side, as a title
+  does. Initials have commas too, as in `S 1,204`.
+- The help never covers part of a panel's totals. Where it lies over their border, they get the room
+  to its left, so they may be in initials or left out until it's closed.
 - The quiz asks about each rotation, split, borrow and merge, but not the second half of a double
   rotation, which has no mark either. A hidden tree asks nothing, and the AVL tree asks first.
 - Space, `→`, Enter, `n` and `p` don't leave a question that's being asked. Every other move does, and
@@ -92,5 +102,8 @@ None.
 - A change forgets the answers from where it began, which is where the screen goes, even if it puts
   the same operations back. So a tour or its undo forgets them all, and `e`, Enter forgets those of
   this operation and the later ones. `o` forgets the B-tree's, and turning the quiz off forgets all.
+- In the quiz, a panel has no totals while its own tree has an unanswered question about a rotation,
+  a borrow or a merge, at this pause or later in this operation. A question about a split doesn't
+  hide them, since they don't tell which key goes up. Nor does one that's been skipped, once it's past.
 - With the quiz off, `m` does nothing.
 - Nothing is saved. The exit code is 0 after `q`, 130 after Ctrl-C, and 1 if there's no terminal.
