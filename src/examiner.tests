@@ -1,8 +1,9 @@
-// Works out the quiz's questions from the trees before and after each step. It never looks at the
-// action that was recorded.
+// Works out the quiz's questions, and the totals, from the trees before and after each step. It
+// never looks at the action that was recorded.
 import ./branch { Branch, Route }
 import ./plain { Plain }
 import ./question { Question, TreeKind }
+import ./totals { Totals }
 import ./trees { Films }
 
 // A question, and the node of `tree` that it's about.
@@ -26,6 +27,22 @@ pub fn exercise_at(films: Films, kind: TreeKind, scene: Size) -> Exercise? {
     and exercise_at(films, kind, scene - 1) is some(earlier)
     and earlier.question.right_digit > 2
   if is_second_half { none } else { rotation(before, after) }
+}
+
+// Steps through an operation, and counts each repair as a student would on paper.
+pub fn tally(edit totals: Totals, films: Films) {
+  for scene in 0..films.scene_count() {
+    for kind in TreeKind.all {
+      question = exercise_at(films, kind, scene)?.question else continue
+      match (question.problem, question.right_digit) {
+        (:out_of_balance, 1 | 2) => totals.rotations += 1
+        (:out_of_balance, _) => totals.rotations += 2
+        (:too_full, _) => totals.splits += 1
+        (:too_empty, 1 | 2) => totals.borrows += 1
+        (:too_empty, _) => totals.merges += 1
+      }
+    }
+  }
 }
 
 fn lowest(tree: Plain, is_troubled: fn(Plain) -> Bool) -> Route? {

@@ -4,6 +4,7 @@ import ./keys { keys_after }
 import ./operation { Operation }
 import ./question { Question, about_avl, about_btree }
 import ./quiz { Spot }
+import ./totals { Totals }
 import ./trees { Films, Trees }
 
 // `states[i]` is the trees just before `operations[i]`. The states share most of their nodes.
@@ -40,6 +41,13 @@ pub fn History.films(self, at: Size) -> Films {
   claim result.btree == @states[at].btree.run(@operations[at], @states[at].order)
 
   @states[at].films(@operations[at])
+}
+
+// The repairs from the first operation through the whole of this one.
+pub fn History.totals(self, at: Size) -> Totals {
+  require at < @operations.size
+
+  @states[at + 1].totals
 }
 
 pub fn History.question(self, spot: Spot) -> Question? {

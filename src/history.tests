@@ -1,4 +1,7 @@
+import random
+import ./examiner
 import ./operation { Verb }
+import ./plain { OfferedOrder }
 
 // With few keys, the operations often meet.
 type SmallKey = Int where 0 <= it < 12
@@ -31,4 +34,17 @@ test "a removal finds nothing once its key's addition has been changed" {
 
   films = history.replaced(0, 1, [Operation { verb: :add, key: 2 }]).films(1)
   expect films.avl.scenes[0].action == :missing and films.btree.scenes[0].action == :missing
+}
+
+test "each operation's totals are the repairs that can be seen up to its end" (
+  seed: u16,
+  order: OfferedOrder,
+) {
+  var rng = random.new(seed), seen = Totals {}
+  operations = plain.rise_and_fall(edit rng, 30)
+  history = History.new(order).replaced(0, 0, operations)
+  for at, films in plain.filmed(operations, order) {
+    examiner.tally(edit seen, films)
+    expect history.totals(at) == seen
+  }
 }

@@ -3,11 +3,14 @@ import ./avl
 import ./btree { Order }
 import ./keys as sorted { has_no_effect, is_sorted, keys_after }
 import ./operation { Operation }
+import ./totals { Totals }
 
 pub type Trees {
   pub readonly avl: avl.Tree = :empty,
   pub readonly btree: btree.Tree = :empty,
   pub readonly order: Order,
+  // The repairs that it took to get here from empty trees.
+  pub readonly totals: Totals = Totals {},
 }
   // Both trees hold exactly the same keys, in sorted order.
   claim avl.keys(@avl) == btree.keys(@btree) and is_sorted(avl.keys(@avl))
@@ -36,7 +39,7 @@ pub fn Trees.after(self, operation: Operation) -> Trees {
 
   films = @films(operation)
   proof sorted.only_its_key_changes(@keys(), operation)
-  Trees { avl: films.avl.end, btree: films.btree.end, order: @order }
+  Trees { avl: films.avl.end, btree: films.btree.end, order: @order, totals: @totals.after(films) }
 }
 
 // The trees go through their scenes side by side, so an operation takes as many as the longer film.
