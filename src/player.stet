@@ -4,6 +4,7 @@ import ./history { History, same_question }
 import ./operation { Operation }
 import ./question { Question, TreeKind }
 import ./quiz { Answer, Quiz, Spot }
+import ./totals { Totals }
 import ./trees { Films }
 
 // The B-tree's orders that are on offer. Nodes of higher orders are too wide to watch.
@@ -164,4 +165,21 @@ pub fn Player.answer(edit self, tree: TreeKind, digit: Int) -> Bool {
   edit quiz = @quiz else panic("only the quiz has questions")
   quiz.answers[spot] = Answer { digit, is_correct: digit == question.right_digit }
   true
+}
+
+// The totals for a tree's panel. They take in the rest of this operation, so there are none while
+// that would give away the answer to one of the tree's questions.
+pub fn Player.totals(self, tree: TreeKind) -> Totals? {
+  if @history.size() == 0 { return none }
+  if @quiz is some(quiz) {
+    for scene in @scene..@scene_count() {
+      spot = Spot { at: @at, scene, tree }
+      question = @history.question(spot) else continue
+
+      // A count of splits doesn't tell which key goes up.
+      if question.problem is not :too_full and not quiz.answers.has(spot) { return none }
+    }
+  }
+
+  @history.totals(@at)
 }

@@ -82,3 +82,30 @@ test "a new order forgets the B-tree's answers, and turning the quiz off forgets
   player.toggle_quiz()
   expect score(player) == (0, 0)
 }
+
+test "a tree's totals are held back until its last question in the operation is answered or past" {
+  var player = Player.new()
+  expect player.totals(:avl) is none and player.totals(:btree) is none
+
+  // Removing 1 takes two merges, and no rotation.
+  additions = List.filled_by(7, at => Operation { verb: :add, key: at + 1 })
+  player.replace(0, 0, additions + [Operation { verb: :remove, key: 1 }])
+  player.go_to(7)
+  whole = Totals { rotations: 4, splits: 4, merges: 2 }
+  expect player.totals(:btree) == whole
+
+  player.toggle_quiz()
+  expect player.totals(:btree) is none and player.totals(:avl) == whole
+  player.step_forward()
+  expect player.answer(:btree, 4) and player.totals(:btree) is none
+  player.step_forward()
+  expect player.totals(:btree) is none
+
+  var skipper = copy player
+  skipper.step_forward()
+  expect skipper.totals(:btree) == whole
+
+  expect player.answer(:btree, 1) and player.totals(:btree) == whole
+  player.go_to(7)
+  expect player.totals(:btree) == whole
+}
