@@ -1,4 +1,4 @@
-// The two trees' panels, each with a picture and a caption.
+// The two trees' panels, each with a picture, a caption and the totals of its repairs.
 import extra/term_ui as ui
 import extra/tui { Style }
 import ./app { App }
@@ -81,7 +81,15 @@ fn panel(app: App, tree: TreeKind, still: Still, columns: Size, rows: Size) {
       padding: (caption.margin, 0),
       children: () => ui.styled_text(words.runs),
     )
+    bottom_border(app, tree, columns)
   })
+}
+
+// A panel has no title at the bottom, so this floats the totals over the row below its caption.
+fn bottom_border(app: App, tree: TreeKind, columns: Size) {
+  totals = app.player.totals(tree) else return
+  text = totals.fitted(tree, columns - borders - 2 * caption.margin) else return
+  ui.overlay(:below, () => ui.label(" {text} "))
 }
 
 fn contents(app: App, tree: TreeKind, still: Still, room: Room) -> (Still, Caption) {

@@ -42,6 +42,12 @@ pub fn panel_cells(frame: Frame, title: Str) -> List<Row> {
   panic("there's no panel for the {title}")
 }
 
+// What's written in each panel's bottom border, with the AVL tree's first.
+pub fn totals_on(frame: Frame) -> List<Text> {
+  borders = frame.text().split_text("╰").list()
+  borders[1..].map(rest => copy rest.cut_text("╯").0.replace("─", "").trim())
+}
+
 fn goes_up(cell: Cell) -> Bool { cell.char is '│' | '┼' | '┴' | '┘' | '└' }
 fn goes_down(cell: Cell) -> Bool { cell.char is '│' | '┼' | '┬' | '┐' | '┌' }
 fn goes_left(cell: Cell) -> Bool { cell.char is '─' | '┼' | '┴' | '┬' | '┘' | '┐' }
