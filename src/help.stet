@@ -65,6 +65,10 @@ const all_keys: List<Hint> = [
 
 const key_columns = 12
 
+// The size of the help, which is in the middle of the screen, when it needn't wrap or scroll.
+pub const dialog_columns = 71
+pub const dialog_rows = 23
+
 pub fn hints(app: App) {
   if app.is_playing { return ui.label(" Playing. Press any key to pause.", dim) }
   shown = if app.prompt is not none {
@@ -86,7 +90,7 @@ pub fn hints(app: App) {
 }
 
 pub fn dialog() {
-  ui.dialog("help", "Keys and symbols", width: :at_most(74), children: () => {
+  ui.dialog("help", "Keys and symbols", width: :at_most(dialog_columns), children: () => {
     for (key, meaning) in all_keys { explain(key, bold, meaning) }
     ui.separator()
     explain("30", picture.focus_style(:searching), "where a search ends")

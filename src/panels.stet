@@ -7,6 +7,7 @@ import ./branch { Branch }
 import ./btree { Order, max_keys, min_keys }
 import ./btree_story
 import ./caption { Caption, Room }
+import ./help
 import ./picture
 import ./question { TreeKind }
 import ./still { Still }
@@ -24,17 +25,34 @@ const shortest_even_stack = 10
 // The columns, or the rows, that a panel's border takes.
 const borders = 2
 
-// The room includes the prompt's row, so that opening the prompt doesn't rearrange the panels.
+// The room for both panels. It includes the prompt's row, so that opening the prompt doesn't
+// rearrange them.
+data Area { columns: Size, rows: Size }
+
+fn Area.is_stacked(self) -> Bool { @columns < narrowest_pair or @rows >= roomy_stack }
+
+// The columns, from its left end, in which the help can't cut across a panel's bottom border.
+fn Area.clear_of_help(self, app: App, tree: TreeKind) -> Size {
+  is_upper = app.zoom is :both and @is_stacked() and tree is :avl
+  is_right = app.zoom is :both and not @is_stacked() and tree is :btree
+  if not app.shows_help or (@rows >= help.dialog_rows and not is_upper) { return @columns }
+  if is_right { 0 } else { max(@columns - help.dialog_columns, 0) / 2 }
+}
+
 pub fn show(app: App, columns: Size, rows: Size) {
-  if columns < narrowest_pair or rows >= roomy_stack {
+  area = Area { columns, rows }
+  if area.is_stacked() {
     gives_way = rows < shortest_even_stack and app.is_asking(:avl)
-    ui.column(height: :fill, () => panels(app, if gives_way { :fixed(rows / 2) } else { :fill }))
+    ui.column(
+      height: :fill,
+      () => panels(app, area, if gives_way { :fixed(rows / 2) } else { :fill }),
+    )
   } else {
-    ui.row(height: :fill, () => panels(app, :fill))
+    ui.row(height: :fill, () => panels(app, area, :fill))
   }
 }
 
-fn panels(app: App, btree_height: ui.Length) {
+fn panels(app: App, area: Area, btree_height: ui.Length) {
   player = app.player
   (avl_still, btree_still) = match player.films() {
     some(films) => (
@@ -48,13 +66,13 @@ fn panels(app: App, btree_height: ui.Length) {
   }
 
   if app.zoom.shows(:avl) {
-    ui.with_size((columns, rows) => panel(app, :avl, avl_still, columns, rows))
+    ui.with_size((columns, rows) => panel(app, area, :avl, avl_still, columns, rows))
   }
 
   if app.zoom.shows(:btree) {
     ui.with_size(
       height: btree_height,
-      (columns, rows) => panel(app, :btree, btree_still, columns, rows),
+      (columns, rows) => panel(app, area, :btree, btree_still, columns, rows),
     )
   }
 }
@@ -68,7 +86,7 @@ fn btree_rule(order: Order) -> Text {
   "A node holds {min_keys(order)} to {max_keys(order)} keys{exception}. All leaves are on one level."
 }
 
-fn panel(app: App, tree: TreeKind, still: Still, columns: Size, rows: Size) {
+fn panel(app: App, area: Area, tree: TreeKind, still: Still, columns: Size, rows: Size) {
   room = Room.new(still, max(columns - borders, 0), max(rows - borders, 0))
   (shown, words) = contents(app, tree, still, room)
   color = picture.color(shown.mood)
@@ -81,7 +99,7 @@ fn panel(app: App, tree: TreeKind, still: Still, columns: Size, rows: Size) {
       padding: (caption.margin, 0),
       children: () => ui.styled_text(words.runs),
     )
-    bottom_border(app, tree, columns)
+    bottom_border(app, tree, min(columns, area.clear_of_help(app, tree)))
   })
 }
 
