@@ -7,7 +7,9 @@ import ./examiner
 import ./operation { Operation, Verb }
 import ./plain
 import ./question { Question, TreeKind }
+import ./reader
 import ./samples
+import ./totals { Totals }
 import ./trees { Films }
 import ./view
 
@@ -297,6 +299,33 @@ fn Model.top_rows(self) -> List<Text> {
   ]
 }
 
+// Whether a question whose answer the totals would tell is still to come in this operation.
+fn Model.would_spoil(self, tree: TreeKind) -> Bool {
+  List.filled_by(@last_scene() - @scene, ahead => @scene + ahead).any(scene => {
+    is_answered = @given.any(one => (one.at, one.scene, one.tree) == (@at, scene, tree))
+    asked = Model { ..self, scene }.question(tree)
+    not is_answered and asked?.problem is some(:out_of_balance | :too_empty)
+  })
+}
+
+// What's in the bottom border of each panel on show, counted by stepping from the very start.
+fn Model.totals(self) -> List<Text> {
+  var seen = Totals {}
+  for films in plain.filmed(@operations.first_items(@at + 1), @order) {
+    examiner.tally(edit seen, films)
+  }
+
+  TreeKind.all.filter(tree => @shows(tree)).map(tree => match tree {
+    _ if @operations.is_empty() or @would_spoil(tree) => ""
+    :avl => seen.rotations.with_noun("rotation")
+    :btree => [
+      seen.splits.with_noun("split"),
+      seen.borrows.with_noun("borrow"),
+      seen.merges.with_noun("merge"),
+    ].join(" · ")
+  })
+}
+
 fn screen_after(edit session: ui.Session, edit app: App, keys: Str) -> List<Text> {
   session.send_keys(keys, uses_alt: false)
   frame = session.render((edit provider) => with ui.View = edit provider { view.show(edit app) })
@@ -312,6 +341,7 @@ fn check_commands(commands: [Command], spelling: Spelling = :usual) {
     expect app.player.history.operations == model.operations
     expect app.player.history.order() == model.order and app.prompt is none
     expect (app.player.at, app.player.scene) == (model.at, model.scene)
+    expect reader.totals_on(screen.join("\n")) == model.totals()
 
     [heading, timeline] = model.top_rows() else panic("there are two rows")
     shown = screen[1].trim_prefix("…").trim_suffix("…").trim()

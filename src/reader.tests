@@ -43,8 +43,8 @@ pub fn panel_cells(frame: Frame, title: Str) -> List<Row> {
 }
 
 // What's written in each panel's bottom border, with the AVL tree's first.
-pub fn totals_on(frame: Frame) -> List<Text> {
-  borders = frame.text().split_text("╰").list()
+pub fn totals_on(screen: Str) -> List<Text> {
+  borders = screen.split_text("╰").list()
   borders[1..].map(rest => copy rest.cut_text("╯").0.replace("─", "").trim())
 }
 

@@ -4,7 +4,9 @@ import ./reader { text_of, totals_on }
 import ./student { Student, down, end, escape, home, left, up }
 
 // Types the keys, and expects these totals in the panels on show.
-fn Student.counts(edit self, keys: Str, totals: [Text]) { expect totals_on(@press(keys)) == totals }
+fn Student.counts(edit self, keys: Str, totals: [Text]) {
+  expect totals_on(@press(keys).text()) == totals
+}
 
 fn pasted(verb: Str, count: Int) -> Text {
   "\x1b[200~{verb}{List.filled_by(count, at => "{at + 1}").join(" ")}\x1b[201~"

@@ -12,7 +12,7 @@ import time
 
 COUNT = int(sys.argv[1]) if len(sys.argv) > 1 else 50_000
 TIME_LIMIT = 50
-HOME, END, DOWN, REDRAW = "\x1b[H", "\x1b[F", "\x1b[B", "\x0c"
+HOME, END, UP, DOWN, REDRAW = "\x1b[H", "\x1b[F", "\x1b[A", "\x1b[B", "\x0c"
 
 ours, theirs = pty.openpty()
 fcntl.ioctl(theirs, termios.TIOCSWINSZ, struct.pack("HHHH", 60, 200, 0, 0))
@@ -44,6 +44,9 @@ try:
     expect("", "take the tour")
     # Each tree counts its own keys, so a count should be drawn twice.
     expect("a" + paste(range(1, COUNT + 1)) + END + REDRAW, f"{COUNT:,} keys", times=2)
+    # With rising keys, the AVL tree rotates left for each one that's not a power of two.
+    expect(REDRAW, f" {COUNT - COUNT.bit_length():,} rotations ")
+    expect(UP + REDRAW, f" {COUNT - 1 - (COUNT - 1).bit_length():,} rotations ")
     expect("r" + paste(range(2, COUNT + 1, 2)) + END + REDRAW, f"{COUNT // 2:,} keys", times=2)
     expect(HOME + "ef\r" + END + REDRAW, f"{COUNT // 2 - 1:,} keys", times=2)
     expect("o" + REDRAW, "order 4")
@@ -58,7 +61,7 @@ try:
     # The quiz finds a mistake from the far end of the history, and keeps it through a new order.
     expect("z" + HOME + "n4" + END + "m" + REDRAW, "Incorrect")
     expect(END + "om" + REDRAW, "Incorrect")
-    # With rising keys, the AVL tree rotates left for each one that's not a power of two.
+    # Those rotations of the rising keys are the questions.
     answers = "".join(DOWN + "\r" + "1" * (key.bit_count() > 1) for key in range(4, 100))
     correct = answers.count("1")
     expect("\t" + answers + REDRAW, f"score {correct}/{correct + 1}")
