@@ -19,6 +19,8 @@ spec fn is_replay(operations: [Operation], states: [Trees]) -> Bool {
       states[i + 1] == states[i].after(operation)
         and states[i + 1].keys() == keys_after(states[i].keys(), operation)
         and states[i + 1].avl == states[i].avl.run(operation).end
+        and states[i + 1].btree == states[i].btree.run(operation, states[i].order).end
+        and states[i + 1].totals == states[i].totals.after(states[i].films(operation))
     }
 }
 
@@ -46,6 +48,10 @@ pub fn History.films(self, at: Size) -> Films {
 // The repairs from the first operation through the whole of this one.
 pub fn History.totals(self, at: Size) -> Totals {
   require at < @operations.size
+
+  // They begin from zero, and each operation adds the repairs in its own films.
+  spec before = if at == 0 { Totals {} } else { @states[at].totals }
+  claim result == before.after(@states[at].films(@operations[at]))
 
   @states[at + 1].totals
 }

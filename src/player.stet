@@ -170,6 +170,19 @@ pub fn Player.answer(edit self, tree: TreeKind, digit: Int) -> Bool {
 // The totals for a tree's panel. They take in the rest of this operation, so there are none while
 // that would give away the answer to one of the tree's questions.
 pub fn Player.totals(self, tree: TreeKind) -> Totals? {
+  claim if result is some(shown) { shown == @history.totals(@at) }
+  claim if @quiz is none and @history.size() > 0 { result is not none }
+
+  // If there are totals, any question that's still to be answered from here on is about a split.
+  claim if result is not none and @quiz is not none {
+    every scene in @scene..@scene_count() {
+      spot = Spot { at: @at, scene, tree }
+      if @history.question(spot) is some(question) and @answer_at(spot) is none {
+        question.problem is :too_full
+      }
+    }
+  }
+
   if @history.size() == 0 { return none }
   if @quiz is some(quiz) {
     for scene in @scene..@scene_count() {

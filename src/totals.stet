@@ -7,6 +7,15 @@ pub data Totals { rotations: Int = 0, splits: Int = 0, borrows: Int = 0, merges:
 
 // A double rotation has two scenes, so it counts as two.
 pub fn Totals.after(self, films: Films) -> Totals {
+  claim result.rotations - @rotations == films.avl.scenes.count(
+    scene => scene.action is :rotate(_) | :begin_double(_) | :end_double(_)
+  )
+  claim result.splits - @splits
+    == films.btree.scenes.count(scene => scene.action is :split(_) | :split_root)
+  claim result.borrows - @borrows
+    == films.btree.scenes.count(scene => scene.action is :borrow(_, _))
+  claim result.merges - @merges == films.btree.scenes.count(scene => scene.action is :merge(_, _))
+
   (in_avl, in_btree) = (films.avl.scenes, films.btree.scenes)
   Totals {
     rotations: @rotations + in_avl.count(scene => scene.action.is_repair()),

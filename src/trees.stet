@@ -34,6 +34,9 @@ pub fn Trees.after(self, operation: Operation) -> Trees {
   // The AVL tree doesn't depend on the B-tree's order.
   claim result.avl == @avl.run(operation).end
 
+  claim result.btree == @btree.run(operation, @order).end
+  claim result.totals == @totals.after(@films(operation))
+
   // Deleting an absent key changes nothing. Nor does a search, or adding a key again.
   claim if has_no_effect(@keys(), operation) { result == self }
 
