@@ -23,7 +23,7 @@ type `a1 2 3 4 5 6 7`, Enter, `r4`, Enter, and press Space twice:
 │ Balanced                             ││ [ ] is too empty: it needs 1 key. No │
 │ Removed 4 with no repairs. 6 keys on ││ neighbor can spare one, so it joins  │
 │ 3 levels.                            ││ [7], and 6 comes down between them.  │
-╰──────────────────────────────────────╯╰──────────────────────────────────────╯
+╰ 4 rotations ─────────────────────────╯╰ 4 splits · 0 borrows · 2 merges ─────╯
 ```
 
 `6⁺¹` means that 6's right side is one level taller than its left. `△12` is a branch of 12 keys
@@ -46,6 +46,14 @@ that's folded away, and `⋮` means that the top of the tree is.
 
 Spaces and commas separate the keys on a line. A comma always does, so `1,000` is 1 and 0.
 
+## The totals
+Each panel's bottom border counts its tree's repairs, from the first operation through the whole of
+the one on show. So the totals hold still as you step through an operation, and `↑` and `↓` show
+what each one costs. A double rotation counts as two, and splitting the root is a split. Planting or
+dropping a root, and copying a successor, aren't counted.
+
+A narrow panel has initials, as in `R 4` or `S 4 · B 0 · M 2`, or no totals if those don't fit.
+
 ## The quiz
 Press `z`, and each rotation, split, borrow and merge is a question. The panel says what's wrong
 with the highlighted node, and you choose the repair by a digit. Try `z`, `t` and then `n`.
@@ -59,6 +67,9 @@ with the highlighted node, and you choose the repair by a digit. Try `z`, `t` an
 Space, `→`, Enter, `n` and `p` wait for your answer. The other moves, such as `↓`, leave the question
 for later. The heading has your score. Changing the operations forgets the answers from there
 onward, `o` forgets the B-tree's, and turning the quiz off forgets them all.
+
+A tree's totals would give away a rotation, a borrow or a merge, so they're left out until you've
+answered or passed its questions about those in the operation on show.
 
 ## What's proved
 These hold for any keys, any operations and any order of B-tree.
@@ -78,6 +89,12 @@ These hold for any keys, any operations and any order of B-tree.
   records correctly whether the key was found. No other operation records a key as found or missing.
 - However the history is edited, it has the trees that its operations give when they're run in
   order from the start.
+- However the history is edited, its totals begin from zero, and each operation adds exactly the
+  rotations, splits, borrows and merges that are recorded for it.
+- The totals that a panel is given are those through the operation on show. With the quiz off, it's
+  always given them once there's an operation. In the quiz, it's given none while its tree has an
+  unanswered question, other than about a split, at this pause or later in the operation. That it's
+  given them at the quiz's other pauses, and how they're written, are only tested.
 - Enter puts all the operations that were read from the line in the prompt's place, in order, as one
   change. If the line is refused or empty, the operations and the pause stay as they were. Typing
   the line, reading it and choosing the place are only tested.
@@ -94,10 +111,10 @@ These hold for any keys, any operations and any order of B-tree.
 - An operation on either tree ends, and can't panic short of running out of stack or overflowing a
   node's height or count.
 
-The proofs stop at the recorded steps, the list of operations and the recorded answers. They say
-nothing of a call that panics, apart from the last one above. The prover assumes that `Trees.after`,
-`Tree.run`, `History.question` and `Player.open_question` return, which are calls that the code
-itself makes.
+The proofs stop at the recorded steps, the list of operations, the totals and the recorded answers.
+They say nothing of a call that panics, apart from the last one above. The prover assumes that the
+calls in the claims return, such as `Trees.after`, `Tree.run`, `Totals.after` and `History.question`,
+which are calls that the code itself makes.
 
 ## What's only tested
 Everything between those records and the terminal, which is all that a student sees. The tests use
@@ -115,6 +132,9 @@ drawn operations, in orders 3 to 6.
   about leaves the operations alone, and that the prompt's operations go in the right place. The
   keys are tried in two terminals' spellings. Each printable key is also tried while playing and in
   the help.
+- **The totals.** After each of those keys, the totals on screen have to match a count that's made
+  afresh from the trees before and after every step. Examples check the initials, the borders from
+  30 by 12 up to 130 by 45, and that the help never covers part of a total.
 - **The prompt.** At every width from 30 to 100, the prompt, the heading and the timeline never show
   part of a key as if it were whole. A refused word is named, if it fits in half the row.
   Pasting keys has to give the screen that typing them does. Drawn lines of mixed verbs, spelled in
@@ -124,10 +144,11 @@ drawn operations, in orders 3 to 6.
   its step. From 30 by 12 up, an unanswered panel has to show just what the tree and the node in
   trouble give, so that nothing in it depends on the answer. The one that's asking has to offer every
   choice. From 80 by 24 up, it has to give what the answer depends on, and then any incorrect choice.
- check the help, playing, zooming, and which branches are unfolded first.
+- **Examples** check the help, playing, zooming, and which branches are unfolded first.
 - **Size.** test/large.py runs 75,000 operations through the built program, where running them all
   again after an edit takes about two seconds. Then it pastes a line of 50,000 mixed verbs, and
-  undoes a tour and that line. Last, it answers about 90 questions in that history.
+  undoes a tour and that line. Last, it answers about 90 questions in that history. It also checks
+  the total of rotations after 50,000 additions. The time that a key takes is only measured by hand.
 
 Outside the two trees, indexes and arithmetic are checked at run time, and aren't proved safe.
 
@@ -136,7 +157,7 @@ Outside the two trees, indexes and arithmetic are checked at run time, and aren'
 |-|-|
 | avl, btree | The trees, which record each operation as a film of scenes |
 | keys, avl_spec, btree_spec, btree_lemmas | The terms that the claims use, and their lemmas |
-| operation, trees, history | The pair of trees, and every operation so far |
+| operation, trees, totals, history | The pair of trees, the count of their repairs, and every operation so far |
 | app, player, prompt, samples, controls | The interface's state, and what each key does |
 | question, quiz | The quiz's questions, and the answers given |
 | caption, choices | A panel's words, fitted to its room |
@@ -144,4 +165,4 @@ Outside the two trees, indexes and arithmetic are checked at run time, and aren'
 | branch, layout, wrapping, folding, picture | Drawing a tree in the room that there is |
 | main, view, panels, timeline, prompt_row, help | The screen |
 | plain.tests, reader.tests | For the tests: a plain copy of a tree, and a reader of pictures |
-| examiner.tests, student.tests | For the quiz's tests: its questions worked out afresh, and someone to type |
+| examiner.tests, student.tests | For the tests: the questions and totals worked out afresh, and someone to type |
