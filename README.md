@@ -144,7 +144,7 @@ drawn operations, in orders 3 to 6.
   its step. From 30 by 12 up, an unanswered panel has to show just what the tree and the node in
   trouble give, so that nothing in it depends on the answer. The one that's asking has to offer every
   choice. From 80 by 24 up, it has to give what the answer depends on, and then any incorrect choice.
-- **Examples** check the help, playing, zooming, and which branches are unfolded first.
+- **Examples alone** check the help, playing, zooming, and which branches are unfolded first.
 - **Size.** test/large.py runs 75,000 operations through the built program, where running them all
   again after an edit takes about two seconds. Then it pastes a line of 50,000 mixed verbs, and
   undoes a tour and that line. Last, it answers about 90 questions in that history. It also checks
