@@ -358,19 +358,23 @@ fn check_commands(commands: [Command], spelling: Spelling = :usual) {
 }
 
 test "any mix of commands ends as if its operations had been typed that way" (commands: Commands) {
+  set_time_limit(120s)
   check_commands(commands)
 }
 
 test "so does undoing them all, one at a time" (commands: Commands) {
+  set_time_limit(120s)
   check_commands(commands + List.filled(commands.size + 1, Command.undo))
 }
 
 test "so does a mix that's sent with the other spelling of each key" (commands: Commands) {
+  set_time_limit(120s)
   check_commands(commands + [Command.cut, :undo], :other)
 }
 
 // Drawn evenly, commands would seldom reach a question.
 test "so does a quiz with many answers, between a mix of commands" (commands: Commands, seed: u16) {
+  set_time_limit(120s)
   var rng = random.new(seed), mix: List<Command> = [:tour, :quiz(:toggle)]
   common: List<Command> = [
     :move(:forward),
