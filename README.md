@@ -72,7 +72,8 @@ A tree's totals would give away a rotation, a borrow or a merge, so they're left
 answered or passed its questions about those in the operation on show.
 
 ## What's proved
-These hold for any keys, any operations and any order of B-tree.
+Each tree records an operation as a list of steps, which the screen then shows one at a time. The
+history is all the operations so far. These hold for any keys, any operations and any order of B-tree.
 - After each operation, both trees hold the same keys in sorted order: those that they held before,
   with just the operation's key added or removed.
 - After each operation, both trees meet their balance conditions.
@@ -89,12 +90,13 @@ These hold for any keys, any operations and any order of B-tree.
   records correctly whether the key was found. No other operation records a key as found or missing.
 - However the history is edited, it has the trees that its operations give when they're run in
   order from the start.
-- However the history is edited, its totals begin from zero, and each operation adds exactly the
-  rotations, splits, borrows and merges that are recorded for it.
-- The totals that a panel is given are those through the operation on show. With the quiz off, it's
-  always given them once there's an operation. In the quiz, it's given none while its tree has an
-  unanswered question, other than about a split, at this pause or later in the operation. That it's
-  given them at the quiz's other pauses, and how they're written, are only tested.
+- However the history is edited, each operation adds to the totals exactly the rotations, splits,
+  borrows and merges that are recorded for it. That they begin from zero is only tested.
+- The totals run through the whole of the operation on show. With the quiz off, they're never held
+  back once there's an operation.
+- In the quiz, a tree's totals are held back while it has an unanswered question about a rotation, a
+  borrow or a merge, at this pause or later in the operation. Finding the operation's last pause, and
+  that the totals come back, are only tested.
 - Enter puts all the operations that were read from the line in the prompt's place, in order, as one
   change. If the line is refused or empty, the operations and the pause stay as they were. Typing
   the line, reading it and choosing the place are only tested.
@@ -102,23 +104,25 @@ These hold for any keys, any operations and any order of B-tree.
   Undoing a tour also brings back the B-tree's order from just before it, and every other undo keeps
   the order. Changing the order keeps the operations.
 - Every answer that the quiz keeps is a choice in a question that the present operations and order
-  give, and is recorded as correct exactly when it's that question's right digit. Which steps are
-  questions, and that the right digit names the repair that's performed, are only tested.
-- Any choice in an unanswered question is accepted, and no other digit is. Recording an answer never
+  give, and is recorded as correct exactly when it's that question's right digit.
+- An open question accepts each of its choices, and no other digit. Recording an answer never
   changes the trees, the operations, the pause or an earlier answer.
 - Replacing operations keeps exactly the answers before that place, and changing the order keeps
   exactly the AVL tree's.
 - An operation on either tree ends, and can't panic short of running out of stack or overflowing a
   node's height or count.
 
-The proofs stop at the recorded steps, the list of operations, the totals and the recorded answers.
-They say nothing of a call that panics, apart from the last one above. The prover assumes that the
-calls in the claims return, such as `Trees.after`, `Tree.run`, `Totals.after` and `History.question`,
-which are calls that the code itself makes.
+The rules about the quiz take its questions as given. It's only tested which steps are questions,
+which of those are still open, what their choices are, and that the right digit names the repair
+that's performed.
+
+Nothing is proved about what's drawn, including the totals in the borders and the score, or about
+which command a key runs. Only the last rule says that the code ends without a panic. The others say
+what's true if it does.
 
 ## What's only tested
 Everything between those records and the terminal, which is all that a student sees. The tests use
-drawn operations, in orders 3 to 6.
+random operations, in orders 3 to 6.
 - **Captions.** Each headline, sentence and highlight is worked out afresh from the trees before and
   after its step, and has to match word for word.
 - **Pictures.** A test reads each picture off the screen by following its lines. Every child, count
