@@ -50,3 +50,47 @@ README.md called the rules that they break proved, and needs to say which parts 
 - The B-tree's questions never count as open, so every answer to them is refused.
 - An operation ends with the shorter of the two trees' films, so a later question doesn't hide the
   totals.
+
+## 2027-01-07, at 09ecf68
+One more minor bug about speed. I found no wrong picture, lost operation or panic.
+
+### What I tried
+I looked where the last review didn't, with the built program in a pseudo-terminal and in tmux. I
+didn't check the repairs or totals against a model again, or go through what's called proved.
+- The pictures, after about 7,500 random commands, with the screen resized between them from 30 by 12
+  up to 220 by 70. The trees had up to 3,000 keys of up to 18 digits and a sign, in orders 3 to 6,
+  with the quiz on and off. The highlighted node was always there, and no key was cut or parted from
+  its minus sign. Wherever the panel was tall enough to check, the keys on show and those folded away
+  added up. The screen always matched a fresh redraw.
+- The prompt, with Backspace over characters of several bytes, a scrolled line of wide characters,
+  a byte-order mark, no-break spaces, invalid UTF-8, and a megabyte of prose or of one number. Also
+  Esc just before an arrow or a paste, and capital letters.
+- The timing of play when it's paused, restarted or stopped by a signal. Ctrl-Z, a resize and `fg`
+  with a question and a prompt open. Scrolling and resizing the help. Other values of TERM,
+  arguments, and piped input or output.
+- Many separate changes: `g` 5,000 times and then `u` as often, thousands of lines of one key, and
+  repeated cuts, orders and undone tours in 50,000 operations. Memory stayed under 200 MB in those.
+
+### Bugs
+1. **A column of keys takes minutes if it arrives as single keys,** as a paste does in a terminal
+   without bracketed paste. It's like the last review's bug, but needs no verbs and far fewer keys,
+   and the same keys on one line are quick. It still takes thousands, so few will meet it.
+   - Input: at 80 by 24, send the numbers 1 to 20,000, each followed by Enter, with no paste marks.
+   - Right: it takes seconds, since the program is meant for 50,000 operations. A column of 10,000
+     takes 0.3 s with paste marks, and those keys take 3 s as single keys with spaces between them.
+   - Seen: it took 306 s, all of it the program's own work. 10,000 took 81 s, and 2,500 took 10 s.
+
+### For the owner to decide
+I saw each of these, but they could fairly be what's wanted.
+1. **With Caps Lock on, `R4` adds 4.** After `a5 6`, Enter, `R4`, Enter, the third operation is
+   "Add 4". `R` is ignored without a word, and the digit opens the prompt to add, which does say
+   "Add". On an open prompt, `R` refuses the line.
+2. **A refusal can name what looks like a good key.** Pasting a byte-order mark and `10 20`, as from
+   the top of a spreadsheet's file, gives "Not a key: 10". With a no-break space between the two, as
+   from a web page, it's "Not a key: 10 20". Nothing changes, but the student can't see what's wrong.
+3. **Ctrl-C waits behind the edits that were typed before it.** At the first of 50,000 operations,
+   30 presses of `x`, as from holding it for a second, and then Ctrl-C took 37 s to end the program.
+   README.md gives the cost of one such edit.
+4. **One key forgets the whole score for good.** After `z`, `a1 2 3`, Enter, `n`, `1`, `2`, it's 2/2.
+   A stray `t` makes it 0/0, and `u` brings back the operations but not the answers. The quiz's
+   ticket asked for this, but there's no warning.
