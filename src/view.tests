@@ -59,6 +59,14 @@ test "a letter changes the verb of the key that e offers, until that's altered" 
   expect_outcome("a1 2 3\r{end}ef\re\x7f2r1\r", "+1 +2 ?2 ×1", keys: [2])
 }
 
+test "Tab separates keys on the prompt, and only changes the trees on show once that's closed" {
+  expect_outcome("a1\t2\t3\r", "+1 +2 +3", keys: [1, 2, 3])
+  expect_outcome("10\t\t-20\r", "+10 +-20", keys: [-20, 10])
+  (both, one) = (screen_after("a1\t2\t3\r"), screen_after("a1\t2\t3\r\t"))
+  expect both.contains("AVL") and both.contains("B-tree")
+  expect one.contains("AVL") and not one.contains("B-tree")
+}
+
 test "the prompt shows where the verb changes, and a title that suits the keys on show" {
   (keys, columns, expected) = each<(Text, Int, Text)>(
     ("a1 2 3r2", 80, "Add: 1 2 3 remove: 2"),
