@@ -223,9 +223,12 @@ fn any_operations(edit rng: random.Rng) -> List<Operation> {
   })
 }
 
+const separators: List<Text> = [" ", ",", "\t"]
+
+fn any_separator(edit rng: random.Rng) -> Text { separators[rng.below(separators.size)] }
+
 fn any_gap(edit rng: random.Rng) -> Text {
-  gaps: List<Text> = ["", "", " ", ",", "  "]
-  gaps[rng.below(gaps.size)]
+  List.filled_by(rng.below(3), _ => any_separator(edit rng)).join("")
 }
 
 // The verb's letter, with any spaces around it, and perhaps after a letter that doesn't count.
@@ -239,7 +242,13 @@ fn any_line(edit rng: random.Rng, operations: [Operation]) -> Text {
   var line = "", verb = Verb.add
   for operation in operations {
     has_letter = operation.verb != verb or rng.below(3) == 0
-    line.add(if has_letter { any_spelling(edit rng, operation.verb) } else { " " })
+    line.add(
+      if has_letter {
+        any_spelling(edit rng, operation.verb)
+      } else {
+        any_separator(edit rng) + any_gap(edit rng)
+      }
+    )
     line.add("{operation.key}")
     verb = operation.verb
   }
@@ -258,6 +267,14 @@ test "Enter runs just the line's operations, however they're written, or else no
   session.send_keys("\x7f\r")
   _ = render(edit session, edit app)
   expect app.player.history.operations == operations and app.prompt is none
+}
+
+test "on an open prompt, each separator does just what a space does" (seed: u16) {
+  var rng = random.new(seed)
+  pieces: List<Text> = [" ", " ", "1", "-", ".", "a", "r", "\x7f"]
+  line = List.filled_by(rng.below(10), _ => pieces[rng.below(pieces.size)]).join("")
+  keys = "a1 2\r{["a", "d", "e", "i", "7"][rng.below(5)]}{line}{each("", "\r")}"
+  expect screen_after(keys.replace(" ", any_separator(edit rng))) == screen_after(keys)
 }
 
 // Reads the prompt as a student would: each whole key has the last verb that's named before it.
