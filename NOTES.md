@@ -28,6 +28,7 @@
 12. The totals on show are what I'd count by stepping through those operations, however I've edited
     them.
 13. Moving about in a history of 50,000 operations is as quick with the totals as it was without.
+14. Two keys with a separator or a verb between them never become one.
 
 ## Other rules that a user would notice
 - A key is a whole number of 64 bits, which may be negative.
@@ -53,8 +54,9 @@
   `e r1` keeps that operation and then removes 1.
 - A letter after the last key refuses the line, because a key is missing. One Backspace takes it
   back, along with any spaces after it.
-- Pasting is the same as typing, except that line breaks and tabs only separate keys, as spaces do.
-  With no prompt open, it goes onto a new prompt to add.
+- On an open prompt, Tab does just what a space does.
+- Pasting is the same as typing, except that line breaks only separate keys, as spaces do. With no
+  prompt open, it goes onto a new prompt to add.
 - One word on the prompt that isn't a key refuses the whole line, which stays to be corrected. An
   empty line changes nothing.
 - A line that's too long for the prompt shows its last keys, after `…`, and the title then has the

@@ -44,7 +44,7 @@ that's folded away, and `⋮` means that the top of the tree is.
 | Tab | Show one tree, the other, or both |
 | `?`, `q` | Help, and quit |
 
-Spaces and commas separate the keys on a line. A comma always does, so `1,000` is 1 and 0.
+Spaces, tabs and commas separate the keys on a line. A comma always does, so `1,000` is 1 and 0.
 
 ## The totals
 Each panel's bottom border counts its tree's repairs, from the first operation through the whole of

@@ -83,6 +83,7 @@ fn press_at_prompt(edit app: App, key: Key) {
     :enter => app.submit()
     :escape => app.prompt = none
     :backspace => prompt.backspace()
+    :tab => prompt.append("\t")
     :char(char) => prompt.append("{char}")
     else => {}
   }
