@@ -59,6 +59,28 @@ test "a letter changes the verb of the key that e offers, until that's altered" 
   expect_outcome("a1 2 3\r{end}ef\re\x7f2r1\r", "+1 +2 ?2 ×1", keys: [2])
 }
 
+test "a key that comes straight after e and a letter replaces the offered one" {
+  (keys, first, left_over) = each<(Text, Text, List<Int>)>(
+    ("er5", "×5", [2, 3]),
+    ("er56", "×56", [2, 3]),
+    ("ef-5", "?-5", [2, 3]),
+    ("erf5", "?5", [2, 3]),
+    ("ea7 r2", "+7 ×2", [2, 3, 7]),
+    ("e{pasting("a7 r2")}", "+7 ×2", [2, 3, 7]),
+  )
+  expect_outcome("a1 2 3\r{keys}\r", "{first} +2 +3", keys: left_over)
+  expect_outcome("a1 2 3\r{keys}\ru", "+1 +2 +3", keys: [1, 2, 3])
+}
+
+test "Enter, a separator or Backspace keeps the offered key, and so does a digit with no letter" {
+  expect_outcome("a1 2 3\rer\r", "×1 +2 +3", keys: [2, 3])
+  expect_outcome("a1 2 3\re5\r", "+15 +2 +3", keys: [2, 3, 15])
+  expect_outcome("a1 2 3\rer 5\r", "×1 ×5 +2 +3", keys: [2, 3])
+  expect_outcome("a1 2 3\rer\t5\r", "×1 ×5 +2 +3", keys: [2, 3])
+  expect_outcome("a1 2 3\re r5\r", "+1 ×5 +2 +3", keys: [1, 2, 3])
+  expect_outcome("a12 2 3\rer\x7f5\r", "×15 +2 +3", keys: [2, 3])
+}
+
 test "Tab separates keys on the prompt, and only changes the trees on show once that's closed" {
   expect_outcome("a1\t2\t3\r", "+1 +2 +3", keys: [1, 2, 3])
   expect_outcome("10\t\t-20\r", "+10 +-20", keys: [-20, 10])
