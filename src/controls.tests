@@ -38,6 +38,7 @@ type Command =
   | paste(Line)
   | insert(Line)
   | change(Line)
+  | type_over(Line)
   | cancel(Line)
   | mistype(Line)
   | cut
@@ -104,7 +105,8 @@ fn Model.keys_for(self, command: Command) -> Text {
     :append(line) => "{typed(line)}\r"
     :paste(line) => "\x1b[200~{typed(line)}\r\x1b[201~\r"
     :insert(line) => "i{typed(line)}\r"
-    :change(_) if @operations.is_empty() => "e"
+    :change(_) | :type_over(_) if @operations.is_empty() => "e"
+    :type_over(line) => "e{typed(line)}\r"
     :change(line) => {
       old_key = "{@operations[@at].key}"
       "e{"\x7f".repeat(old_key.size)}{typed(line)}\r"
@@ -224,7 +226,11 @@ fn Model.obey(edit self, command: Command, app: App) {
   match command {
     :append(line) | :paste(line) => @enter(size, size, line)
     :insert(line) => @enter(at, at, line)
-    :change(line) => if size > 0 { @enter(at, at + 1, line) }
+    // With no key after it, the letter just changes the verb.
+    :type_over([]) => if size > 0 {
+      @replace(at, at + 1, [Operation { verb: :add, key: @operations[at].key }])
+    }
+    :change(line) | :type_over(line) => if size > 0 { @enter(at, at + 1, line) }
     :cancel(_) | :mistype(_) => {}
     :cut => if size > 0 { @replace(at, at + 1, []) }
     :undo => if @past.pop() is some((operations, from)) {

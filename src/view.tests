@@ -291,6 +291,23 @@ test "Enter runs just the line's operations, however they're written, or else no
   expect app.player.history.operations == operations and app.prompt is none
 }
 
+test "after e, a line's keys are never joined to the offered one, or to each other" (seed: u16) {
+  var rng = random.new(seed)
+  (offered, first) = (any_operations(edit rng)[0], any_operations(edit rng)[0])
+  rest = any_operations(edit rng)
+  letters = List.filled_by(rng.below(3), _ => any_verb(edit rng))
+  gap = each("", any_separator(edit rng))
+  opening = letters.map(verb => verb.name[..1]).join("") + gap
+  line = "{opening}{first.verb.name[..1]}{first.key}a{any_line(edit rng, rest)}"
+  var app = App.new(seed: 1), session = ui.Session.new((80, 24))
+  session.send_keys("{offered.verb.name[..1]}{offered.key}\re{each(line, pasting(line))}\r")
+  _ = render(edit session, edit app)
+
+  // The offered key stays just if a separator comes before the line's first key.
+  kept = Operation { verb: letters.last() else offered.verb, key: offered.key }
+  expect app.player.history.operations == [kept].first_items(gap.size) + [first] + rest
+}
+
 test "on an open prompt, each separator does just what a space does" (seed: u16) {
   var rng = random.new(seed)
   pieces: List<Text> = [" ", " ", "1", "-", ".", "a", "r", "\x7f"]
