@@ -52,6 +52,10 @@
 - Before the line's first key, the letter changes the line's opening verb. So it does after `e`,
   until anything else is typed or deleted, even a space: `er` changes the offered key's verb, and
   `e r1` keeps that operation and then removes 1.
+- A key that's typed or pasted straight after such a letter replaces the offered one, so `er5` is
+  "Remove 5". So does a wrong character, which is then refused by itself. Enter, a separator and
+  Backspace keep the offered key, and a digit with no letter before it is added to it: `e5` makes 1
+  into 15.
 - A letter after the last key refuses the line, because a key is missing. One Backspace takes it
   back, along with any spaces after it.
 - On an open prompt, Tab does just what a space does.

@@ -35,7 +35,7 @@ that's folded away, and `⋮` means that the top of the tree is.
 | `→` or Space, `←` | One step forward, or back |
 | Enter, `n`, `p` | Finish this operation, skip to the next repair, or play by itself |
 | `↑` `↓`, Page Up, Page Down, Home, End | Revisit another operation |
-| `e` `i` `x` | Edit this operation, insert one before it, or cut it. The later ones are run again |
+| `e` `i` `x` | Edit this operation, insert one before it, or cut it. The later ones are run again. After `e`, a verb and a key, as in `er5`, replace the operation |
 | `u` | Undo the last change to the operations, such as a whole line. Undoing the tour also brings back the B-tree's order |
 | `t`, `g` | Start the tour, or grow the trees by ten random keys |
 | `o` | Change the B-tree's order, from 3 to 6 |

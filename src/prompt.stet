@@ -4,11 +4,16 @@ import ./operation { Operation, Verb }
 // A verb, and the keys that are typed after it. The text never begins with a space.
 pub data Clause { verb: Verb, text: Text = "" }
 
+// What has become of a key that was offered to be changed.
+type Offer =
+  | untouched   // nothing has been typed yet
+  | after_verb  // only verbs have, so a key that comes next takes its place
+  | over        // it's now like any other text on the line, or none was offered
+
 pub type Prompt {
   // Only the last can be empty, since a verb that has no key yet gives way to the next one.
   pub readonly clauses: List<Clause>,
-  // Whether the line is just a key that was offered to be changed, with nothing typed in it yet.
-  is_as_offered: Bool = false,
+  offer: Offer = :over,
 } where clauses.size > 0
 
 pub data NotAKey { word: Text }
@@ -24,10 +29,7 @@ pub table verb_for(letter: Char) -> Verb? {
 pub fn Prompt.new(verb: Verb) -> Prompt { Prompt { clauses: [Clause { verb }] } }
 
 pub fn Prompt.offering(operation: Operation) -> Prompt {
-  Prompt {
-    clauses: [Clause { verb: operation.verb, text: "{operation.key}" }],
-    is_as_offered: true,
-  }
+  Prompt { clauses: [Clause { verb: operation.verb, text: "{operation.key}" }], offer: :untouched }
 }
 
 // Takes what's typed or pasted.
@@ -38,8 +40,9 @@ pub fn Prompt.append(edit self, typed: Str) {
 }
 
 fn Prompt.choose(edit self, verb: Verb) {
+  if @offer is :untouched { @offer = :after_verb }
   edit last = @clauses[@clauses.size - 1]
-  if last.text.is_empty() or @is_as_offered {
+  if last.text.is_empty() or @offer is :after_verb {
     last.verb = verb
   } else {
     @clauses.push(Clause { verb })
@@ -48,17 +51,18 @@ fn Prompt.choose(edit self, verb: Verb) {
 
 // A wrong character is kept, so that "1.5" is refused at Enter and not quietly read as 15.
 fn Prompt.write(edit self, char: Char) {
-  @is_as_offered = false
+  replaces_offer = replace(edit @offer, :over) is :after_verb
   edit text = @clauses[@clauses.size - 1].text
   match char {
     ' ' | ',' | '\t' | '\r' | '\n' => if not text.is_empty() { text.push(' ') }
+    _ if replaces_offer => text = "{char}"
     else => text.push_char(char)
   }
 }
 
 // Takes back the last character, or else the verb that has none after it.
 pub fn Prompt.backspace(edit self) {
-  @is_as_offered = false
+  @offer = :over
   if @clauses[@clauses.size - 1].text.pop() is none and @clauses.size > 1 { _ = @clauses.pop() }
 }
 

@@ -40,7 +40,14 @@ test "Backspace takes back a letter in one press, and leaves the line as it was 
 }
 
 test "a letter only changes an offered key's verb if nothing else was typed first" {
-  (keys, expected) =
-    each(("fr", "×3"), ("f4", "?4"), (" r1", "+3 ×1"), ("4r1", "+34 ×1"), ("<3r1", "+3 ×1"))
+  (keys, expected) = each(
+    ("fr", "×3"),
+    ("f4", "?4"),
+    ("f+4", "?4"),
+    ("f.<4", "?4"),
+    (" r1", "+3 ×1"),
+    ("4r1", "+34 ×1"),
+    ("<3r1", "+3 ×1"),
+  )
   expect after(Prompt.offering(Operation { verb: :add, key: 3 }), keys) == expected
 }
