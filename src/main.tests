@@ -58,6 +58,14 @@ test "shrinking the terminal stops the playing, with no key pressed" {
   expect after.contains("[+90]")
 }
 
+test "a capital Q quits on a terminal that's too small" {
+  run_as_written()
+  (Terminal.columns, Terminal.rows) = (20, 8)
+  Stdin.after(1s, "Q")
+  Stdin.after(2s, "\x03")
+  expect main() == 0
+}
+
 test "q and Ctrl-C work on a terminal that's too small from the start" {
   run_as_written()
   (key, code) = each<(Text, u8)>(("q", 0), ("\x03", 130))

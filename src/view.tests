@@ -123,6 +123,16 @@ test "add 5 is refused, and doesn't remove 5" {
   expect_outcome("a4 5 6\radd 5\r{escape}", "+4 +5 +6", keys: [4, 5, 6])
 }
 
+test "with Caps Lock on, the verbs and the commands work as ever" {
+  expect_outcome("A5 6\rR4\r", "+5 +6 ×4", keys: [5, 6])
+  expect_outcome("{each("A5 6R5F6", pasting("A5 6R5F6"))}\r", "+5 +6 ×5 ?6", keys: [6])
+  expect screen_after("ADD 5\r").contains("Not a key: DD ")
+
+  played = screen_after("TPR4\r")
+  expect played.contains("Remove 4 · step 1 of 1 · operation 17 of 17")
+  expect not played.contains("Playing")
+}
+
 // Types the keys and then End. Expects these operations on the timeline, and `keys` in both trees.
 fn expect_outcome(typed: Str, operations: Str, keys: [Int]) {
   var app = App.new(seed: 1), session = ui.Session.new((80, 24))
