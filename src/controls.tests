@@ -62,11 +62,13 @@ fn typed(line: Line) -> Text {
   text
 }
 
-// Terminals differ in what they send for a key, and some commands have a second key.
-type Spelling = usual | other
+// Terminals differ in what they send for a key, some commands have a second key, and Caps Lock may
+// be on.
+type Spelling = usual | other | capitals
 
 fn Spelling.of_keys(self, keys: Str) -> Text {
   if self is :usual { return keys }
+  if self is :capitals { return keys.upper_ascii() }
   match keys {
     "x" => "\x1b[3~"
     " " => "\x1bOC"
@@ -376,6 +378,11 @@ test "so does undoing them all, one at a time" (commands: Commands) {
 test "so does a mix that's sent with the other spelling of each key" (commands: Commands) {
   set_time_limit(120s)
   check_commands(commands + [Command.cut, :undo], :other)
+}
+
+test "so does a mix that's typed with Caps Lock on" (commands: Commands) {
+  set_time_limit(120s)
+  check_commands(commands + [Command.tour, :cut, :undo], :capitals)
 }
 
 // Drawn evenly, commands would seldom reach a question.

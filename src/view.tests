@@ -133,6 +133,28 @@ test "with Caps Lock on, the verbs and the commands work as ever" {
   expect not played.contains("Playing")
 }
 
+// What a student could tell apart after these keys, but for the case of a word that they typed.
+fn outcome_of(before: Str, size: (Int, Int), keys: Str) -> (Text, Player, Bool) {
+  var app = App.new(seed: 1), session = ui.Session.new((80, 12))
+  session.send_keys(before)
+  _ = render(edit session, edit app)
+  session.resize(size)
+  session.send_keys(keys)
+  (render(edit session, edit app).text().lower_ascii(), app.player, session.has_quit())
+}
+
+test "each capital does just what its small letter does, wherever it's typed or pasted" {
+  // The last of these is at a question, with an incorrect answer to go back to.
+  before = each("t", "tp", "t?", "ta", "ta1", "te", "ztn11n")
+  size = each((50, 12), (20, 8))
+  for code in u8('a')..='z' {
+    letter = "{Char(code)}"
+    for keys in [letter, "{letter}4\r", "{pasting("{letter}4")}\r"] {
+      expect outcome_of(before, size, keys.upper_ascii()) == outcome_of(before, size, keys)
+    }
+  }
+}
+
 // Types the keys and then End. Expects these operations on the timeline, and `keys` in both trees.
 fn expect_outcome(typed: Str, operations: Str, keys: [Int]) {
   var app = App.new(seed: 1), session = ui.Session.new((80, 24))
@@ -152,7 +174,7 @@ test "any character that's no digit, separator, a, f or r refuses the line, type
   _ = render(edit session, edit app)
   before = copy app.player
   for code in u8(33)..127 {
-    if code is '0'..='9' | ',' | 'a' | 'f' | 'r' { continue }
+    if code is '0'..='9' | ',' | 'a' | 'f' | 'r' | 'A' | 'F' | 'R' { continue }
     for word in ["{Char(code)}", "1{Char(code)}2"] {
       line = "{word} 5"
       session.send_keys("{opening}{if is_pasted { pasting(line) } else { line }}\r")
@@ -580,7 +602,7 @@ test "while playing or in the help, a key does its usual job just if that's to o
   for key in List.filled_by(95, at => "{Char(u8(32 + at))}") + named {
     usual = frame_after(idle + key, (50, 12))
     opens_prompt = usual.cursor is not none
-    expect opens_prompt == "0123456789-afrdei".contains(key)
+    expect opens_prompt == "0123456789-afrdeiAFRDEI".contains(key)
     expect frame_after(busy + key, (50, 12)).text()
       == if opens_prompt { usual.text() } else { frame_after(idle, (50, 12)).text() }
   }
@@ -699,7 +721,8 @@ test "on a screen that's too small, playing stops, q quits, and nothing else has
     page_down,
     pasting("5q"),
   ]
-  for key in List.filled_by(95, at => "{Char(u8(32 + at))}").filter(key => key != "q") + named {
+  for key in List.filled_by(95, at => "{Char(u8(32 + at))}").filter(key => key is not "q" | "Q")
+      + named {
     // The key arrives before the smaller screen has been drawn.
     session.resize((29, 11))
     session.send_keys(key, uses_alt: false)
