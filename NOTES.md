@@ -29,6 +29,7 @@
     them.
 13. Moving about in a history of 50,000 operations is as quick with the totals as it was without.
 14. Two keys with a separator or a verb between them never become one.
+15. Caps Lock never changes what a key does.
 
 ## Other rules that a user would notice
 - A key is a whole number of 64 bits, which may be negative.
@@ -71,6 +72,8 @@
   does nothing else, and nor does a digit that closes the help over a question.
 - `d` opens the prompt to remove, as `r` does. On an open prompt it's a wrong character like any
   other, so `add 5` is refused.
+- Each capital from A to Z does what its small letter does, typed or pasted. A refusal names the
+  word as it was typed, so `ADD 5` gives "Not a key: DD".
 - `h` is the same as `?`, Delete as `x`, and Backspace as `←`. Ctrl-H is Backspace, and Ctrl-J is
   Enter. Page Up and Page Down move by ten operations.
 - Changing the order runs the whole history again. The tour replaces the history and sets the order

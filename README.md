@@ -45,6 +45,7 @@ that's folded away, and `⋮` means that the top of the tree is.
 | `?`, `q` | Help, and quit |
 
 Spaces, tabs and commas separate the keys on a line. A comma always does, so `1,000` is 1 and 0.
+A capital does what its small letter does.
 
 ## The totals
 Each panel's bottom border counts its tree's repairs, from the first operation through the whole of

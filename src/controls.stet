@@ -15,12 +15,12 @@ pub fn handle(edit app: App, event: Event) -> Bool {
     :key(:char('j'), :ctrl) => return handle(edit app, :key(:enter, :plain))
     // These scroll the help, on a screen that's too short for it.
     :key(:page_up | :page_down, _) if app.shows_help => return false
-    :key(key, :plain) if (app.is_playing or app.shows_help) and not opens_prompt(app, key) =>
+    :key(key, :plain) if (app.is_playing or app.shows_help) and not opens_prompt(app, small(key)) =>
       app.interrupt()
     :key(key, :plain) => {
       app.interrupt()
       app.notice.clear()
-      if app.prompt is none { press(edit app, key) } else { press_at_prompt(edit app, key) }
+      if app.prompt is none { press(edit app, small(key)) } else { press_at_prompt(edit app, key) }
     }
     :paste(text) => type_text(edit app, text)
     else => return false
@@ -31,9 +31,14 @@ pub fn handle(edit app: App, event: Event) -> Bool {
 
 // The same, on a screen that's too small to show what a key would do.
 pub fn handle_without_room(event: Event) -> Bool {
-  if event is not :key(:char('q'), :plain) { return false }
+  if event is not :key(:char('q' | 'Q'), :plain) { return false }
   ui.quit()
   true
+}
+
+// Caps Lock never changes what a key does. Only the prompt gets the capital, to name it as typed.
+fn small(key: Key) -> Key {
+  if key is :char(char) { :char(char.lower_ascii()) } else { key }
 }
 
 // The rest of a line may be typed straight after one of these, so it mustn't be lost.

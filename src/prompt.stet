@@ -35,7 +35,7 @@ pub fn Prompt.offering(operation: Operation) -> Prompt {
 // Takes what's typed or pasted.
 pub fn Prompt.append(edit self, typed: Str) {
   for char in typed.chars {
-    if verb_for(char) is some(verb) { @choose(verb) } else { @write(char) }
+    if verb_for(char.lower_ascii()) is some(verb) { @choose(verb) } else { @write(char) }
   }
 }
 
