@@ -142,6 +142,36 @@ test "a node that's too empty comes with its neighbors' sizes, and neither is ma
   user.sees("2", ["Correct", "Borrow from the right", "score 1/1"])
 }
 
+test "a node with two middle keys comes with the rule that picks one" {
+  (digit, verdict) = each(("3", "Correct"), ("2", "Incorrect"))
+  var user = Student.new()
+  user.sees("oza1 2 3\ra4\rn", [
+    "[1 2 3 4] is too full",
+    "Of two middle keys, prefer the",
+    "larger.",
+  ])
+  user.sees(digit, [verdict])
+
+  var other = Student.new()
+  other.sees("za2 1\ra3\rn", ["[1 2 3] is too full", "Which key goes up?"])
+  expect not other.press("").text().contains("middle")
+}
+
+test "a node that's too empty comes with the order of its cures, tie or no tie" {
+  (line, on_right, digit) =
+    each(("1 2 3 4 5", "has 1 key.", "3"), ("1 2 3 4 5 6", "has 2 keys.", "2"))
+  var user = Student.new()
+  user.sees("za{line}\rr3\rn", [
+    "[ ] is too empty",
+    "left neighbor has 1 key.",
+    "neighbor {on_right}",
+  ])
+  user.sees("", ["Prefer a borrow to a merge, then", "left to right."])
+  user.session.resize((30, 12))
+  user.sees("", ["1 borrow L", "2 borrow R", "3 merge L", "4 merge R"])
+  user.sees(digit, ["Correct"])
+}
+
 test "the widest node's choices, and then its verdict, fit a standard screen" {
   var user = Student.new()
   keys = List.filled_by(6, at => "{Int.min_value() + at}")
