@@ -7,7 +7,7 @@ import ./branch { Branch }
 import ./btree_story
 import ./examiner { Exercise }
 import ./plain { OfferedOrder, Zeros }
-import ./question { TreeKind }
+import ./question { Problem, TreeKind }
 import ./reader { Row, panel_cells, text_of }
 import ./student { Student, escape }
 import ./trees { Films }
@@ -71,6 +71,40 @@ fn clue(exercise: Exercise) -> Text {
   }
 }
 
+// It goes by the order alone, so it says nothing of the node.
+fn tie_rule(problem: Problem, order: Int) -> Text {
+  match (problem, order) {
+    (:too_full, 4 | 6) => "Of two middle keys, prefer the larger."
+    (:too_empty, _) => "Prefer a borrow to a merge, then left to right."
+    else => ""
+  }
+}
+
+// The digits of all the repairs that a textbook might make, in the order in which they're offered.
+fn sound_digits(exercise: Exercise, order: Int) -> List<Int> {
+  (tree, route) = (exercise.tree, exercise.route)
+  if exercise.question.problem is :too_full {
+    return Set.of([(order + 1) / 2, order / 2 + 1]).keys()
+  }
+
+  var borrows = List<Int>(), merges = List<Int>()
+  for (digit, step) in [(1, -1), (2, 1)] {
+    other =
+      tree.at(route[..route.size - 1]).children.get(route[route.size - 1] + step) else continue
+    if 2 * other.keys.size >= order { borrows.push(digit) } else { merges.push(digit + 2) }
+  }
+
+  borrows + merges
+}
+
+// Expects a student who does just what the panel says to be left with the right answer alone.
+fn expect_no_tie(panel: Panel, exercise: Exercise, order: Int) {
+  var digits = sound_digits(exercise, order)
+  if panel.words.contains("prefer the larger") { digits = copy digits.last_items(1) }
+  if panel.words.contains("a borrow to a merge, then left to right") { digits.truncate(1) }
+  expect digits == [exercise.question.right_digit]
+}
+
 fn spaced(parts: [Text]) -> Text { parts.join(" ").words().list().join(" ") }
 
 data Panel { tag: Text, picture: List<Row>, words: Text }
@@ -100,13 +134,18 @@ fn expect_neutral_picture(panel: Panel, tree: Branch, exercise: Exercise) {
 }
 
 fn expect_question(panel: Panel, exercise: Exercise, order: Int, is_roomy: Bool) {
+  if is_roomy and exercise.question.problem is not :out_of_balance {
+    expect_no_tie(panel, exercise, order)
+  }
+
   (title, offers) = (exercise.question.problem.title, menus(exercise))
   menu = offers.first_where(one => panel.words.ends_with(one)) else panic("it says {panel.words}")
   opening = spaced([panel.tag, panel.words.trim_suffix(menu)])
-  has_clue = opening == spaced([title, trouble(exercise, order), clue(exercise)])
-    or opening == spaced([title, clue(exercise)])
-  expect has_clue or opening == title
-  if is_roomy { expect has_clue and menu == offers[0] }
+  (facts, rule) = (clue(exercise), tie_rule(exercise.question.problem, order))
+  has_rule = opening == spaced([title, trouble(exercise, order), facts, rule])
+    or opening == spaced([title, facts, rule])
+  expect has_rule or opening == spaced([title, facts]) or opening == title
+  if is_roomy { expect has_rule and menu == offers[0] }
 }
 
 fn some_sizes(edit rng: random.Rng) -> List<(Int, Int)> {
@@ -115,6 +154,7 @@ fn some_sizes(edit rng: random.Rng) -> List<(Int, Int)> {
     (rng.between(30, 79), rng.between(12, 23)),
     (rng.between(30, 130), rng.between(12, 45)),
     (80, 24),
+    (rng.between(80, 130), rng.between(24, 45)),
   ]
 }
 
