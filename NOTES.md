@@ -1,10 +1,7 @@
 # Notes
 
 ## Open questions
-- Should the quiz show something in place of totals that would give an answer away? They're meant to
-  be there whenever the panel is, and to cover the whole operation on show. But then they'd tell a
-  single rotation from a double one, or a borrow from a merge, against rule 9. That rule wins, so
-  for now they're left out at just those pauses.
+None.
 
 ## Rules that must always hold
 1. After each completed operation, both trees hold exactly the keys that I've added and not removed
@@ -30,6 +27,7 @@
 13. Moving about in a history of 50,000 operations is as quick with the totals as it was without.
 14. Two keys with a separator or a verb between them never become one.
 15. Caps Lock never changes what a key does.
+16. From 80 by 24 up, a question about the B-tree shows the rule that settles any tie in it.
 
 ## Other rules that a user would notice
 - A key is a whole number of 64 bits, which may be negative.
@@ -104,6 +102,11 @@
 - An unanswered question marks only the node in trouble. Even the keys that just moved are plain,
   since one may be about to take part. It gives the taller child's balance, or the neighbors' numbers
   of keys, in words whenever they fit, even if the picture shows them too.
+- A question about a node that's too empty says "Prefer a borrow to a merge, then left to right." In
+  orders 4 and 6, one about a node that's too full says "Of two middle keys, prefer the larger." Each
+  is there tie or no tie, so it doesn't count as telling the answer. It comes and goes with the
+  choices, so a panel that's waiting or answered doesn't have it. Below 80 by 24 it may go, and it
+  never costs a choice or the neighbors' numbers of keys.
 - In a short panel, a question gives up its sentences and then shortens its choices, as in
   `1 borrow L`. What's wrong with the node goes in the panel's title if there's no row for it.
 - "Correct", or "Incorrect" with what the student chose, goes above the usual caption if all of that
@@ -114,5 +117,6 @@
 - In the quiz, a panel has no totals while its own tree has an unanswered question about a rotation,
   a borrow or a merge, at this pause or later in this operation. A question about a split doesn't
   hide them, since they don't tell which key goes up. Nor does one that's been skipped, once it's past.
+  Rule 9 wins here, and the border stays plain.
 - With the quiz off, `m` does nothing.
 - Nothing is saved. The exit code is 0 after `q`, 130 after Ctrl-C, and 1 if there's no terminal.

@@ -65,6 +65,9 @@ with the highlighted node, and you choose the repair by a digit. Try `z`, `t` an
 | Too empty | Borrow from the left | Borrow from the right | Merge with the left | Merge with the right |
 | Too full | Its first key goes up | Its second | Its third | And so on |
 
+Where more than one repair would be sound, the question gives the rule. Of two middle keys, prefer
+the larger. Prefer a borrow to a merge, then left to right. Below 80 by 24, there may be no room for it.
+
 Space, `→`, Enter, `n` and `p` wait for your answer. The other moves, such as `↓`, leave the question
 for later. The heading has your score. Changing the operations forgets the answers from there
 onward, `o` forgets the B-tree's, and turning the quiz off forgets them all.

@@ -37,13 +37,20 @@ pub fn usual(still: Still, room: Room) -> Caption {
   Caption { runs: under_headline(still, [still.sentence]), most_rows: room.rows }
 }
 
-// A choice mustn't be cut off, so this takes the fullest wording that fits.
+// A choice mustn't be cut off, so this takes the fullest wording that fits. The rule for ties only
+// gets rows that the clue and the choices don't need.
 pub fn asking(still: Still, problem: Problem, room: Room) -> Caption {
-  menus = choices.menus(problem, still.tree.at(still.focus).own_keys(), room.columns)
+  keys = still.tree.at(still.focus).own_keys()
+  (menus, rule) = (choices.menus(problem, keys, room.columns), choices.tie_rule(problem, keys))
   (whole, most_rows) = ("{still.trouble} {still.clue}", room.tight_rows)
   wordings = [
-    Caption { runs: under_headline(still, [whole.trim_end(), menus.full]), most_rows: room.rows },
+    Caption {
+      runs: under_headline(still, [whole.trim_end(), rule, menus.full]),
+      most_rows: room.rows,
+    },
+    Caption { runs: under_headline(still, [still.clue, rule, menus.full]), most_rows },
     Caption { runs: under_headline(still, [still.clue, menus.full]), most_rows },
+    Caption { runs: under_headline(still, [still.clue, rule, menus.short]), most_rows },
     Caption { runs: under_headline(still, [still.clue, menus.short]), most_rows },
     Caption { runs: under_headline(still, [menus.short]), most_rows },
     Caption { runs: [Run { text: menus.short }], most_rows, tag: still.headline },

@@ -242,3 +242,28 @@ test "at any size, a question has all its choices but not its answer, and then i
     }
   }
 }
+
+test "the rule for ties never costs a choice's full wording, or the neighbors' numbers of keys" {
+  facts = "Its left neighbor has 1 key. Its right neighbor has 1 key."
+  still = Still {
+    tree: :btree(:empty),
+    mood: :repairing,
+    focus: [],
+    headline: "Too empty",
+    sentence: "",
+    clue: facts,
+  }
+
+  columns = each(26, 36, 46, 76)
+  offers = choices.menus(:too_empty, [], columns)
+  for rows in 1..16 {
+    words = asking(still, :too_empty, Room { columns, rows, tight_rows: rows }).runs
+      .map(run => run.text)
+      .join("")
+    has_room = [offers.full, offers.short].map(
+      menu => tui.wrap([Run { text: "Too empty\n{facts}\n{menu}" }], columns).size <= rows
+    )
+    expect words.ends_with(offers.full) == has_room[0]
+    expect words.contains(facts) == has_room[1]
+  }
+}

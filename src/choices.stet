@@ -46,6 +46,16 @@ pub fn menus(problem: Problem, keys: [Int], columns: Size) -> Menus {
   }
 }
 
+// How to pick among choices that are all sound. It's the same for every such question in a B-tree
+// of this order, tie or no tie, so it doesn't tell the answer.
+pub fn tie_rule(problem: Problem, keys: [Int]) -> Str {
+  match problem {
+    :too_full if keys.size % 2 == 0 => "Of two middle keys, prefer the larger."
+    :too_empty => "Prefer a borrow to a merge, then left to right."
+    :too_full | :out_of_balance => ""
+  }
+}
+
 // The words that follow "you chose to".
 pub fn chosen(problem: Problem, keys: [Int], digit: Int) -> Text {
   match problem {
