@@ -47,9 +47,14 @@ class Running:
         return seen
 
     def quit(self):
+        """Presses q, and returns the rest of what's drawn."""
         os.write(self.ours, b"q")
-        deadline = time.monotonic() + TIME_LIMIT
-        while self.program.poll() is None and time.monotonic() < deadline:
-            if select.select([self.ours], [], [], 0.1)[0]:
-                os.read(self.ours, 1 << 16)
+        seen, deadline = b"", time.monotonic() + TIME_LIMIT
+        while time.monotonic() < deadline:
+            has_ended = self.program.poll() is not None
+            if select.select([self.ours], [], [], 0.02)[0]:
+                seen += os.read(self.ours, 1 << 16)
+            elif has_ended:
+                break
         assert self.program.poll() == 0, "it didn't end cleanly"
+        return seen

@@ -1,0 +1,64 @@
+#!/usr/bin/env python3
+"""Times pastes that arrive as single keys, against the same ones with paste marks."""
+import resource
+import sys
+
+sys.dont_write_bytecode = True
+from running import END, REDRAW, Running, marked
+
+CLEAR, FRAME_END = "\x1b[2J", "\x1b[?2026l"
+
+
+def cpu_time():
+    usage = resource.getrusage(resource.RUSAGE_CHILDREN)
+    return usage.ru_utime + usage.ru_stime
+
+
+def run(size, keys, count):
+    """Returns the time that the program takes to reach operation `count`, and its screen there.
+
+    It's the processor's time, so that whatever else the machine is doing doesn't count.
+    """
+    start = cpu_time()
+    with Running(*size) as program:
+        program.expect("", "take the tour")
+        program.expect(f"{keys}\r{END}?", "a search or a removal")
+        drawn = program.expect("?" + REDRAW, CLEAR) + program.quit()
+    screen = drawn.split(CLEAR.encode())[-1].split(FRAME_END.encode())[0]
+    assert f"operation {count} of {count}".encode() in screen, screen[:300]
+    return cpu_time() - start, screen
+
+
+def numbers(first, last, separator):
+    return separator.join(map(str, range(first, last + 1)))
+
+
+def check_paste(name, size, before, text, count):
+    quick, expected = run(size, before + marked(text), count)
+    slow, screen = run(size, before + text, count)
+    print(f"{slow:5.2f} s, or {quick:5.2f} s with marks  {name}")
+    assert screen == expected, f"{name}: the screens differ"
+    assert slow < 3 * quick + 1, f"{name}: it's too slow"
+
+
+def check_verbs(count):
+    one, each = (
+        min(run((80, 24), "a" + numbers(1, count, separator), count) for _ in range(3))
+        for separator in (" ", " a")
+    )
+    print(f"{each[0]:5.2f} s, or {one[0]:5.2f} s with one verb  {count:,} verbs")
+    assert each[1] == one[1], "the screens differ"
+    assert each[0] <= 2 * one[0], "a verb for each key is too slow"
+
+
+check_paste("a column of 2,500", (80, 24), "", numbers(1, 2500, "\r"), 2500)
+for size in (80, 24), (200, 60):
+    grown = f"{marked(numbers(1, 300, ' '))}\r{END}"
+    check_paste(f"a line of 1,000 at {size}", size, grown, "a" + numbers(301, 1300, " "), 1300)
+check_verbs(10_000)
+
+# Each Enter is still its own change.
+with Running(80, 24) as program:
+    program.expect("", "take the tour")
+    program.expect(numbers(1, 2500, "\r") + f"\r{END}u{REDRAW}", "operation 2499 of 2499")
+    program.quit()
