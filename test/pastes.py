@@ -1,5 +1,6 @@
 #!/usr/bin/env python3
 """Times pastes that arrive as single keys, against the same ones with paste marks."""
+import random
 import resource
 import sys
 
@@ -56,6 +57,21 @@ for size in (80, 24), (200, 60):
     grown = f"{marked(numbers(1, 300, ' '))}\r{END}"
     check_paste(f"a line of 1,000 at {size}", size, grown, "a" + numbers(301, 1300, " "), 1300)
 check_verbs(10_000)
+
+# However keys are written, and whatever is on show, going without marks mustn't cost much more.
+SEPARATORS = [" ", ",", "\t", ", ", "\r", "\n", "\r\n"]
+for seed, separator in enumerate(SEPARATORS):
+    rng = random.Random(seed)
+    size = rng.randint(80, 250), rng.randint(24, 70)
+    setup = "o" * rng.randrange(4) + "\t" * rng.randrange(3)
+    # A line break ends the line, so there each key needs its own verb.
+    verbs = "aaafrAAAFR" if separator[0] in "\r\n" else ["", "", *"aaafrAAAFR"]
+    keys = [f"{rng.choice(verbs)}{rng.randint(-999, 9999)}" for _ in range(2000)]
+    check_paste(f"mixed keys between {separator!r} at {size}", size, setup, separator.join(keys), 2000)
+
+# And at the size that the program is meant for.
+check_paste("a column of 50,000", (200, 60), "", numbers(1, 50_000, "\r"), 50_000)
+check_verbs(50_000)
 
 # Each Enter is still its own change.
 with Running(80, 24) as program:
