@@ -2,6 +2,7 @@
 import extra/term_ui as ui
 import extra/tui { Event, Key }
 import ./app { App }
+import ./bursts
 import ./prompt { verb_for }
 
 // The number of operations that Page Up and Page Down skip.
@@ -21,6 +22,9 @@ pub fn handle(edit app: App, event: Event) -> Bool {
       app.interrupt()
       app.notice.clear()
       if app.prompt is none { press(edit app, small(key)) } else { press_at_prompt(edit app, key) }
+    }
+    :paste(text) if bursts.keys_in(text) is some(keys) => for key in keys {
+      _ = handle(edit app, key)
     }
     :paste(text) => type_text(edit app, text)
     else => return false

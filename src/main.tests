@@ -43,6 +43,15 @@ test "a key that comes straight after Esc isn't lost" {
   expect main() == 0
 }
 
+test "each Enter in a paste without marks is its own change, and q ends one" {
+  run_as_written()
+  Stdin.after(1s, List.filled_by(300, at => "{at + 1}\r").join(""))
+  Stdin.after(2s, "u\x0c")
+  Stdin.after(3s, "{"1\r".repeat(20)}q{"1\r".repeat(20)}")
+  expect main() == 0 and Stdout.out.contains("operation 299 of 299")
+  expect not Stdout.out.contains("of 339")
+}
+
 test "shrinking the terminal stops the playing, with no key pressed" {
   run_as_written()
   Stdin.after(1s, "tp")

@@ -1,0 +1,83 @@
+import random
+import ./student { Student, down, end, escape }
+
+fn new_bundler() -> Bundler { Bundler.new(ui.Options {}) }
+
+// The events that the event loop makes of these reads. After those marked true, it tires of waiting
+// for the rest of a sequence.
+fn events_of(reads: [(List<u8>, Bool)]) -> List<Event> {
+  var parser = InputParser.new(1 << 20), events = List<Event>()
+  for (bytes, is_late) in reads {
+    parser.push(bytes)
+    while parser.next_without_alt() is some(event) { events.push(event) }
+    if is_late { parser.flush() }
+    while parser.next_without_alt() is some(event) { events.push(event) }
+  }
+
+  events
+}
+
+fn unbundled(events: [Event]) -> List<Event> {
+  events.flat_map(event => if event is :paste(text) { keys_in(text) else [event] } else { [event] })
+}
+
+fn any_mix(edit rng: random.Rng, pieces: [Text], count: Size) -> Text {
+  List.filled_by(count, _ => pieces[rng.below(pieces.size)]).join("")
+}
+
+test "a column or a line of keys is one event, however it's written" {
+  keys = "{each("1\r", "1\n", "1\r\n", "1\t", "-1, ", "a1 ", "R1", "1.5;")}".repeat(500)
+  expect events_of([(new_bundler().bundle(keys), false)]).size == 1
+}
+
+test "a key is passed on at once, with nothing held back for more" {
+  keys = each("1", "a1 2\r", escape, down, "\x03", "é")
+  expect new_bundler().bundle(keys) == keys.bytes
+}
+
+test "bundling never loses, adds or changes an event, however the input is split" (seed: u16) {
+  var rng = random.new(seed), bundler = new_bundler()
+  sequences: List<Text> = [
+    "\x1b[200~",
+    "\x1b[201~",
+    escape,
+    "{escape}[",
+    "{escape}O",
+    "{escape}P",
+    "{escape}]",
+    end,
+  ]
+  keys: List<Text> = ["1234567890", "a1 r2\tF3\r\n", "11;~", "\x03", "\x7f", "é", "q"]
+  input = any_mix(edit rng, sequences + keys + keys[..3], 200)
+
+  var reads = List<(List<u8>, Bool)>(), at = 0
+  while at < input.size {
+    bytes = input.bytes[at..].first_items(rng.between(1, 80))
+    reads.push((copy bytes, rng.below(2) == 0))
+    at += bytes.size
+  }
+
+  var bundled = List<(List<u8>, Bool)>()
+  for (bytes, is_late) in reads {
+    longer = bundler.bundle(bytes)
+    expect longer.size <= 2 * bytes.size
+    bundled.push((longer, is_late))
+  }
+
+  expect unbundled(events_of(bundled)) == events_of(reads)
+}
+
+test "any keys do the same in bundles as one at a time" (seed: u16) {
+  var rng = random.new(seed), bundler = new_bundler()
+  size = each((80, 16), (20, 8))
+  var one_by_one = Student.new(size), bundled = Student.new(size)
+  printable = List.filled_by(95, at => "{Char(u8(32 + at))}").filter(key => key is not "q" | "Q")
+  lines: List<Text> = ["a1 2 3\r", "r2\n", "4\t5\r", "er6\r", "n1", "\r", "u"]
+  for _ in 0..12 {
+    start = any_mix(edit rng, [escape, "?", "?\x1b[6~", "p", down], 1)
+    keys = "{start} {any_mix(edit rng, lines, 6)}{any_mix(edit rng, printable, 4)}{any_mix(edit rng, lines, 4)}"
+    sent = bundler.bundle(keys).into_text() else panic("it's still text")
+    expect bundled.press(sent).runs() == one_by_one.press(keys).runs()
+    expect bundled.app.player == one_by_one.app.player
+  }
+}
