@@ -4,45 +4,47 @@ import ./keys { keys_after }
 import ./operation { Operation }
 import ./question { Question, about_avl, about_btree }
 import ./quiz { Spot }
+import ./states { States }
 import ./totals { Totals }
 import ./trees { Films, Trees }
 
-// `states[i]` is the trees just before `operations[i]`. The states share most of their nodes.
-pub type History { pub readonly operations: List<Operation> = [], states: List<Trees> }
+// `states.at(i)` is the trees just before `operations[i]`. The states share most of their nodes.
+pub type History { pub readonly operations: List<Operation> = [], states: States }
   // However it's been edited, it has the trees that its operations give when they're run in order.
   claim is_replay(@operations, @states)
 
-spec fn is_replay(operations: [Operation], states: [Trees]) -> Bool {
-  states.size == operations.size + 1
-    and states[0] == Trees.new(states[0].order)
+spec fn is_replay(operations: [Operation], states: States) -> Bool {
+  states.size() == operations.size + 1
+    and states.at(0) == Trees.new(states.at(0).order)
     and every i, operation in operations {
-      states[i + 1] == states[i].after(operation)
-        and states[i + 1].keys() == keys_after(states[i].keys(), operation)
-        and states[i + 1].avl == states[i].avl.run(operation).end
-        and states[i + 1].btree == states[i].btree.run(operation, states[i].order).end
-        and states[i + 1].totals == states[i].totals.after(states[i].films(operation))
+      states.at(i + 1) == states.at(i).after(operation)
+        and states.at(i + 1).keys() == keys_after(states.at(i).keys(), operation)
+        and states.at(i + 1).avl == states.at(i).avl.run(operation).end
+        and states.at(i + 1).btree == states.at(i).btree.run(operation, states.at(i).order).end
+        and states.at(i + 1).totals == states.at(i).totals.after(states.at(i).films(operation))
     }
 }
 
-pub fn History.new(order: Order) -> History { History { states: [Trees.new(order)] } }
+pub fn History.new(order: Order) -> History { History { states: States.new(Trees.new(order)) } }
 
 pub fn History.size(self) -> Size { @operations.size }
 
-pub fn History.order(self) -> Order { @states[0].order }
+pub fn History.order(self) -> Order { @states.at(0).order }
 
 pub fn History.films(self, at: Size) -> Films {
   require at < @operations.size
 
   // The films of an operation begin where the last one's ended.
   claim result.operation == @operations[at]
-  claim result.avl.start() == @states[at].avl and result.avl.end == @states[at + 1].avl
-  claim result.btree.start() == @states[at].btree and result.btree.end == @states[at + 1].btree
+  claim result.avl.start() == @states.at(at).avl and result.avl.end == @states.at(at + 1).avl
+  claim result.btree.start() == @states.at(at).btree
+    and result.btree.end == @states.at(at + 1).btree
 
   // They're each tree's own record of this very operation, so the claims of `run` hold for them.
-  claim result.avl == @states[at].avl.run(@operations[at])
-  claim result.btree == @states[at].btree.run(@operations[at], @states[at].order)
+  claim result.avl == @states.at(at).avl.run(@operations[at])
+  claim result.btree == @states.at(at).btree.run(@operations[at], @states.at(at).order)
 
-  @states[at].films(@operations[at])
+  @states.at(at).films(@operations[at])
 }
 
 // The repairs from the first operation through the whole of this one.
@@ -50,15 +52,15 @@ pub fn History.totals(self, at: Size) -> Totals {
   require at < @operations.size
 
   // They begin from zero, and each operation adds the repairs in its own films.
-  spec before = if at == 0 { Totals {} } else { @states[at].totals }
-  claim result == before.after(@states[at].films(@operations[at]))
+  spec before = if at == 0 { Totals {} } else { @states.at(at).totals }
+  claim result == before.after(@states.at(at).films(@operations[at]))
 
-  @states[at + 1].totals
+  @states.at(at + 1).totals
 }
 
 pub fn History.question(self, spot: Spot) -> Question? {
   operation = try @operations.get(spot.at)
-  before = @states[spot.at]
+  before = @states.at(spot.at)
   match spot.tree {
     :avl => about_avl(before.avl.run(operation), spot.scene)
     :btree => about_btree(before.btree.run(operation, before.order), spot.scene)
@@ -77,16 +79,16 @@ pub proof fn same_question(a: History, b: History, spot: Spot) {
 
 proof fn same_trees(a: History, b: History, at: Size) {
   require at <= a.size() and at <= b.size() and a.operations[..at] == b.operations[..at]
-  claim a.states[at].avl == b.states[at].avl
-  claim if a.order() == b.order() { a.states[at] == b.states[at] }
+  claim a.states.at(at).avl == b.states.at(at).avl
+  claim if a.order() == b.order() { a.states.at(at) == b.states.at(at) }
 
   if at > 0 { same_trees(a, b, at - 1) }
 }
 
 pub fn History.ends_with_key(self, key: Int) -> Bool {
-  claim result == @states[@operations.size].keys().has(key)
+  claim result == @states.at(@operations.size).keys().has(key)
 
-  @states[@operations.size].avl.run(Operation { verb: :find, key }).scenes[0].action is :found
+  @states.at(@operations.size).avl.run(Operation { verb: :find, key }).scenes[0].action is :found
 }
 
 // Puts `replacements` in place of the operations `from..to`, and runs all the later ones again.
@@ -96,12 +98,12 @@ pub fn History.replaced(self, from: Size, to: Size, replacements: [Operation]) -
   claim result.order() == @order()
 
   operations = @operations[..from] + replacements + @operations[to..]
-  var states = copy @states[..from + 1]
+  var states = @states.first_items(from + 1)
   for at in from..operations.size {
     // The states so far are right for the new operations, including those that were kept.
-    invariant is_replay(operations[..at], states) and states[0] == @states[0]
+    invariant is_replay(operations[..at], states) and states.at(0) == @states.at(0)
 
-    states.push(states[at].after(operations[at]))
+    states.push(states.at(at).after(operations[at]))
   }
 
   History { operations, states }
