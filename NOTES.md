@@ -60,6 +60,8 @@ None.
 - On an open prompt, Tab does just what a space does.
 - Pasting is the same as typing, except that line breaks only separate keys, as spaces do. With no
   prompt open, it goes onto a new prompt to add.
+- In a terminal without bracketed paste, a paste is typing, so each of its line breaks is an Enter,
+  and its own change to undo. It takes about as long as a marked paste, and typing shows at once.
 - One word on the prompt that isn't a key refuses the whole line, which stays to be corrected. An
   empty line changes nothing.
 - A line that's too long for the prompt shows its last keys, after `…`, and the title then has the
@@ -71,7 +73,8 @@ None.
 - `d` opens the prompt to remove, as `r` does. On an open prompt it's a wrong character like any
   other, so `add 5` is refused.
 - Each capital from A to Z does what its small letter does, typed or pasted. A refusal names the
-  word as it was typed, so `ADD 5` gives "Not a key: DD".
+  word as it was typed, so `ADD 5` gives "Not a key: DD". Within 50 ms of Esc, `O` and `P` may be
+  read as the start of a terminal's own sequence, since those are the same bytes.
 - `h` is the same as `?`, Delete as `x`, and Backspace as `←`. Ctrl-H is Backspace, and Ctrl-J is
   Enter. Page Up and Page Down move by ten operations.
 - Changing the order runs the whole history again. The tour replaces the history and sets the order

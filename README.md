@@ -138,8 +138,9 @@ random operations, in orders 3 to 6.
   with a plain model, which also keeps the score. They have to end on the screen that typing their
   operations afresh gives. That's what checks that each key runs the right command, that moving
   about leaves the operations alone, and that the prompt's operations go in the right place. The
-  keys are tried in two terminals' spellings. Each printable key is also tried while playing and in
-  the help.
+  keys are tried in two terminals' spellings, and with Caps Lock on. Each printable key is also
+  tried while playing and in the help. Each capital has to do what its small letter does, typed or
+  pasted, there and on the prompt, at a question and on a screen that's too small.
 - **The totals.** After each of those keys, the totals on screen have to match a count that's made
   afresh from the trees before and after every step. Examples check the initials, the borders from
   30 by 12 up to 130 by 45, and that the help never covers part of a total.
@@ -147,16 +148,23 @@ random operations, in orders 3 to 6.
   part of a key as if it were whole. A refused word is named, if it fits in half the row.
   Pasting keys has to give the screen that typing them does. Drawn lines of mixed verbs, spelled in
   any way that's allowed, have to run just their operations, and each key on show has to read as
-  having its own verb. Every wrong character in printable ASCII has to refuse the line.
+  having its own verb. That's tried straight after `e` too, where no key may join the offered one.
+  Every wrong character in printable ASCII has to refuse the line.
 - **The quiz.** Each question and its answer are worked out afresh from the trees before and after
   its step. From 30 by 12 up, an unanswered panel has to show just what the tree and the node in
   trouble give, so that nothing in it depends on the answer. The one that's asking has to offer every
   choice. From 80 by 24 up, it has to give what the answer depends on, and then any incorrect choice.
+  There the B-tree's question also has to state its rule for ties, and following that rule has to
+  leave just the answer that's marked correct.
+- **Pastes without marks.** Keys that arrive together are handled as one bundle. However the input
+  is split, that has to give the same keys, and the screen that they give one at a time.
+  test/pastes.py times lines and columns of up to 50,000 keys against the same ones with paste marks.
+  A column of 50,000 takes about five seconds.
 - **Examples alone** check the help, playing, zooming, and which branches are unfolded first.
 - **Size.** test/large.py runs 75,000 operations through the built program, where running them all
   again after an edit takes about two seconds. Then it pastes a line of 50,000 mixed verbs, and
   undoes a tour and that line. Last, it answers about 90 questions in that history. It also checks
-  the total of rotations after 50,000 additions. The time that a key takes is only measured by hand.
+  the total of rotations after 50,000 additions. The time that a move takes is only measured by hand.
 
 Outside the two trees, indexes and arithmetic are checked at run time, and aren't proved safe.
 
@@ -165,8 +173,9 @@ Outside the two trees, indexes and arithmetic are checked at run time, and aren'
 |-|-|
 | avl, btree | The trees, which record each operation as a film of scenes |
 | keys, avl_spec, btree_spec, btree_lemmas | The terms that the claims use, and their lemmas |
-| operation, trees, totals, history | The pair of trees, the count of their repairs, and every operation so far |
+| operation, trees, totals, states, history | The pair of trees, the count of their repairs, and every operation so far |
 | app, player, prompt, samples, controls | The interface's state, and what each key does |
+| bursts | Bundling the keys that arrive together, so that the screen is only worked out once for them |
 | question, quiz | The quiz's questions, and the answers given |
 | caption, choices | A panel's words, fitted to its room |
 | still, avl_story, btree_story | The caption and highlights for each scene |
