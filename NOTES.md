@@ -61,7 +61,7 @@ None.
 - Pasting is the same as typing, except that line breaks only separate keys, as spaces do. With no
   prompt open, it goes onto a new prompt to add.
 - In a terminal without bracketed paste, a paste is typing, so each of its line breaks is an Enter,
-  and its own change to undo. It takes about as long as a marked paste, and typing shows at once.
+  and its own change to undo. The screen may skip the states in between, but typing shows at once.
 - One word on the prompt that isn't a key refuses the whole line, which stays to be corrected. An
   empty line changes nothing.
 - A line that's too long for the prompt shows its last keys, after `…`, and the title then has the
