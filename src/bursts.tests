@@ -1,5 +1,6 @@
 import random
-import ./student { Student, down, end, escape }
+import ./keyboard { down, end, escape, page_down, paste_end, paste_start, printable }
+import ./student { Student }
 
 fn new_bundler() -> Bundler { Bundler.new(ui.Options {}) }
 
@@ -38,8 +39,8 @@ test "a key is passed on at once, with nothing held back for more" {
 test "bundling never loses, adds or changes an event, however the input is split" (seed: u16) {
   var rng = random.new(seed), bundler = new_bundler()
   sequences: List<Text> = [
-    "\x1b[200~",
-    "\x1b[201~",
+    paste_start,
+    paste_end,
     escape,
     "{escape}[",
     "{escape}O",
@@ -71,11 +72,11 @@ test "any keys do the same in bundles as one at a time" (seed: u16) {
   var rng = random.new(seed), bundler = new_bundler()
   size = each((80, 16), (20, 8))
   var one_by_one = Student.new(size), bundled = Student.new(size)
-  printable = List.filled_by(95, at => "{Char(u8(32 + at))}").filter(key => key is not "q" | "Q")
+  others = printable.filter(key => key is not "q" | "Q")
   lines: List<Text> = ["a1 2 3\r", "r2\n", "4\t5\r", "er6\r", "n1", "\r", "u"]
   for _ in 0..12 {
-    start = any_mix(edit rng, [escape, "?", "?\x1b[6~", "p", down], 1)
-    keys = "{start} {any_mix(edit rng, lines, 6)}{any_mix(edit rng, printable, 4)}{any_mix(edit rng, lines, 4)}"
+    start = any_mix(edit rng, [escape, "?", "?{page_down}", "p", down], 1)
+    keys = "{start} {any_mix(edit rng, lines, 6)}{any_mix(edit rng, others, 4)}{any_mix(edit rng, lines, 4)}"
     sent = bundler.bundle(keys).into_text() else panic("it's still text")
     expect bundled.press(sent).runs() == one_by_one.press(keys).runs()
     expect bundled.app.player == one_by_one.app.player

@@ -6,10 +6,11 @@ import ./avl_story
 import ./branch { Branch }
 import ./btree_story
 import ./examiner { Exercise }
+import ./keyboard { escape, ordering, pasting, spelled }
 import ./plain { OfferedOrder, Zeros }
 import ./question { Problem, TreeKind }
 import ./reader { Row, panel_cells, text_of }
-import ./student { Student, escape }
+import ./student { Student }
 import ./trees { Films }
 
 // The ways to offer the choices, with the full one first.
@@ -214,8 +215,7 @@ test "at any size, a question has all its choices but not its answer, and then i
 ) {
   var rng = random.new(seed), user = Student.new()
   operations = plain.lengthened(plain.rise_and_fall(edit rng, 14), zeros)
-  typed = operations.map(operation => "{operation.verb.name[..1]}{operation.key}").join("")
-  _ = user.press("z{"o".repeat(order - 3)}\x1b[200~{typed}\x1b[201~\r")
+  _ = user.press("z{ordering(order)}{pasting(spelled(operations))}\r")
   all_films = plain.filmed(operations, order)
   while not user.app.player.is_at_end() {
     _ = user.press("n")

@@ -4,6 +4,10 @@ import random
 import ./avl_story
 import ./btree_story
 import ./examiner
+import ./keyboard {
+  delete, down, end, escape, home, left, letter_of, ordering, page_down, page_up, pasting, spelled,
+  up,
+}
 import ./operation { Operation, Verb }
 import ./plain
 import ./question { Question, TreeKind }
@@ -19,15 +23,15 @@ type Line = List<(Verb, SmallKey)> where it.size <= 4
 
 table Move    | keys: Str {
   forward     | " "
-  back        | "\x1b[D"
+  back        | left
   finish      | "\r"
   next_repair | "n"
-  up          | "\x1b[A"
-  down        | "\x1b[B"
-  ten_up      | "\x1b[5~"
-  ten_down    | "\x1b[6~"
-  first       | "\x1b[H"
-  last        | "\x1b[F"
+  up          | up
+  down        | down
+  ten_up      | page_up
+  ten_down    | page_down
+  first       | home
+  last        | end
 }
 
 type Digit = Int where 0 <= it <= 9
@@ -56,7 +60,7 @@ fn typed(line: Line) -> Text {
   if line.is_empty() { return "a" }
   var text = ""
   for at, (verb, key) in line {
-    text.add(if at > 0 and line[at - 1].0 == verb { " {key}" } else { "{verb.name[..1]}{key}" })
+    text.add(if at > 0 and line[at - 1].0 == verb { " {key}" } else { "{letter_of(verb)}{key}" })
   }
 
   text
@@ -70,13 +74,13 @@ fn Spelling.of_keys(self, keys: Str) -> Text {
   if self is :usual { return keys }
   if self is :capitals { return keys.upper_ascii() }
   match keys {
-    "x" => "\x1b[3~"
+    "x" => delete
     " " => "\x1bOC"
-    "\x1b[D" => "\x08"
-    "\x1b[A" => "\x1bOA"
-    "\x1b[B" => "\x1bOB"
-    "\x1b[H" => "\x1b[1~"
-    "\x1b[F" => "\x1b[4~"
+    keyboard.left => "\x08"
+    keyboard.up => "\x1bOA"
+    keyboard.down => "\x1bOB"
+    keyboard.home => "\x1b[1~"
+    keyboard.end => "\x1b[4~"
     else => {
       // Only the r that opens the prompt has a second key.
       opened = keys.strip_prefix("r").map(line => "d{line}") else keys
@@ -105,7 +109,7 @@ type Model {
 fn Model.keys_for(self, command: Command) -> Text {
   match command {
     :append(line) => "{typed(line)}\r"
-    :paste(line) => "\x1b[200~{typed(line)}\r\x1b[201~\r"
+    :paste(line) => "{pasting("{typed(line)}\r")}\r"
     :insert(line) => "i{typed(line)}\r"
     :change(_) | :type_over(_) if @operations.is_empty() => "e"
     :type_over(line) => "e{typed(line)}\r"
@@ -113,8 +117,8 @@ fn Model.keys_for(self, command: Command) -> Text {
       old_key = "{@operations[@at].key}"
       "e{"\x7f".repeat(old_key.size)}{typed(line)}\r"
     }
-    :cancel(line) => "i{typed(line)}\x1b"
-    :mistype(line) => "{typed(line)} 1.5\r\x1b"
+    :cancel(line) => "i{typed(line)}{escape}"
+    :mistype(line) => "{typed(line)} 1.5\r{escape}"
     :cut => "x"
     :undo => "u"
     :tour => "t"
@@ -124,7 +128,7 @@ fn Model.keys_for(self, command: Command) -> Text {
     :quiz(:toggle) => "z"
     :quiz(:zoom) => "\t"
     :quiz(:next_mistake) => "m"
-    :quiz(:digit(digit)) => if @asker() is none { "{digit}\x1b" } else { "{digit}" }
+    :quiz(:digit(digit)) => if @asker() is none { "{digit}{escape}" } else { "{digit}" }
   }
 }
 
@@ -263,9 +267,8 @@ fn Model.obey(edit self, command: Command, app: App) {
 
 // The keys that reach the same place on a fresh start, with no edits on the way.
 fn Model.typed_afresh(self) -> Text {
-  lines = @operations.map(operation => "{operation.verb.name[..1]}{operation.key}\r").join("")
-  var keys = "{"o".repeat(@order - 3)}{lines}"
-  keys.add("{Move.first.keys}{Move.down.keys.repeat(@at)}{" ".repeat(@scene)}")
+  var keys = ordering(@order) + spelled(@operations, "\r")
+  keys.add("{home}{down.repeat(@at)}{" ".repeat(@scene)}")
   if @is_quiz {
     keys.add("z\t{@typed_answers(:avl)}\t{@typed_answers(:btree)}\t{@way_back()}")
   }
@@ -281,7 +284,7 @@ fn Model.typed_answers(self, tree: TreeKind) -> Text {
 // The keys that reach this pause from a later one, so that no question is in the way.
 fn Model.way_back(self) -> Text {
   steps = @last_scene() - @scene + if @at + 1 < @operations.size { 1 } else { 0 }
-  "{Move.first.keys}{Move.down.keys.repeat(@at + 1)}{Move.back.keys.repeat(steps)}"
+  "{home}{down.repeat(@at + 1)}{left.repeat(steps)}"
 }
 
 // The heading, and the timeline as it is on a screen that's wide enough for all of it.

@@ -1,6 +1,7 @@
 // The quiz as a student meets it.
+import ./keyboard { down, end, escape, home, left, pasting, right, up }
 import ./reader { colored }
-import ./student { Student, down, end, escape, home, left, right, up }
+import ./student { Student }
 
 test "z is in the opening hints and the help, and shows the score at once" {
   var user = Student.new()
@@ -92,7 +93,7 @@ test "a digit doesn't answer from the help, on the prompt or in a paste" {
   var user = Student.new((30, 12))
   asking = user.press("za1 2 3\rn").text()
   expect user.press("?1").text() == asking
-  for (keys, line) in [("\x1b[200~1\x1b[201~", "Add: 1"), ("f1", "Find: 1"), ("?-1", "Add: -1")] {
+  for (keys, line) in [(pasting("1"), "Add: 1"), ("f1", "Find: 1"), ("?-1", "Add: -1")] {
     user.sees(keys, [line])
     expect user.press(escape).text() == asking
   }

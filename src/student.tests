@@ -4,14 +4,6 @@ import extra/tui { Frame }
 import ./app { App }
 import ./view
 
-pub const escape = "\x1b"
-pub const up = "\x1b[A"
-pub const down = "\x1b[B"
-pub const right = "\x1b[C"
-pub const left = "\x1b[D"
-pub const home = "\x1b[H"
-pub const end = "\x1b[F"
-
 pub data Student { app: App, session: ui.Session }
 
 pub fn Student.new(size: (Int, Int) = (80, 24)) -> Student {

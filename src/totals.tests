@@ -1,15 +1,12 @@
 // The totals as a student meets them.
 import extra/tui { Frame }
+import ./keyboard { counting, down, end, escape, home, left, pasting, up }
 import ./reader { text_of, totals_on }
-import ./student { Student, down, end, escape, home, left, up }
+import ./student { Student }
 
 // Types the keys, and expects these totals in the panels on show.
 fn Student.counts(edit self, keys: Str, totals: [Text]) {
   expect totals_on(@press(keys).text()) == totals
-}
-
-fn pasted(verb: Str, count: Int) -> Text {
-  "\x1b[200~{verb}{List.filled_by(count, at => "{at + 1}").join(" ")}\x1b[201~"
 }
 
 test "the totals run through the whole operation on show, and no further" {
@@ -51,7 +48,7 @@ test "the totals follow a cut, and its undo" {
 
 test "200 keys are added and removed" {
   var user = Student.new()
-  line = pasted("a", 200) + pasted("r", 200)
+  line = pasting("a{counting(200)}") + pasting("r{counting(200)}")
   user.counts("{line}\r{end}", ["285 rotations", "190 splits · 2 borrows · 190 merges"])
 }
 
@@ -134,7 +131,7 @@ fn beside_help(frame: Frame, bottoms: [Int]) -> List<Text> {
 
 test "the help never covers part of a panel's totals, and leaves those below it alone" {
   var user = Student.new()
-  _ = user.press("{pasted("a", 200)}\r{end}{each("", "\t", "\t\t")}")
+  _ = user.press("{pasting("a{counting(200)}")}\r{end}{each("", "\t", "\t\t")}")
   wordings: List<Text> = [
     " 192 rotations ",
     " R 192 ",

@@ -3,20 +3,14 @@ import random
 import extra/tui { Frame }
 import ./avl_story
 import ./btree_story
+import ./keyboard {
+  adding, delete, down, end, escape, home, left, letter_of, ordering, page_down, page_up, pasting,
+  printable, right, spelled, up,
+}
 import ./operation { Operation, Verb }
 import ./plain { OfferedOrder, Plain, Zeros }
 import ./reader { Row, colored, panel_cells }
 import ./still { Still }
-
-const escape = "\x1b"
-const up = "\x1b[A"
-const down = "\x1b[B"
-const right = "\x1b[C"
-const left = "\x1b[D"
-const home = "\x1b[H"
-const end = "\x1b[F"
-const page_up = "\x1b[5~"
-const page_down = "\x1b[6~"
 
 fn render(edit session: ui.Session, edit app: App) -> Frame {
   session.render((edit provider) => with ui.View = edit provider { show(edit app) })
@@ -193,8 +187,6 @@ test "keys can be pasted" {
   expect screen_after("{pasting("3,\n4")}\r").contains("[+3] +4")
 }
 
-fn pasting(text: Str) -> Text { "{escape}[200~{text}{escape}[201~" }
-
 test "a paste clears the last refusal, so that the prompt's hints show" {
   expect screen_after("u{pasting("5")}").lines()[23].contains("Esc cancel")
 }
@@ -255,7 +247,7 @@ test "outside the panels, no part of a key passes for a whole one" (seed: u16) {
   (entered, verb) = (any_key(edit rng), Verb.all[rng.below(3)])
   typed = List.filled_by(rng.below(6), _ => any_key(edit rng))
   opening = each("a", "i", "e")
-  session.send_keys("r{entered}\r{opening}{verb.name[..1]} {typed.join(" ")}{each("", " ")}")
+  session.send_keys("r{entered}\r{opening}{letter_of(verb)} {typed.join(" ")}{each("", " ")}")
   for columns in 30..=100 {
     session.resize((columns, 12))
     frame = render(edit session, edit app)
@@ -288,7 +280,7 @@ fn any_gap(edit rng: random.Rng) -> Text {
 // The verb's letter, with any spaces around it, and perhaps after a letter that doesn't count.
 fn any_spelling(edit rng: random.Rng, verb: Verb) -> Text {
   verbs = if rng.below(3) == 0 { [any_verb(edit rng), verb][..] } else { [verb][..] }
-  any_gap(edit rng) + verbs.map(one => "{one.name[..1]}{any_gap(edit rng)}").join("")
+  any_gap(edit rng) + verbs.map(one => "{letter_of(one)}{any_gap(edit rng)}").join("")
 }
 
 // One of the ways to write the operations on a prompt to add.
@@ -329,10 +321,10 @@ test "after e, a line's keys are never joined to the offered one, or to each oth
   rest = any_operations(edit rng)
   letters = List.filled_by(rng.below(3), _ => any_verb(edit rng))
   gap = each("", any_separator(edit rng))
-  opening = letters.map(verb => verb.name[..1]).join("") + gap
-  line = "{opening}{first.verb.name[..1]}{first.key}a{any_line(edit rng, rest)}"
+  opening = letters.map(verb => letter_of(verb)).join("") + gap
+  line = "{opening}{spelled([first])}a{any_line(edit rng, rest)}"
   var app = App.new(seed: 1), session = ui.Session.new((80, 24))
-  session.send_keys("{offered.verb.name[..1]}{offered.key}\re{each(line, pasting(line))}\r")
+  session.send_keys("{spelled([offered])}\re{each(line, pasting(line))}\r")
   _ = render(edit session, edit app)
 
   // The offered key stays just if a separator comes before the line's first key.
@@ -391,9 +383,6 @@ test "a refused word is named whole, if it takes no more than half the row" (see
     expect render(edit session, edit app).text().lines()[11].words().has(mistake)
   }
 }
-
-// The keys that add the numbers from 1 to `count`.
-fn adding(count: Int) -> Text { "a{List.filled_by(count, i => "{i + 1}").join(" ")}\r" }
 
 test "the keys move through the steps and the operations" {
   (keys, expected) = each(
@@ -598,8 +587,8 @@ test "the key that stops playing, or closes the help, can begin a line" {
 test "while playing or in the help, a key does its usual job just if that's to open the prompt" {
   // What's typed, and the keys that reach the same pause without playing or the help.
   (busy, idle) = each(("tp", "t "), ("t?", "t"))
-  named: List<Text> = ["\r", "\t", "\x7f", "\x1b[3~", escape, up, down, left, right, home, end, "é"]
-  for key in List.filled_by(95, at => "{Char(u8(32 + at))}") + named {
+  named: List<Text> = ["\r", "\t", "\x7f", delete, escape, up, down, left, right, home, end, "é"]
+  for key in printable + named {
     usual = frame_after(idle + key, (50, 12))
     opens_prompt = usual.cursor is not none
     expect opens_prompt == "0123456789-afrdeiAFRDEI".contains(key)
@@ -674,10 +663,9 @@ test "on a screen of any size, each tree shows its highlighted node, or none is 
 ) {
   var rng = random.new(seed), app = App.new(seed: 1), session = ui.Session.new((80, 24))
   operations = plain.lengthened(plain.rise_and_fall(edit rng, 12), zeros)
-  typed = operations.map(operation => "{operation.verb.name[..1]}{operation.key}").join("")
   moves = "n".repeat(rng.below(6)) + " ".repeat(rng.below(3))
   (tabs, prompt) = (rng.below(3), ["", "e", "f9", "a.\r"][rng.below(4)])
-  session.send_keys("{"o".repeat(order - 3)}a{typed}\r{moves}{"\t".repeat(tabs)}{prompt}")
+  session.send_keys("{ordering(order)}a{spelled(operations)}\r{moves}{"\t".repeat(tabs)}{prompt}")
   _ = render(edit session, edit app)
   films = app.player.films() else panic("there are operations")
   avl_still = avl_story.still_at(films.avl, films.operation, app.player.scene)
@@ -721,8 +709,7 @@ test "on a screen that's too small, playing stops, q quits, and nothing else has
     page_down,
     pasting("5q"),
   ]
-  for key in List.filled_by(95, at => "{Char(u8(32 + at))}").filter(key => key is not "q" | "Q")
-      + named {
+  for key in printable.filter(key => key is not "q" | "Q") + named {
     // The key arrives before the smaller screen has been drawn.
     session.resize((29, 11))
     session.send_keys(key, uses_alt: false)
@@ -778,8 +765,7 @@ test "at every pause, each panel has a true picture of its own tree, and its cap
 ) {
   var rng = random.new(seed), app = App.new(seed: 1), session = ui.Session.new((80, 24))
   operations = plain.lengthened(plain.rise_and_fall(edit rng, 12), zeros)
-  typed = operations.map(operation => "{operation.verb.name[..1]}{operation.key}\r").join("")
-  session.send_keys("{"o".repeat(order - 3)}{typed}{home}")
+  session.send_keys("{ordering(order)}{spelled(operations, "\r")}{home}")
   for films in plain.filmed(operations, order) {
     is_roomy = rng.below(2) == 0
     session.resize(if is_roomy { (80, 24) } else { (rng.between(30, 130), rng.between(12, 45)) })
