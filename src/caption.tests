@@ -223,7 +223,7 @@ test "at any size, a question has all its choices but not its answer, and then i
     for tree in TreeKind.all {
       exercise = examiner.exercise_at(films, tree, scene) else continue
       for size in some_sizes(edit rng) {
-        user.session.resize(size)
+        user.resize(size)
         frame = user.press(["", "a"][rng.below(2)])
         check_unanswered(frame, films, scene, tree, is_asked: true)
         if tree is :avl {
@@ -236,8 +236,8 @@ test "at any size, a question has all its choices but not its answer, and then i
       digit = rng.between(1, exercise.question.last_digit)
       _ = user.press("{digit}")
       for size in some_sizes(edit rng) {
-        user.session.resize(size)
-        check_answered(user.press(""), films, scene, tree, digit)
+        user.resize(size)
+        check_answered(user.look(), films, scene, tree, digit)
       }
     }
   }

@@ -13,9 +13,9 @@ import ./plain
 import ./question { Question, TreeKind }
 import ./reader
 import ./samples
+import ./student { Student }
 import ./totals { Totals }
 import ./trees { Films }
-import ./view
 
 // With few keys, the operations often meet.
 type SmallKey = Int where -2 <= it < 10
@@ -337,35 +337,29 @@ fn Model.totals(self) -> List<Text> {
   })
 }
 
-fn screen_after(edit session: ui.Session, edit app: App, keys: Str) -> List<Text> {
-  session.send_keys(keys, uses_alt: false)
-  frame = session.render((edit provider) => with ui.View = edit provider { view.show(edit app) })
-  frame.text().lines().map(line => copy line)
-}
-
 fn check_commands(commands: [Command], spelling: Spelling = :usual) {
-  var app = App.new(seed: 1), session = ui.Session.new((80, 24)), model = Model {}
-  var screen = screen_after(edit session, edit app, "")
+  var user = Student.new(), model = Model {}
   for command in commands {
-    screen = screen_after(edit session, edit app, spelling.of_keys(model.keys_for(command)))
+    screen = user.press(spelling.of_keys(model.keys_for(command))).text()
+    (app, rows) = (user.app, screen.lines())
     model.obey(command, app)
     expect app.player.history.operations == model.operations
     expect app.player.history.order() == model.order and app.prompt is none
     expect (app.player.at, app.player.scene) == (model.at, model.scene)
-    expect reader.totals_on(screen.join("\n")) == model.totals()
+    expect reader.totals_on(screen) == model.totals()
 
     [heading, timeline] = model.top_rows() else panic("there are two rows")
-    shown = screen[1].trim_prefix("…").trim_suffix("…").trim()
-    expect screen[0].trim() == heading and timeline.contains(shown)
+    shown = rows[1].trim_prefix("…").trim_suffix("…").trim()
+    expect rows[0].trim() == heading and timeline.contains(shown)
     if model.operations.is_empty() { continue }
-    expect shown.contains("[") and screen[1].starts_with("…") != timeline.starts_with(shown)
-    expect screen[1].ends_with("…") != timeline.ends_with(shown)
+    expect shown.contains("[") and rows[1].starts_with("…") != timeline.starts_with(shown)
+    expect rows[1].ends_with("…") != timeline.ends_with(shown)
   }
 
   // Only the last row can differ, where a refusal is shown.
-  var fresh_app = App.new(seed: 2), fresh_session = ui.Session.new((80, 24))
-  fresh_screen = screen_after(edit fresh_session, edit fresh_app, model.typed_afresh())
-  expect screen[..23] == fresh_screen[..23] and app.player == fresh_app.player
+  var fresh = Student.new(seed: 2)
+  (screen, fresh_screen) = (user.look().text(), fresh.press(model.typed_afresh()).text())
+  expect screen.lines()[..23] == fresh_screen.lines()[..23] and user.app.player == fresh.app.player
 }
 
 test "any mix of commands ends as if its operations had been typed that way" (commands: Commands) {
@@ -416,22 +410,17 @@ test "undoing a tour brings back the very trees, whatever was done before and si
   before: Commands,
   since: Commands,
 ) {
-  var app = App.new(seed: 1), session = ui.Session.new((80, 24)), model = Model {}
-  obey_all(edit session, edit app, edit model, before)
-  (history, changes) = (copy app.player.history, model.past.size)
-  obey_all(
-    edit session,
-    edit app,
-    edit model,
-    [Command.tour] + since.filter(one => one is not :undo),
-  )
-  obey_all(edit session, edit app, edit model, List.filled(model.past.size - changes, Command.undo))
-  expect app.player.history == history
+  var user = Student.new(), model = Model {}
+  obey_all(edit user, edit model, before)
+  (history, changes) = (copy user.app.player.history, model.past.size)
+  obey_all(edit user, edit model, [Command.tour] + since.filter(one => one is not :undo))
+  obey_all(edit user, edit model, List.filled(model.past.size - changes, Command.undo))
+  expect user.app.player.history == history
 }
 
-fn obey_all(edit session: ui.Session, edit app: App, edit model: Model, commands: [Command]) {
+fn obey_all(edit user: Student, edit model: Model, commands: [Command]) {
   for command in commands {
-    _ = screen_after(edit session, edit app, model.keys_for(command))
-    model.obey(command, app)
+    _ = user.press(model.keys_for(command))
+    model.obey(command, user.app)
   }
 }

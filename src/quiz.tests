@@ -5,7 +5,7 @@ import ./student { Student }
 
 test "z is in the opening hints and the help, and shows the score at once" {
   var user = Student.new()
-  expect not user.press("").text().contains("score")
+  expect not user.look().text().contains("score")
   user.sees("", ["z quiz", "q quit"])
   user.sees("z", ["score 0/0"])
   user.sees("?", ["turn the quiz on or off", "go to the next incorrect answer"])
@@ -32,15 +32,15 @@ test "Enter and playing stop at a question, unless its tree is hidden or it's an
   (keys, progress) = each(("", "step 2"), ("\t", "done"), ("\t\t", "step 2"), (" 4{left}", "done"))
   var user = Student.new()
   _ = user.press("za1 2 3\rr1\r{keys}{each("\r", "p")}")
-  wait(edit user)
+  let_it_play(edit user)
   user.sees("", ["Remove 1 · {progress} ·"])
   expect not user.app.is_playing
 }
 
-fn wait(edit user: Student) {
+fn let_it_play(edit user: Student) {
   for _ in 0..10 {
-    user.session.advance(2s)
-    _ = user.press("")
+    user.wait(2s)
+    _ = user.look()
   }
 }
 
@@ -107,27 +107,27 @@ test "a question highlights its node alone, and the B-tree's waits with its cure
   expect not frame.text().contains("Rotate left at") and not frame.text().contains("Split")
   user.sees("", ["1 is out of balance", "4 right then left", "Waiting for the AVL tree"])
   user.sees("1", ["Rotate left at 1", "Which key goes up?", "1) 1  2) 2  3) 3"])
-  expect colored(user.press(""), :yellow) == ["2"]
+  expect colored(user.look(), :yellow) == ["2"]
 }
 
 test "the choices can be read on the smallest screen, and z brings the cures back" {
   var user = Student.new((30, 12))
   user.sees("za1 2 3\rn", ["Out of balance", "1 left  2 right", "3 left-right  4 right-left"])
-  expect colored(user.press(""), :red, reverse: true) == ["1", "[1 2 3]"]
+  expect colored(user.look(), :red, reverse: true) == ["1", "[1 2 3]"]
   user.sees("z", ["step 2 of 2", "Rotate left at 1", "Split at 2"])
 
   var other = Student.new((30, 12))
-  expect user.press("").runs() == other.press("a1 2 3\rn").runs()
-  expect user.press("z13z").runs() == other.press("").runs()
+  expect user.look().runs() == other.press("a1 2 3\rn").runs()
+  expect user.press("z13z").runs() == other.look().runs()
 }
 
 test "a double rotation is one question, and looks the same when it's revisited" {
   var user = Student.new()
   _ = user.press("za3 1 2\rp")
-  wait(edit user)
+  let_it_play(edit user)
   user.sees("", ["step 2 · score 0/0 · operation 3", "1-4 answer"])
   user.sees("32", ["score 2/2", "Rotate left at 1 (1/2)"])
-  answered = user.press("")
+  answered = user.look()
   expect answered.text().count("Correct") == 2
   user.sees(" ", ["Rotate right at 3 (2/2)"])
   expect user.app.asked() is none and user.press(left).runs() == answered.runs()
@@ -138,7 +138,7 @@ test "a node that's too empty comes with its neighbors' sizes, and neither is ma
   var user = Student.new()
   line = "a1010 1020 1030 1040 1050 1060 1070 1080 1090 1100 r1040"
   user.sees("ooz{line}\r{end}{left}", ["left neighbor has 2 keys", "right neighbor has 4 keys"])
-  frame = user.press("")
+  frame = user.look()
   expect colored(frame, :red, reverse: true) == ["[1050]"] and colored(frame, :yellow).is_empty()
   user.sees("2", ["Correct", "Borrow from the right", "score 1/1"])
 }
@@ -155,7 +155,7 @@ test "a node with two middle keys comes with the rule that picks one" {
 
   var other = Student.new()
   other.sees("za2 1\ra3\rn", ["[1 2 3] is too full", "Which key goes up?"])
-  expect not other.press("").text().contains("middle")
+  expect not other.look().text().contains("middle")
 }
 
 test "a node that's too empty comes with the order of its cures, tie or no tie" {
@@ -168,7 +168,7 @@ test "a node that's too empty comes with the order of its cures, tie or no tie" 
     "neighbor {on_right}",
   ])
   user.sees("", ["Prefer a borrow to a merge, then", "left to right."])
-  user.session.resize((30, 12))
+  user.resize((30, 12))
   user.sees("", ["1 borrow L", "2 borrow R", "3 merge L", "4 merge R"])
   user.sees(digit, ["Correct"])
 }

@@ -1,13 +1,15 @@
-// Someone at the keyboard, for tests that type and read the screen by turns.
+// Someone at the keyboard. Every test of the screen types through a Student, except those in
+// main.tests, which run the real event loop.
 import extra/term_ui as ui
 import extra/tui { Frame }
 import ./app { App }
 import ./view
 
-pub data Student { app: App, session: ui.Session }
+pub type Student { pub readonly app: App, session: ui.Session }
 
-pub fn Student.new(size: (Int, Int) = (80, 24)) -> Student {
-  Student { app: App.new(seed: 1), session: ui.Session.new(size) }
+// The seed chooses the keys that `g` adds.
+pub fn Student.new(size: (Int, Int) = (80, 24), seed: u64 = 1) -> Student {
+  Student { app: App.new(seed), session: ui.Session.new(size) }
 }
 
 // Returns the screen after these keys.
@@ -16,8 +18,24 @@ pub fn Student.press(edit self, keys: Str) -> Frame {
   @session.render((edit provider) => with ui.View = edit provider { view.show(edit @app) })
 }
 
+pub fn Student.look(edit self) -> Frame { @press("") }
+
 // Types the keys, and expects all of these texts on the screen.
 pub fn Student.sees(edit self, keys: Str, texts: [Str]) {
   screen = @press(keys).text()
   for text in texts { expect screen.contains(text) }
 }
+
+// Neither of these draws the screen, so the next key may arrive before that's done.
+pub fn Student.resize(edit self, size: (Int, Int)) { @session.resize(size) }
+pub fn Student.wait(edit self, time: Duration) { @session.advance(time) }
+
+pub fn Student.has_quit(self) -> Bool { @session.has_quit() }
+
+// Returns the screen after these keys are typed on a fresh start.
+pub fn frame_after(keys: Str, size: (Int, Int) = (80, 24)) -> Frame {
+  var user = Student.new(size)
+  user.press(keys)
+}
+
+pub fn screen_after(keys: Str) -> Text { frame_after(keys).text() }

@@ -76,7 +76,7 @@ test "at any size, the totals are in their own border, in words if those fit" {
   for columns in [30, 34, 35, 69, 70, 71, 130] {
     btree_totals = if columns < 35 { "S 4 · B 0 · M 2" } else { "4 splits · 0 borrows · 2 merges" }
     for rows in 12..=45 {
-      user.session.resize((columns, rows))
+      user.resize((columns, rows))
       user.counts("", ["4 rotations", btree_totals])
     }
   }
@@ -140,8 +140,8 @@ test "the help never covers part of a panel's totals, and leaves those below it 
   ]
   for columns in [30, 70, 73] + List.filled_by(20, at => 77 + 4 * at) {
     for rows in [12, 25, 26, 39] {
-      user.session.resize((columns, rows))
-      usual = user.press("").text().lines().map(line => copy line)
+      user.resize((columns, rows))
+      usual = user.look().text().lines().map(line => copy line)
       bottoms = List.filled_by(rows, at => at).filter(at => usual[at].starts_with("╰"))
       frame = user.press("?")
       expect beside_help(frame, bottoms).all(piece => wordings.has(piece))

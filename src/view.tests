@@ -1,4 +1,3 @@
-// A Session runs the view with no terminal.
 import random
 import extra/tui { Frame }
 import ./avl_story
@@ -11,19 +10,7 @@ import ./operation { Operation, Verb }
 import ./plain { OfferedOrder, Plain, Zeros }
 import ./reader { Row, colored, panel_cells }
 import ./still { Still }
-
-fn render(edit session: ui.Session, edit app: App) -> Frame {
-  session.render((edit provider) => with ui.View = edit provider { show(edit app) })
-}
-
-// Returns the screen after these keys are typed.
-fn frame_after(keys: Str, size: (Int, Int) = (80, 24)) -> Frame {
-  var app = App.new(seed: 1), session = ui.Session.new(size)
-  session.send_keys(keys, uses_alt: false)
-  render(edit session, edit app)
-}
-
-fn screen_after(keys: Str) -> Text { frame_after(keys).text() }
+import ./student { Student, frame_after, screen_after }
 
 test "a letter chooses the verb, and each key on the line is an operation" {
   expect screen_after("a1 2\rf2\rr1\rd-3\r").contains("+1  +2  ?2  ×1 [×-3]")
@@ -129,12 +116,11 @@ test "with Caps Lock on, the verbs and the commands work as ever" {
 
 // What a student could tell apart after these keys, but for the case of a word that they typed.
 fn outcome_of(before: Str, size: (Int, Int), keys: Str) -> (Text, Player, Bool) {
-  var app = App.new(seed: 1), session = ui.Session.new((80, 12))
-  session.send_keys(before)
-  _ = render(edit session, edit app)
-  session.resize(size)
-  session.send_keys(keys)
-  (render(edit session, edit app).text().lower_ascii(), app.player, session.has_quit())
+  var user = Student.new((80, 12))
+  _ = user.press(before)
+  user.resize(size)
+  screen = user.press(keys).text()
+  (screen.lower_ascii(), user.app.player, user.has_quit())
 }
 
 test "each capital does just what its small letter does, wherever it's typed or pasted" {
@@ -151,30 +137,28 @@ test "each capital does just what its small letter does, wherever it's typed or 
 
 // Types the keys and then End. Expects these operations on the timeline, and `keys` in both trees.
 fn expect_outcome(typed: Str, operations: Str, keys: [Int]) {
-  var app = App.new(seed: 1), session = ui.Session.new((80, 24))
-  session.send_keys(typed + end, uses_alt: false)
-  row = render(edit session, edit app).text().lines()[1].replace("[", " ").replace("]", " ")
+  var user = Student.new()
+  row = user.press(typed + end).text().lines()[1].replace("[", " ").replace("]", " ")
   expect row.words().list().join(" ") == operations
 
-  films = app.player.films() else panic("there are no operations")
+  films = user.app.player.films() else panic("there are no operations")
   expect Plain.of(:avl(films.avl.end)).listed() == keys
   expect Plain.of(:btree(films.btree.end)).listed() == keys
 }
 
 test "any character that's no digit, separator, a, f or r refuses the line, typed or pasted" {
   (opening, is_pasted) = (each("a", "d", "e ", "i"), each(false, true))
-  var app = App.new(seed: 1), session = ui.Session.new((80, 12))
-  session.send_keys("a4 5\r")
-  _ = render(edit session, edit app)
-  before = copy app.player
+  var user = Student.new((80, 12))
+  _ = user.press("a4 5\r")
+  before = copy user.app.player
   for code in u8(33)..127 {
     if code is '0'..='9' | ',' | 'a' | 'f' | 'r' | 'A' | 'F' | 'R' { continue }
     for word in ["{Char(code)}", "1{Char(code)}2"] {
       line = "{word} 5"
-      session.send_keys("{opening}{if is_pasted { pasting(line) } else { line }}\r")
-      expect render(edit session, edit app).text().contains("Not a key: {word} ")
-      expect app.player == before
-      session.send_keys(escape)
+      keys = if is_pasted { pasting(line) } else { line }
+      user.sees("{opening}{keys}\r", ["Not a key: {word} "])
+      expect user.app.player == before
+      _ = user.press(escape)
     }
   }
 }
@@ -243,14 +227,14 @@ fn expect_prompt(frame: Frame, verb: Verb, line: [Text]) {
 }
 
 test "outside the panels, no part of a key passes for a whole one" (seed: u16) {
-  var rng = random.new(seed), app = App.new(seed: 1), session = ui.Session.new((80, 12))
+  var rng = random.new(seed), user = Student.new((80, 12))
   (entered, verb) = (any_key(edit rng), Verb.all[rng.below(3)])
   typed = List.filled_by(rng.below(6), _ => any_key(edit rng))
   opening = each("a", "i", "e")
-  session.send_keys("r{entered}\r{opening}{letter_of(verb)} {typed.join(" ")}{each("", " ")}")
+  _ = user.press("r{entered}\r{opening}{letter_of(verb)} {typed.join(" ")}{each("", " ")}")
   for columns in 30..=100 {
-    session.resize((columns, 12))
-    frame = render(edit session, edit app)
+    user.resize((columns, 12))
+    frame = user.look()
     expect_prompt(frame, verb, if opening == "e" { [entered] + typed } else { typed })
 
     // The heading's other numbers count the steps and the operations.
@@ -303,16 +287,14 @@ fn any_line(edit rng: random.Rng, operations: [Operation]) -> Text {
 }
 
 test "Enter runs just the line's operations, however they're written, or else none" (seed: u16) {
-  var rng = random.new(seed), app = App.new(seed: 1), session = ui.Session.new((80, 24))
+  var rng = random.new(seed), user = Student.new()
   operations = any_operations(edit rng)
   (line, letter) = (any_line(edit rng, operations), any_spelling(edit rng, any_verb(edit rng)))
-  session.send_keys("a{each(line + letter, pasting(line + letter))}\r")
-  expect render(edit session, edit app).text().contains("key is missing")
-  expect app.player == Player.new()
+  user.sees("a{each(line + letter, pasting(line + letter))}\r", ["key is missing"])
+  expect user.app.player == Player.new()
 
-  session.send_keys("\x7f\r")
-  _ = render(edit session, edit app)
-  expect app.player.history.operations == operations and app.prompt is none
+  _ = user.press("\x7f\r")
+  expect user.app.player.history.operations == operations and user.app.prompt is none
 }
 
 test "after e, a line's keys are never joined to the offered one, or to each other" (seed: u16) {
@@ -323,13 +305,12 @@ test "after e, a line's keys are never joined to the offered one, or to each oth
   gap = each("", any_separator(edit rng))
   opening = letters.map(verb => letter_of(verb)).join("") + gap
   line = "{opening}{spelled([first])}a{any_line(edit rng, rest)}"
-  var app = App.new(seed: 1), session = ui.Session.new((80, 24))
-  session.send_keys("{spelled([offered])}\re{each(line, pasting(line))}\r")
-  _ = render(edit session, edit app)
+  var user = Student.new()
+  _ = user.press("{spelled([offered])}\re{each(line, pasting(line))}\r")
 
   // The offered key stays just if a separator comes before the line's first key.
   kept = Operation { verb: letters.last() else offered.verb, key: offered.key }
-  expect app.player.history.operations == [kept].first_items(gap.size) + [first] + rest
+  expect user.app.player.history.operations == [kept].first_items(gap.size) + [first] + rest
 }
 
 test "on an open prompt, each separator does just what a space does" (seed: u16) {
@@ -354,15 +335,14 @@ fn operations_on_show(frame: Frame) -> List<Operation> {
 }
 
 test "however far the line has scrolled, each key on show has its own verb" (seed: u16) {
-  var rng = random.new(seed), app = App.new(seed: 1), session = ui.Session.new((80, 12))
+  var rng = random.new(seed), user = Student.new((80, 12))
   operations = any_operations(edit rng)
   letter = if rng.below(3) == 0 { any_spelling(edit rng, any_verb(edit rng)) } else { "" }
   opening = ["a", "i", "e\x7f"][rng.below(3)]
-  session.send_keys("a1\r{opening}{any_line(edit rng, operations)}{letter}")
-  _ = render(edit session, edit app)
+  _ = user.press("a1\r{opening}{any_line(edit rng, operations)}{letter}")
   for columns in List.filled_by(71, at => 30 + at) + [400] {
-    session.resize((columns, 12))
-    frame = render(edit session, edit app)
+    user.resize((columns, 12))
+    frame = user.look()
     shown = operations_on_show(frame)
     expect shown == operations.last_items(shown.size)
     expect prompt_text(frame).contains("…") == (shown.size < operations.size)
@@ -373,14 +353,14 @@ test "however far the line has scrolled, each key on show has its own verb" (see
 }
 
 test "a refused word is named whole, if it takes no more than half the row" (seed: u16) {
-  var rng = random.new(seed), app = App.new(seed: 1), session = ui.Session.new((80, 12))
+  var rng = random.new(seed), user = Student.new((80, 12))
   mistake = "{any_key(edit rng)}{each(".5", "é", "-", "0".repeat(19))}"
   var line = List.filled_by(rng.below(8), _ => any_key(edit rng))
   line.insert(rng.below(line.size + 1), mistake)
-  session.send_keys("a{line.join(" ")}\r")
+  _ = user.press("a{line.join(" ")}\r")
   for columns in max(30, 2 * mistake.char_count())..=100 {
-    session.resize((columns, 12))
-    expect render(edit session, edit app).text().lines()[11].words().has(mistake)
+    user.resize((columns, 12))
+    expect user.look().text().lines()[11].words().has(mistake)
   }
 }
 
@@ -444,12 +424,12 @@ test "opening the prompt doesn't rearrange the panels at 39 rows" {
 }
 
 test "only the screen's size decides how the panels are arranged" {
-  var app = App.new(seed: 1), session = ui.Session.new((80, 24))
-  session.send_keys(each("", "u", "t", "tp", "ta", "te", "ti", "ta.\r"))
+  var user = Student.new()
+  _ = user.press(each("", "u", "t", "tp", "ta", "te", "ti", "ta.\r"))
   for columns in [30, 69, 70, 130] {
     for rows in 12..=50 {
-      session.resize((columns, rows))
-      expect has_stacked_panels(render(edit session, edit app)) == (columns < 70 or rows >= 39)
+      user.resize((columns, rows))
+      expect has_stacked_panels(user.look()) == (columns < 70 or rows >= 39)
     }
   }
 }
@@ -546,13 +526,12 @@ test "n skips to the next repair in either tree, or to the end" {
 }
 
 test "p plays until a key is pressed, or the history ends" {
-  var app = App.new(seed: 1), session = ui.Session.new((80, 24))
+  var user = Student.new()
   var headings = List<Text>()
   for keys in ["a1 2 3\rp", "", "x", "", "p", "", "", ""] {
-    session.send_keys(keys)
-    _ = render(edit session, edit app)
-    session.advance(step_time)
-    headings.push(render(edit session, edit app).text().cut_text(" · operation").0.trim())
+    _ = user.press(keys)
+    user.wait(step_time)
+    headings.push(user.look().text().cut_text(" · operation").0.trim())
   }
 
   expect headings == [
@@ -565,7 +544,7 @@ test "p plays until a key is pressed, or the history ends" {
     "Add 3 · done",
     "Add 3 · done",
   ]
-  expect not app.is_playing and app.player.history.size() == 3
+  expect not user.app.is_playing and user.app.player.history.size() == 3
 }
 
 test "the help fits a standard screen, and any key closes it" {
@@ -603,20 +582,18 @@ test "the help scrolls on a short screen" {
 }
 
 test "the node in trouble is on screen, however much is folded away" (seed: u8) {
-  var rng = random.new(seed), app = App.new(u64(seed))
-  var session = ui.Session.new((rng.between(30, 130), rng.between(12, 45)))
+  var rng = random.new(seed)
+  var user = Student.new((rng.between(30, 130), rng.between(12, 45)), u64(seed))
   removals = List.filled_by(12, _ => "{rng.between(1, 99)}").join(" ")
-  session.send_keys("{"o".repeat(rng.below(4))}{"g".repeat(rng.between(1, 15))}r{removals}\r")
-  _ = render(edit session, edit app)
+  _ = user.press("{"o".repeat(rng.below(4))}{"g".repeat(rng.between(1, 15))}r{removals}\r")
   loop {
-    session.send_keys("n")
-    frame = render(edit session, edit app)
-    if app.player.is_at_end() { break }
+    frame = user.press("n")
+    if user.app.player.is_at_end() { break }
 
-    films = app.player.films() else panic("there are operations")
+    films = user.app.player.films() else panic("there are operations")
     stills = [
-      avl_story.still_at(films.avl, films.operation, app.player.scene),
-      btree_story.still_at(films.btree, films.operation, app.player.scene),
+      avl_story.still_at(films.avl, films.operation, user.app.player.scene),
+      btree_story.still_at(films.btree, films.operation, user.app.player.scene),
     ].filter(still => still.mood is :repairing)
     expect colored(frame, :red, reverse: true).sorted()
       == stills.map(still => still.tree.at(still.focus).label()).sorted()
@@ -627,25 +604,22 @@ test "the node in trouble is on screen, however much is folded away" (seed: u8) 
 fn words_on(frame: Frame) -> Text { frame.text().words().list().join(" ") }
 
 test "a screen that's too small only asks for room, and then the pause and the line are back" {
-  var app = App.new(seed: 1), session = ui.Session.new((80, 24))
-  session.send_keys("a1 2 3\rnf9")
-  _ = render(edit session, edit app)
-  session.resize((60, 10))
-  expect words_on(render(edit session, edit app)) == "30 by 12 is needed to show the trees."
+  var user = Student.new()
+  _ = user.press("a1 2 3\rnf9")
+  user.resize((60, 10))
+  expect words_on(user.look()) == "30 by 12 is needed to show the trees."
 
-  session.send_keys("8\rx")
-  _ = render(edit session, edit app)
-  session.resize((30, 12))
-  frame = render(edit session, edit app)
+  _ = user.press("8\rx")
+  user.resize((30, 12))
+  frame = user.look()
   expect frame.text().contains("Rotate left at 1")
   expect colored(frame, :red, reverse: true) == ["1", "[1 2 3]"]
-  expect app.player.history.size() == 3 and prompt_text(frame) == "Find: 9"
+  expect user.app.player.history.size() == 3 and prompt_text(frame) == "Find: 9"
 
-  session.resize((29, 24))
-  expect words_on(render(edit session, edit app)) == "30 by 12 is needed to show the trees."
-  session.send_keys("q")
-  _ = render(edit session, edit app)
-  expect session.has_quit()
+  user.resize((29, 24))
+  expect words_on(user.look()) == "30 by 12 is needed to show the trees."
+  _ = user.press("q")
+  expect user.has_quit()
 }
 
 // Expects as much of the request for room as fits, and nothing else.
@@ -661,19 +635,18 @@ test "on a screen of any size, each tree shows its highlighted node, or none is 
   order: OfferedOrder,
   zeros: Zeros,
 ) {
-  var rng = random.new(seed), app = App.new(seed: 1), session = ui.Session.new((80, 24))
+  var rng = random.new(seed), user = Student.new()
   operations = plain.lengthened(plain.rise_and_fall(edit rng, 12), zeros)
   moves = "n".repeat(rng.below(6)) + " ".repeat(rng.below(3))
   (tabs, prompt) = (rng.below(3), ["", "e", "f9", "a.\r"][rng.below(4)])
-  session.send_keys("{ordering(order)}a{spelled(operations)}\r{moves}{"\t".repeat(tabs)}{prompt}")
-  _ = render(edit session, edit app)
-  films = app.player.films() else panic("there are operations")
-  avl_still = avl_story.still_at(films.avl, films.operation, app.player.scene)
-  btree_still = btree_story.still_at(films.btree, films.operation, app.player.scene)
+  _ = user.press("{ordering(order)}a{spelled(operations)}\r{moves}{"\t".repeat(tabs)}{prompt}")
+  films = user.app.player.films() else panic("there are operations")
+  avl_still = avl_story.still_at(films.avl, films.operation, user.app.player.scene)
+  btree_still = btree_story.still_at(films.btree, films.operation, user.app.player.scene)
   for columns in [rng.between(1, 28), 29, 30, rng.between(31, 69), 70, rng.between(71, 130)] {
     for rows in [1, rng.between(2, 10), 11, 12, 13, rng.between(14, 45)] {
-      session.resize((columns, rows))
-      frame = render(edit session, edit app)
+      user.resize((columns, rows))
+      frame = user.look()
       if columns < 30 or rows < 12 {
         expect_request_for_room(frame)
         continue
@@ -693,9 +666,8 @@ test "on a screen of any size, each tree shows its highlighted node, or none is 
 test "on a screen that's too small, playing stops, q quits, and nothing else has any effect" {
   // What's typed, and the keys that give the screen that should come back.
   (before, after) = each(("tn", "tn"), ("tp", "t "), ("t?", "t?"), ("u", "u"), ("tea.\r", "tea.\r"))
-  var app = App.new(seed: 1), session = ui.Session.new((80, 24))
-  session.send_keys(before)
-  _ = render(edit session, edit app)
+  var user = Student.new()
+  _ = user.press(before)
 
   named: List<Text> = [
     "\r",
@@ -711,18 +683,16 @@ test "on a screen that's too small, playing stops, q quits, and nothing else has
   ]
   for key in printable.filter(key => key is not "q" | "Q") + named {
     // The key arrives before the smaller screen has been drawn.
-    session.resize((29, 11))
-    session.send_keys(key, uses_alt: false)
-    expect_request_for_room(render(edit session, edit app))
-    session.resize((80, 24))
-    session.advance(step_time)
-    expect render(edit session, edit app).text() == screen_after(after) and not session.has_quit()
+    user.resize((29, 11))
+    expect_request_for_room(user.press(key))
+    user.resize((80, 24))
+    user.wait(step_time)
+    expect user.look().text() == screen_after(after) and not user.has_quit()
   }
 
-  session.resize((29, 11))
-  session.send_keys("q")
-  _ = render(edit session, edit app)
-  expect session.has_quit()
+  user.resize((29, 11))
+  _ = user.press("q")
+  expect user.has_quit()
 }
 
 test "a node that's too full and too wide for its panel is shown whole" {
@@ -763,14 +733,14 @@ test "at every pause, each panel has a true picture of its own tree, and its cap
   order: OfferedOrder,
   zeros: Zeros,
 ) {
-  var rng = random.new(seed), app = App.new(seed: 1), session = ui.Session.new((80, 24))
+  var rng = random.new(seed), user = Student.new()
   operations = plain.lengthened(plain.rise_and_fall(edit rng, 12), zeros)
-  session.send_keys("{ordering(order)}{spelled(operations, "\r")}{home}")
+  var keys = "{ordering(order)}{spelled(operations, "\r")}{home}"
   for films in plain.filmed(operations, order) {
     is_roomy = rng.below(2) == 0
-    session.resize(if is_roomy { (80, 24) } else { (rng.between(30, 130), rng.between(12, 45)) })
+    user.resize(if is_roomy { (80, 24) } else { (rng.between(30, 130), rng.between(12, 45)) })
     for played in 0..=films.scene_count() {
-      frame = render(edit session, edit app)
+      frame = user.press(keys)
       (avl_cells, btree_cells) =
         (panel_cells(frame, "AVL tree"), panel_cells(frame, "B-tree of order {order}"))
       expect_panel(avl_cells, avl_story.still_at(films.avl, films.operation, played), is_roomy)
@@ -779,7 +749,7 @@ test "at every pause, each panel has a true picture of its own tree, and its cap
         btree_story.still_at(films.btree, films.operation, played),
         is_roomy,
       )
-      session.send_keys(" ")
+      keys = " "
     }
   }
 }
@@ -836,10 +806,9 @@ test "no keys, on a screen of any size, cause a panic" (seed: u8) {
     page_up,
     page_down,
   ]
-  var rng = random.new(seed), app = App.new(u64(seed)), session = ui.Session.new((80, 24))
+  var rng = random.new(seed), user = Student.new(seed: u64(seed))
   for _ in 0..60 {
-    if rng.below(5) == 0 { session.resize((rng.between(1, 100), rng.between(1, 40))) }
-    session.send_keys(keys[rng.below(keys.size)], uses_alt: false)
-    _ = render(edit session, edit app)
+    if rng.below(5) == 0 { user.resize((rng.between(1, 100), rng.between(1, 40))) }
+    _ = user.press(keys[rng.below(keys.size)])
   }
 }
