@@ -42,6 +42,9 @@ pub fn panel_cells(frame: Frame, title: Str) -> List<Row> {
   panic("there's no panel for the {title}")
 }
 
+// The row above the hints.
+pub fn prompt_text(frame: Frame) -> Text { frame.text().lines()[frame.rows - 2].trim() }
+
 // What's written in each panel's bottom border, with the AVL tree's first.
 pub fn totals_on(screen: Str) -> List<Text> {
   borders = screen.split_text("╰").list()

@@ -3,6 +3,8 @@
 import extra/term_ui as ui
 import extra/tui { Frame }
 import ./app { App }
+import ./keyboard { end }
+import ./plain { Plain }
 import ./view
 
 pub type Student { pub readonly app: App, session: ui.Session }
@@ -39,3 +41,16 @@ pub fn frame_after(keys: Str, size: (Int, Int) = (80, 24)) -> Frame {
 }
 
 pub fn screen_after(keys: Str) -> Text { frame_after(keys).text() }
+
+pub fn timeline_after(keys: Str) -> Text { screen_after(keys).lines()[1].trim() }
+
+// Types the keys and then End. Expects these operations on the timeline, and `keys` in both trees.
+pub fn expect_outcome(typed: Str, operations: Str, keys: [Int]) {
+  var user = Student.new()
+  row = user.press(typed + end).text().lines()[1].replace("[", " ").replace("]", " ")
+  expect row.words().list().join(" ") == operations
+
+  films = user.app.player.films() else panic("there are no operations")
+  expect Plain.of(:avl(films.avl.end)).listed() == keys
+  expect Plain.of(:btree(films.btree.end)).listed() == keys
+}

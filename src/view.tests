@@ -3,105 +3,17 @@ import extra/tui { Frame }
 import ./avl_story
 import ./btree_story
 import ./keyboard {
-  adding, delete, down, end, escape, home, left, letter_of, ordering, page_down, page_up, pasting,
-  printable, right, spelled, up,
+  adding, delete, down, end, escape, home, left, ordering, page_down, page_up, pasting, printable,
+  right, spelled, up,
 }
-import ./operation { Operation, Verb }
-import ./plain { OfferedOrder, Plain, Zeros }
-import ./reader { Row, colored, panel_cells }
+import ./plain { OfferedOrder, Zeros }
+import ./reader { Row, colored, panel_cells, prompt_text }
 import ./still { Still }
-import ./student { Student, frame_after, screen_after }
-
-test "a letter chooses the verb, and each key on the line is an operation" {
-  expect screen_after("a1 2\rf2\rr1\rd-3\r").contains("+1  +2  ?2  ×1 [×-3]")
-}
-
-test "a number by itself is added, and a letter before the first key changes the verb" {
-  expect screen_after("12\rar12\r").contains("+12 [×12]")
-}
-
-test "a letter is the verb of the keys after it, and one u undoes the whole line" {
-  expect_outcome("a1 2 3r2\r", "+1 +2 +3 ×2", keys: [1, 3])
-  expect screen_after("a1 2 3r2\r{end}u") == screen_after("")
-}
-
-test "a pasted line may have several verbs" {
-  line = pasting("10 20 r10 f 20,30 ra-5")
-  expect_outcome("{line}\r", "+10 +20 ×10 ?20 ?30 +-5", keys: [-5, 20])
-}
-
-test "a letter after the last key refuses the line, until Backspace takes it back" {
-  expect screen_after("a7 r\r").contains("key is missing") and timeline_after("a7 r\r") == ""
-  expect_outcome("a7 r\r\x7f\r", "+7", keys: [7])
-}
-
-test "a letter changes the verb of the key that e offers, until that's altered" {
-  expect_outcome("a1 2 3\r{end}ef\r", "+1 +2 ?3", keys: [1, 2])
-  expect_outcome("a1 2 3\r{end}ef\re\x7f2r1\r", "+1 +2 ?2 ×1", keys: [2])
-}
-
-test "a key that comes straight after e and a letter replaces the offered one" {
-  (keys, first, left_over) = each<(Text, Text, List<Int>)>(
-    ("er5", "×5", [2, 3]),
-    ("er56", "×56", [2, 3]),
-    ("ef-5", "?-5", [2, 3]),
-    ("erf5", "?5", [2, 3]),
-    ("ea7 r2", "+7 ×2", [2, 3, 7]),
-    ("e{pasting("a7 r2")}", "+7 ×2", [2, 3, 7]),
-  )
-  expect_outcome("a1 2 3\r{keys}\r", "{first} +2 +3", keys: left_over)
-  expect_outcome("a1 2 3\r{keys}\ru", "+1 +2 +3", keys: [1, 2, 3])
-}
-
-test "Enter, a separator or Backspace keeps the offered key, and so does a digit with no letter" {
-  expect_outcome("a1 2 3\rer\r", "×1 +2 +3", keys: [2, 3])
-  expect_outcome("a1 2 3\re5\r", "+15 +2 +3", keys: [2, 3, 15])
-  expect_outcome("a1 2 3\rer 5\r", "×1 ×5 +2 +3", keys: [2, 3])
-  expect_outcome("a1 2 3\rer\t5\r", "×1 ×5 +2 +3", keys: [2, 3])
-  expect_outcome("a1 2 3\re r5\r", "+1 ×5 +2 +3", keys: [1, 2, 3])
-  expect_outcome("a12 2 3\rer\x7f5\r", "×15 +2 +3", keys: [2, 3])
-}
-
-test "Tab separates keys on the prompt, and only changes the trees on show once that's closed" {
-  expect_outcome("a1\t2\t3\r", "+1 +2 +3", keys: [1, 2, 3])
-  expect_outcome("10\t\t-20\r", "+10 +-20", keys: [-20, 10])
-  (both, one) = (screen_after("a1\t2\t3\r"), screen_after("a1\t2\t3\r\t"))
-  expect both.contains("AVL") and both.contains("B-tree")
-  expect one.contains("AVL") and not one.contains("B-tree")
-}
-
-test "the prompt shows where the verb changes, and a title that suits the keys on show" {
-  (keys, columns, expected) = each<(Text, Int, Text)>(
-    ("a1 2 3r2", 80, "Add: 1 2 3 remove: 2"),
-    ("a1 , r f 2a", 80, "Add: 1 find: 2 add:"),
-    ("a1\re f2", 80, "In place of operation 1, add: 1 find: 2"),
-    ("a100 200 300 400 500r1 2", 30, "Add: … 400 500 remove: 1 2"),
-    ("a1r100 200 300 400 500f6", 30, "Remove: … 400 500 find: 6"),
-    ("a1234567890123456r5", 30, "Remove: … 5"),
-  )
-  expect prompt_text(frame_after(keys, (columns, 24))) == expected
-}
-
-test "the prompt can be corrected or canceled" {
-  expect screen_after("a123\x7f").contains("Add: 12")
-  expect screen_after("a1\ra2{escape}a3\r").contains("+1 [+3]")
-}
+import ./student { Student, expect_outcome, frame_after, screen_after, timeline_after }
 
 test "Backspace may arrive as Ctrl-H, and Enter as a line feed" {
   expect timeline_after("a12\x08\r") == "[+1]"
   expect timeline_after("1\n2\n3\r") == "+1  +2 [+3]"
-}
-
-test "a mistake is named, and stays on the prompt" {
-  screen = screen_after("a7 1.5\r")
-  expect screen.contains("Not a key: 1.5 (keys are whole numbers") and screen.contains("Add: 7 1.5")
-  expect not screen.contains("+7")
-}
-
-test "add 5 is refused, and doesn't remove 5" {
-  refused = frame_after("a4 5 6\radd 5\r")
-  expect refused.text().contains("Not a key: dd") and prompt_text(refused) == "Add: dd 5"
-  expect_outcome("a4 5 6\radd 5\r{escape}", "+4 +5 +6", keys: [4, 5, 6])
 }
 
 test "with Caps Lock on, the verbs and the commands work as ever" {
@@ -132,235 +44,6 @@ test "each capital does just what its small letter does, wherever it's typed or 
     for keys in [letter, "{letter}4\r", "{pasting("{letter}4")}\r"] {
       expect outcome_of(before, size, keys.upper_ascii()) == outcome_of(before, size, keys)
     }
-  }
-}
-
-// Types the keys and then End. Expects these operations on the timeline, and `keys` in both trees.
-fn expect_outcome(typed: Str, operations: Str, keys: [Int]) {
-  var user = Student.new()
-  row = user.press(typed + end).text().lines()[1].replace("[", " ").replace("]", " ")
-  expect row.words().list().join(" ") == operations
-
-  films = user.app.player.films() else panic("there are no operations")
-  expect Plain.of(:avl(films.avl.end)).listed() == keys
-  expect Plain.of(:btree(films.btree.end)).listed() == keys
-}
-
-test "any character that's no digit, separator, a, f or r refuses the line, typed or pasted" {
-  (opening, is_pasted) = (each("a", "d", "e ", "i"), each(false, true))
-  var user = Student.new((80, 12))
-  _ = user.press("a4 5\r")
-  before = copy user.app.player
-  for code in u8(33)..127 {
-    if code is '0'..='9' | ',' | 'a' | 'f' | 'r' | 'A' | 'F' | 'R' { continue }
-    for word in ["{Char(code)}", "1{Char(code)}2"] {
-      line = "{word} 5"
-      keys = if is_pasted { pasting(line) } else { line }
-      user.sees("{opening}{keys}\r", ["Not a key: {word} "])
-      expect user.app.player == before
-      _ = user.press(escape)
-    }
-  }
-}
-
-test "a mistake is named on a narrow screen, where it may have scrolled off the prompt" {
-  expect frame_after("a1 x3 {"1000 ".repeat(20)}\r", (45, 24)).text().contains("x3")
-}
-
-test "keys can be pasted" {
-  expect screen_after("{pasting("3,\n4")}\r").contains("[+3] +4")
-}
-
-test "a paste clears the last refusal, so that the prompt's hints show" {
-  expect screen_after("u{pasting("5")}").lines()[23].contains("Esc cancel")
-}
-
-test "pasting keys gives the screen that typing them does, whatever came before" (seed: u16) {
-  var rng = random.new(seed)
-  commands: List<Text> = ["u", "x", "e", "i", "r", "t", "o", "7", ".", " ", "\r", "\x7f", escape]
-  before = List.filled_by(rng.below(6), _ => commands[rng.below(commands.size)]).join("")
-  line = List.filled_by(rng.between(1, 3), _ => any_key(edit rng)).join(", ")
-  expect screen_after(before + pasting(line)) == screen_after(before + line)
-}
-
-test "the end of a long line stays in view" {
-  expect screen_after("a{"10 ".repeat(50)}987").contains("10 987")
-}
-
-// The row above the hints.
-fn prompt_text(frame: Frame) -> Text { frame.text().lines()[frame.rows - 2].trim() }
-
-test "the key that's being edited is shown whole on a narrow screen" {
-  columns = each(30, 40)
-  expect prompt_text(frame_after("r123456789\re", (columns, 24))).ends_with(": 123456789")
-}
-
-const number_bytes = ascii_set("-0123456789")
-const between_numbers = ascii_set(" ,:[]+?")
-
-// The numbers that a student would take to be whole, since no "…" touches them.
-fn whole_numbers(row: Str) -> List<Text> {
-  words = row.replace("×", " ").split_in(between_numbers)
-  words
-    .filter(word => not word.is_empty() and word.trim_chars(number_bytes).is_empty())
-    .map(word => copy word)
-}
-
-// A key of any length and either sign.
-fn any_key(edit rng: random.Rng) -> Text {
-  "{(Int.max_value() - rng.below(1 << 62)) / Int(10).pow(rng.below(19)) * (1 - 2 * rng.below(2))}"
-}
-
-// Expects the verb and the last keys on the line, with "…" if there are more.
-fn expect_prompt(frame: Frame, verb: Verb, line: [Text]) {
-  (title, after_title) = prompt_text(frame).cut(':')
-  shown = whole_numbers(after_title else "")
-  expect shown == line.last_items(shown.size)
-  expect title.lower_ascii().ends_with(verb.name)
-  expect prompt_text(frame).contains("…") == (shown.size < line.size)
-  expect frame.cursor is some((column, _)) and column < frame.columns
-
-  // The last key is never hidden if it would fit after the verb.
-  if line.last() is some(last) and " Remove: … {last} _".char_count() <= frame.columns {
-    expect shown.last() == last
-  }
-}
-
-test "outside the panels, no part of a key passes for a whole one" (seed: u16) {
-  var rng = random.new(seed), user = Student.new((80, 12))
-  (entered, verb) = (any_key(edit rng), Verb.all[rng.below(3)])
-  typed = List.filled_by(rng.below(6), _ => any_key(edit rng))
-  opening = each("a", "i", "e")
-  _ = user.press("r{entered}\r{opening}{letter_of(verb)} {typed.join(" ")}{each("", " ")}")
-  for columns in 30..=100 {
-    user.resize((columns, 12))
-    frame = user.look()
-    expect_prompt(frame, verb, if opening == "e" { [entered] + typed } else { typed })
-
-    // The heading's other numbers count the steps and the operations.
-    for row in frame.text().lines()[..2] {
-      expect whole_numbers(row).all(number => number == entered or number == "1")
-    }
-  }
-}
-
-fn any_verb(edit rng: random.Rng) -> Verb { Verb.all[rng.below(3)] }
-
-fn any_operations(edit rng: random.Rng) -> List<Operation> {
-  List.filled_by(rng.between(1, 12), _ => {
-    key = any_key(edit rng).to_int() else panic("it's a key")
-    Operation { verb: any_verb(edit rng), key: if rng.below(2) == 0 { key % 100 } else { key } }
-  })
-}
-
-const separators: List<Text> = [" ", ",", "\t"]
-
-fn any_separator(edit rng: random.Rng) -> Text { separators[rng.below(separators.size)] }
-
-fn any_gap(edit rng: random.Rng) -> Text {
-  List.filled_by(rng.below(3), _ => any_separator(edit rng)).join("")
-}
-
-// The verb's letter, with any spaces around it, and perhaps after a letter that doesn't count.
-fn any_spelling(edit rng: random.Rng, verb: Verb) -> Text {
-  verbs = if rng.below(3) == 0 { [any_verb(edit rng), verb][..] } else { [verb][..] }
-  any_gap(edit rng) + verbs.map(one => "{letter_of(one)}{any_gap(edit rng)}").join("")
-}
-
-// One of the ways to write the operations on a prompt to add.
-fn any_line(edit rng: random.Rng, operations: [Operation]) -> Text {
-  var line = "", verb = Verb.add
-  for operation in operations {
-    has_letter = operation.verb != verb or rng.below(3) == 0
-    line.add(
-      if has_letter {
-        any_spelling(edit rng, operation.verb)
-      } else {
-        any_separator(edit rng) + any_gap(edit rng)
-      }
-    )
-    line.add("{operation.key}")
-    verb = operation.verb
-  }
-
-  line + any_gap(edit rng)
-}
-
-test "Enter runs just the line's operations, however they're written, or else none" (seed: u16) {
-  var rng = random.new(seed), user = Student.new()
-  operations = any_operations(edit rng)
-  (line, letter) = (any_line(edit rng, operations), any_spelling(edit rng, any_verb(edit rng)))
-  user.sees("a{each(line + letter, pasting(line + letter))}\r", ["key is missing"])
-  expect user.app.player == Player.new()
-
-  _ = user.press("\x7f\r")
-  expect user.app.player.history.operations == operations and user.app.prompt is none
-}
-
-test "after e, a line's keys are never joined to the offered one, or to each other" (seed: u16) {
-  var rng = random.new(seed)
-  (offered, first) = (any_operations(edit rng)[0], any_operations(edit rng)[0])
-  rest = any_operations(edit rng)
-  letters = List.filled_by(rng.below(3), _ => any_verb(edit rng))
-  gap = each("", any_separator(edit rng))
-  opening = letters.map(verb => letter_of(verb)).join("") + gap
-  line = "{opening}{spelled([first])}a{any_line(edit rng, rest)}"
-  var user = Student.new()
-  _ = user.press("{spelled([offered])}\re{each(line, pasting(line))}\r")
-
-  // The offered key stays just if a separator comes before the line's first key.
-  kept = Operation { verb: letters.last() else offered.verb, key: offered.key }
-  expect user.app.player.history.operations == [kept].first_items(gap.size) + [first] + rest
-}
-
-test "on an open prompt, each separator does just what a space does" (seed: u16) {
-  var rng = random.new(seed)
-  pieces: List<Text> = [" ", " ", "1", "-", ".", "a", "r", "\x7f"]
-  line = List.filled_by(rng.below(10), _ => pieces[rng.below(pieces.size)]).join("")
-  keys = "a1 2\r{["a", "d", "e", "i", "7"][rng.below(5)]}{line}{each("", "\r")}"
-  expect screen_after(keys.replace(" ", any_separator(edit rng))) == screen_after(keys)
-}
-
-// Reads the prompt as a student would: each whole key has the last verb that's named before it.
-fn operations_on_show(frame: Frame) -> List<Operation> {
-  var operations = List<Operation>(), verb: Verb? = none
-  for word in prompt_text(frame).lower_ascii().words() {
-    if word.strip_suffix(":") is some(name) { verb = Verb.from_name(name) }
-    if word.to_int() is some(key) {
-      operations.push(Operation { verb: verb else panic("{key} has no verb"), key })
-    }
-  }
-
-  operations
-}
-
-test "however far the line has scrolled, each key on show has its own verb" (seed: u16) {
-  var rng = random.new(seed), user = Student.new((80, 12))
-  operations = any_operations(edit rng)
-  letter = if rng.below(3) == 0 { any_spelling(edit rng, any_verb(edit rng)) } else { "" }
-  opening = ["a", "i", "e\x7f"][rng.below(3)]
-  _ = user.press("a1\r{opening}{any_line(edit rng, operations)}{letter}")
-  for columns in List.filled_by(71, at => 30 + at) + [400] {
-    user.resize((columns, 12))
-    frame = user.look()
-    shown = operations_on_show(frame)
-    expect shown == operations.last_items(shown.size)
-    expect prompt_text(frame).contains("…") == (shown.size < operations.size)
-    expect frame.cursor is some((column, _)) and column < columns
-    if columns >= 45 { expect not shown.is_empty() }
-    if columns == 400 { expect shown == operations }
-  }
-}
-
-test "a refused word is named whole, if it takes no more than half the row" (seed: u16) {
-  var rng = random.new(seed), user = Student.new((80, 12))
-  mistake = "{any_key(edit rng)}{each(".5", "é", "-", "0".repeat(19))}"
-  var line = List.filled_by(rng.below(8), _ => any_key(edit rng))
-  line.insert(rng.below(line.size + 1), mistake)
-  _ = user.press("a{line.join(" ")}\r")
-  for columns in max(30, 2 * mistake.char_count())..=100 {
-    user.resize((columns, 12))
-    expect user.look().text().lines()[11].words().has(mistake)
   }
 }
 
@@ -442,8 +125,6 @@ test "folded branches are explained, if there's room" {
   expect screen_after("{adding(30)}{end}").contains("△n: n keys folded away")
   expect not screen_after("{adding(5)}{end}").contains("△")
 }
-
-fn timeline_after(keys: Str) -> Text { screen_after(keys).lines()[1].trim() }
 
 test "an earlier operation can be given another key or verb, or become several" {
   expect screen_after("a1 2 3\r{down}e").contains("In place of operation 2, add: 2")
