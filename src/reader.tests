@@ -244,3 +244,27 @@ pub fn expect_picture(rows: [Row], still: Still) {
   rest = reader.rows.map(cells => text_of(cells)).join("")
   expect rest.trim() is "" | "△n: n keys folded away"
 }
+
+// Expects a true picture, and below it the caption. On a small screen, either may end in "…".
+pub fn expect_panel(rows: [Row], still: Still, is_roomy: Bool) {
+  first_word = still.headline.cut(' ').0
+  start = rows.find_where(
+    row => row[1].style.bold
+      and not row[1].style.reverse
+      and text_of(row).starts_with(" {first_word} ")
+  ) else panic("there's no headline")
+  expect_picture(rows[..start], still)
+
+  // The sentence gives up all its rows before the focus loses a key.
+  if text_of(rows[start - 1]).contains("…") { expect start == rows.size - 1 }
+
+  caption = rows[start..].map(row => copy text_of(row).trim()).join(" ")
+  whole = "{still.headline} {still.sentence}"
+  expect if caption.strip_suffix("…") is some(front) {
+    whole.starts_with(front.trim_end())
+  } else {
+    caption == whole
+  }
+
+  if is_roomy { expect not rows.any(row => text_of(row).contains("…")) }
+}
