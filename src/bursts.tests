@@ -1,8 +1,13 @@
 import random
-import ./keyboard { down, end, escape, page_down, paste_end, paste_start, printable }
+import ./keyboard { adding, down, end, escape, page_down, paste_end, paste_start, printable }
 import ./student { Student }
 
 fn new_bundler() -> Bundler { Bundler.new(ui.Options {}) }
+
+// What the event loop gets if these keys arrive in one read.
+fn together(keys: Str) -> Text {
+  new_bundler().bundle(keys).into_text() else panic("it's still text")
+}
 
 // The events that the event loop makes of these reads. After those marked true, it tires of waiting
 // for the rest of a sequence.
@@ -81,4 +86,22 @@ test "any keys do the same in bundles as one at a time" (seed: u16) {
     expect bundled.press(sent).runs() == one_by_one.press(keys).runs()
     expect bundled.app.player == one_by_one.app.player
   }
+}
+
+test "playing that stops and starts again within one read waits a whole step" {
+  var user = Student.new()
+  user.sees("{adding(9)}p", ["Add 1 · done", "Playing"])
+  user.wait(1.5s)
+  user.sees(together(" {"z".repeat(14)}{each("p", "P")}"), ["Add 2 · step 1 of 1", "Playing"])
+  for (time, heading) in [(1999ms, "Add 2 · step 1 of 1"), (1ms, "Add 2 · done")] {
+    user.wait(time)
+    user.sees("", [heading, "Playing"])
+  }
+}
+
+test "the help that closes and opens again within one read is at its top" {
+  var user = Student.new((80, 16))
+  user.sees("?{page_down}", ["a search or a removal"])
+  user.sees(together(adding(9) + each("?", "h", "H")), ["add, find or remove keys"])
+  user.sees(escape, ["operation 1 of 9"])
 }

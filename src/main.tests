@@ -2,6 +2,7 @@
 import sockets { FakeSignals }
 import system { FakeEnv, FakeLog, FakeStdin, FakeStdout }
 import unix { FakeTerminal }
+import ./keyboard { adding }
 
 with Env = FakeEnv.new(),
   Log = FakeLog.new(),
@@ -81,4 +82,12 @@ test "q and Ctrl-C work on a terminal that's too small from the start" {
   Terminal.columns = 29
   Stdin.after(1s, "a1{key}")
   expect main() == code and Stdout.out.contains("needed")
+}
+
+test "q quits on a terminal that's too small, even if it arrives together with a line" {
+  run_as_written()
+  (Terminal.columns, Terminal.rows) = (20, 8)
+  Stdin.after(1s, adding(9) + each("q", "Q"))
+  Stdin.after(2s, "\x03")
+  expect main() == 0
 }

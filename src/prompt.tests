@@ -1,6 +1,6 @@
 // What a line on the prompt means: first for a Prompt alone, and then as a student types it.
 import random
-import ./keyboard { end, escape, letter_of, pasting, spelled }
+import ./keyboard { down, end, escape, letter_of, pasting, spelled }
 import ./lines { any_key, any_line, any_operations, any_separator, any_spelling, any_verb }
 import ./player { Player }
 import ./reader { prompt_text }
@@ -121,6 +121,12 @@ test "Tab separates keys on the prompt, and only changes the trees on show once 
 test "the prompt can be corrected or canceled" {
   expect screen_after("a123\x7f").contains("Add: 12")
   expect screen_after("a1\ra2{escape}a3\r").contains("+1 [+3]")
+}
+
+test "a prompt that's canceled doesn't leave its place to the next one" {
+  keys = "a1 2 3\r{down}e{escape}7"
+  expect prompt_text(frame_after(keys)) == "Add: 7"
+  expect_outcome("{keys}\r", "+1 +2 +3 +7", keys: [1, 2, 3, 7])
 }
 
 test "a mistake is named, and stays on the prompt" {

@@ -1,7 +1,33 @@
 // The quiz as a student meets it.
+import extra/tui { Frame }
 import ./keyboard { down, end, escape, home, left, pasting, right, up }
-import ./reader { colored }
+import ./reader { colored, panel_cells, text_of }
 import ./student { Student }
+
+fn let_it_play(edit user: Student) {
+  for _ in 0..10 {
+    user.wait(2s)
+    _ = user.look()
+  }
+}
+
+// Goes to the end by Space, and expects these digits to be the answers to all that's asked.
+fn answer_all(edit user: Student, digits: Str) {
+  var given = 0
+  while not user.app.player.is_at_end() {
+    if user.press(" ").text().contains("Answer first") {
+      _ = user.press(digits[given..given + 1])
+      given += 1
+    }
+  }
+
+  expect given == digits.size
+}
+
+// All that's in the AVL tree's panel, as one line.
+fn avl_words(frame: Frame) -> Text {
+  panel_cells(frame, "AVL tree").map(row => copy text_of(row).trim()).join(" ")
+}
 
 test "z is in the opening hints and the help, and shows the score at once" {
   var user = Student.new()
@@ -35,26 +61,6 @@ test "Enter and playing stop at a question, unless its tree is hidden or it's an
   let_it_play(edit user)
   user.sees("", ["Remove 1 · {progress} ·"])
   expect not user.app.is_playing
-}
-
-fn let_it_play(edit user: Student) {
-  for _ in 0..10 {
-    user.wait(2s)
-    _ = user.look()
-  }
-}
-
-// Goes to the end by Space, and expects these digits to be the answers to all that's asked.
-fn answer_all(edit user: Student, digits: Str) {
-  var given = 0
-  while not user.app.player.is_at_end() {
-    if user.press(" ").text().contains("Answer first") {
-      _ = user.press(digits[given..given + 1])
-      given += 1
-    }
-  }
-
-  expect given == digits.size
 }
 
 test "a hidden tree asks nothing until it's shown" {
@@ -132,6 +138,15 @@ test "a double rotation is one question, and looks the same when it's revisited"
   user.sees(" ", ["Rotate right at 3 (2/2)"])
   expect user.app.asked() is none and user.press(left).runs() == answered.runs()
   user.sees("4", ["Add: 4", "score 2/2"])
+}
+
+test "a taller child that's level calls for a single rotation" {
+  (digit, verdict) = each(("1", "Correct"), ("4", "Incorrect: you chose to rotate right then left"))
+  var user = Student.new()
+  question = avl_words(user.press("za2 1 4 3 5\rr1\rn"))
+  expect question.contains("2 is out of balance")
+  expect question.contains("Its taller child, 4, is level (0).")
+  expect avl_words(user.press(digit)).contains("{verdict} Rotate left at 2")
 }
 
 test "a node that's too empty comes with its neighbors' sizes, and neither is marked" {

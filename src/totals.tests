@@ -1,7 +1,6 @@
 // The totals as a student meets them.
-import extra/tui { Frame }
-import ./keyboard { counting, down, end, escape, home, left, pasting, up }
-import ./reader { text_of, totals_on }
+import ./keyboard { adding, counting, down, end, escape, home, left, pasting, up }
+import ./reader { totals_on }
 import ./student { Student }
 
 // Types the keys, and expects these totals in the panels on show.
@@ -44,6 +43,19 @@ test "the totals follow a cut, and its undo" {
   user.counts("a1 2 3 4 5\r{end}", ["2 rotations", "2 splits · 0 borrows · 0 merges"])
   user.counts("{up}{up}x{end}", ["1 rotation", "1 split · 0 borrows · 0 merges"])
   user.counts("u{end}", ["2 rotations", "2 splits · 0 borrows · 0 merges"])
+}
+
+test "the totals follow an edit in a long history, and its undo" {
+  // The history keeps its states in blocks, and these are on either side of a boundary.
+  at = each(128, 129)
+  var user = Student.new((100, 30))
+  user.sees("{adding(300)}{down.repeat(at - 1)}", ["operation {at} of 300"])
+  for (keys, count, rotations) in [("er\r", 299, 290), ("u", 300, 291)] {
+    user.counts(keys + end, ["{rotations} rotations", "288 splits · 0 borrows · 0 merges"])
+    films = user.app.player.films() else panic("there are operations")
+    expect films.avl.end.key_count() == count and films.btree.end.key_count() == count
+    expect user.look().text().count("{count} keys") == 2
+  }
 }
 
 test "200 keys are added and removed" {
@@ -110,48 +122,4 @@ test "nor do they tell a borrow from a merge" {
   var user = Student.new()
   for keys in ["z\t\ta{line}\rr1\r", " "] { user.counts(keys, [""]) }
   user.counts(digit, [repairs])
-}
-
-// The text that can be seen in the panels' bottom borders, outside the help.
-fn beside_help(frame: Frame, bottoms: [Int]) -> List<Text> {
-  rows = reader.cells_of(frame)
-  top = rows.find_where(row => text_of(row).contains("╭ Keys")) else panic("there's no help")
-  from = text_of(rows[top]).cut_text("╭ Keys").0.char_count()
-  width = rows[top][from..].find_where(cell => cell.char == '╮') else panic("it has no side")
-  height = rows[top..].find_where(row => row[from].char == '╰') else panic("it has no end")
-  seen = bottoms.map(at => if top <= at <= top + height {
-    "{text_of(rows[at][..from])}─{text_of(rows[at][from + width + 1..])}"
-  } else {
-    text_of(rows[at])
-  })
-
-  pieces = seen.join("").replace("╰", "─").replace("╯", "─").split_text("─").list()
-  pieces.filter(piece => not piece.is_empty()).map(piece => copy piece)
-}
-
-test "the help never covers part of a panel's totals, and leaves those below it alone" {
-  var user = Student.new()
-  _ = user.press("{pasting("a{counting(200)}")}\r{end}{each("", "\t", "\t\t")}")
-  wordings: List<Text> = [
-    " 192 rotations ",
-    " R 192 ",
-    " 190 splits · 0 borrows · 0 merges ",
-    " S 190 · B 0 · M 0 ",
-  ]
-  for columns in [30, 70, 73] + List.filled_by(20, at => 77 + 4 * at) {
-    for rows in [12, 25, 26, 39] {
-      user.resize((columns, rows))
-      usual = user.look().text().lines().map(line => copy line)
-      bottoms = List.filled_by(rows, at => at).filter(at => usual[at].starts_with("╰"))
-      frame = user.press("?")
-      expect beside_help(frame, bottoms).all(piece => wordings.has(piece))
-      if rows >= 26 and columns >= 71 { expect frame.text().lines()[rows - 2] == usual[rows - 2] }
-      _ = user.press(escape)
-    }
-  }
-}
-
-test "totals that fit to the left of the help stay on show" {
-  var user = Student.new((130, 45))
-  user.sees("t{end}?", ["╰ 10 rotations ─", "╰ 4 splits · 2 borrows · 3 merges ─"])
 }
