@@ -7,9 +7,6 @@ import ./prompt { KeyMissing, NotAKey, Prompt }
 import ./question { Question, TreeKind }
 import ./samples
 
-// Where the operations on the prompt will go in the history.
-pub type Place = last | before_current | instead_of_current
-
 pub type Zoom = both | avl | btree
 
 pub fn Zoom.shows(self, tree: TreeKind) -> Bool {
@@ -26,7 +23,6 @@ pub type App {
   pub is_playing: Bool = false,
   pub shows_help: Bool = false,
   pub prompt: Prompt? = none,
-  pub readonly place: Place = :last,
   // Why the last key press was refused, if it was.
   pub notice: Text = "",
   // The opposite of each change so far.
@@ -66,7 +62,8 @@ spec fn keeps_versions(was: App, now: App) -> Bool {
 // The operations with a line of new ones in the prompt's place.
 spec fn App.with_line(self, line: [Operation]) -> [Operation] {
   (operations, at) = (@player.history.operations[..], @player.at)
-  match @place {
+  prompt = @prompt else return operations
+  match prompt.place {
     :last => operations + line
     :before_current => operations[..at] + line + operations[at..]
     :instead_of_current => operations[..at] + line + operations[min(at + 1, operations.size)..]
@@ -119,16 +116,25 @@ pub fn App.play_one_step(edit self) {
   @is_playing = not @player.is_at_end() and @asked() is none
 }
 
-// Stops playing, or closes the help.
-pub fn App.interrupt(edit self) { (@is_playing, @shows_help) = (false, false) }
+// Each key or paste begins by stopping the playing, closing the help and clearing the last refusal.
+pub fn App.interrupt(edit self) {
+  (@is_playing, @shows_help) = (false, false)
+  @notice.clear()
+}
 
-pub fn App.ask(edit self, verb: Verb) { (@prompt, @place) = (Prompt.new(verb), :last) }
+pub fn App.ask(edit self, verb: Verb) { @prompt = Prompt.new(verb) }
 
-pub fn App.ask_to_insert(edit self) { (@prompt, @place) = (Prompt.new(:add), :before_current) }
+pub fn App.ask_to_insert(edit self) { @prompt = Prompt.new(:add, :before_current) }
 
 pub fn App.ask_to_change(edit self) {
   current = @player.history.operations.get(@player.at) else return @refuse("change")
-  (@prompt, @place) = (Prompt.offering(current), :instead_of_current)
+  @prompt = Prompt.offering(current)
+}
+
+// With no prompt open, the text goes onto a new one, to add.
+pub fn App.type_text(edit self, text: Str) {
+  if @prompt is none { @ask(:add) }
+  if edit @prompt is some(prompt) { prompt.append(text) }
 }
 
 // Carries out what's on the prompt. A mistake leaves the prompt open, to be corrected.
@@ -159,9 +165,10 @@ pub fn App.submit(edit self) {
     return
   }
 
+  place = prompt.place
   @prompt = none
   if operations.is_empty() { return }
-  match @place {
+  match place {
     :last => @append(operations)
     :before_current => @change(@player.at, @player.at, operations)
     :instead_of_current => @change(@player.at, @player.at + 1, operations)

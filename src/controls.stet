@@ -20,13 +20,15 @@ pub fn handle(edit app: App, event: Event) -> Bool {
       app.interrupt()
     :key(key, :plain) => {
       app.interrupt()
-      app.notice.clear()
       if app.prompt is none { press(edit app, small(key)) } else { press_at_prompt(edit app, key) }
     }
     :paste(text) if bursts.keys_in(text) is some(keys) => for key in keys {
       _ = handle(edit app, key)
     }
-    :paste(text) => type_text(edit app, text)
+    :paste(text) => {
+      app.interrupt()
+      app.type_text(text)
+    }
     else => return false
   }
 
@@ -79,7 +81,7 @@ fn press(edit app: App, key: Key) {
     :tab => app.next_zoom()
     :char('?') | :char('h') => app.shows_help = true
     :char('q') => ui.quit()
-    :char(digit) if digit is '0'..='9' | '-' => type_text(edit app, "{digit}")
+    :char(digit) if digit is '0'..='9' | '-' => app.type_text("{digit}")
     :char('d') => app.ask(:remove)
     :char(letter) => if verb_for(letter) is some(verb) { app.ask(verb) }
     else => {}
@@ -96,12 +98,4 @@ fn press_at_prompt(edit app: App, key: Key) {
     :char(char) => prompt.append("{char}")
     else => {}
   }
-}
-
-// With no prompt open, a number or a paste goes onto a new one, to add.
-fn type_text(edit app: App, text: Str) {
-  app.interrupt()
-  app.notice.clear()
-  if app.prompt is none { app.ask(:add) }
-  if edit app.prompt is some(prompt) { prompt.append(text) }
 }

@@ -4,6 +4,9 @@ import ./operation { Operation, Verb }
 // A verb, and the keys that are typed after it. The text never begins with a space.
 pub data Clause { verb: Verb, text: Text = "" }
 
+// Where the operations on the prompt will go in the history.
+pub type Place = last | before_current | instead_of_current
+
 // What has become of a key that was offered to be changed.
 type Offer =
   | untouched   // nothing has been typed yet
@@ -11,6 +14,7 @@ type Offer =
   | over        // it's now like any other text on the line, or none was offered
 
 pub type Prompt {
+  pub readonly place: Place,
   // Only the last can be empty, since a verb that has no key yet gives way to the next one.
   pub readonly clauses: List<Clause>,
   offer: Offer = :over,
@@ -26,10 +30,14 @@ pub table verb_for(letter: Char) -> Verb? {
   else => none
 }
 
-pub fn Prompt.new(verb: Verb) -> Prompt { Prompt { clauses: [Clause { verb }] } }
+pub fn Prompt.new(verb: Verb, place: Place = :last) -> Prompt {
+  Prompt { place, clauses: [Clause { verb }] }
+}
 
+// A prompt to change the operation on show, which begins as that operation.
 pub fn Prompt.offering(operation: Operation) -> Prompt {
-  Prompt { clauses: [Clause { verb: operation.verb, text: "{operation.key}" }], offer: :untouched }
+  clause = Clause { verb: operation.verb, text: "{operation.key}" }
+  Prompt { place: :instead_of_current, clauses: [clause], offer: :untouched }
 }
 
 // Takes what's typed or pasted.

@@ -48,7 +48,9 @@ fn show_trees(edit app: App) {
   ui.with_size((columns, rows) => {
     panels.show(app, columns, rows)
     if app.prompt is some(prompt) {
-      ui.canvas(height: :fixed(1), (edit frame) => prompt_row.draw(edit frame, app, prompt))
+      ui.canvas(height: :fixed(1), (edit frame) => {
+        prompt_row.draw(edit frame, prompt, app.player.at)
+      })
     }
   })
 
