@@ -5,8 +5,10 @@
 import screen_io { ScreenIo }
 import extra/term_ui as ui
 import extra/tui { Event, InputParser }
+import ./keymap
 
-// Unicode keeps this character for a program's own use, so it doesn't begin a real paste.
+// Unicode keeps this character for a program's own use, so ordinary text doesn't have it. A real
+// paste that does begin with it can't be told from a bundle, so the rest of it is run as keys.
 const tag = "\u{FDD0}"
 const opening = "\x1b[200~" + tag
 const closing = "\x1b[201~"
@@ -14,11 +16,14 @@ const closing = "\x1b[201~"
 // Bundling a run this long at most doubles its size.
 const shortest_run = opening.size + closing.size
 
-// The keys of one byte, except those that the event loop has to see at once, since they quit, start
-// its timer or open its dialog.
+// The keys that may go in a bundle: those of one byte that don't give an urgent command.
 const can_wait = ascii_set_where(
-  byte => byte is ' '..='~' | '\t' | '\r' | '\n' and byte.lower_ascii() is not 'q' | 'p' | '?' | 'h'
+  byte => byte is ' '..='~' | '\t' | '\r' | '\n' and not parsed([byte]).any(is_urgent)
 )
+
+fn is_urgent(key: Event) -> Bool {
+  keymap.command_in(key) is some(command) and command.is_urgent
+}
 
 pub shared port Input = Bundler { bundle }
 
@@ -55,6 +60,8 @@ pub BundlingScreen is ScreenIo {
   forward size, palette, is_full_screen, hold, release, draw, write, wait_for_resize, suspend
 
   fn read(self, max_bytes: Size) -> ScreenIo.read {
+    // Bundling can double the bytes, so this reads half as many as the caller has room for. It
+    // rounds up, so as never to ask for none.
     match ScreenIo.read(max_bytes.ceil_div(2)) {
       :bytes(bytes) => :bytes(Input.bundle(bytes))
       other => other
@@ -63,9 +70,11 @@ pub BundlingScreen is ScreenIo {
 }
 
 // Returns the keys in a bundle, or none if this is a real paste.
-pub fn keys_in(paste: Str) -> List<Event>? {
-  var parser = InputParser.new(paste.size), keys = List<Event>()
-  parser.push(try paste.strip_prefix(tag))
+pub fn keys_in(paste: Str) -> List<Event>? { parsed(try paste.strip_prefix(tag)) }
+
+fn parsed(bytes: [u8]) -> List<Event> {
+  var parser = InputParser.new(bytes.size), keys = List<Event>()
+  parser.push(bytes)
   while parser.next_without_alt() is some(key) { keys.push(key) }
   keys
 }

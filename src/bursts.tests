@@ -36,6 +36,11 @@ test "a column or a line of keys is one event, however it's written" {
   expect events_of([(new_bundler().bundle(keys), false)]).size == 1
 }
 
+test "the only keys of text that break a bundle are those that quit, play or open the help" {
+  breaks = (printable + ["\t", "\r", "\n"]).filter(key => not can_wait.has(key[0]))
+  expect breaks.join("") == "?HPQhpq"
+}
+
 test "a key is passed on at once, with nothing held back for more" {
   keys = each("1", "a1 2\r", escape, down, "\x03", "é")
   expect new_bundler().bundle(keys) == keys.bytes

@@ -1,4 +1,5 @@
 // The line on which a student types the keys to add, find or remove.
+import ./keymap
 import ./operation { Operation, Verb }
 
 // A verb, and the keys that are typed after it. The text never begins with a space.
@@ -23,13 +24,6 @@ pub type Prompt {
 pub data NotAKey { word: Text }
 pub data KeyMissing {}
 
-pub table verb_for(letter: Char) -> Verb? {
-  'a'  => :add
-  'f'  => :find
-  'r'  => :remove
-  else => none
-}
-
 pub fn Prompt.new(verb: Verb, place: Place = :last) -> Prompt {
   Prompt { place, clauses: [Clause { verb }] }
 }
@@ -43,7 +37,7 @@ pub fn Prompt.offering(operation: Operation) -> Prompt {
 // Takes what's typed or pasted.
 pub fn Prompt.append(edit self, typed: Str) {
   for char in typed.chars {
-    if verb_for(char.lower_ascii()) is some(verb) { @choose(verb) } else { @write(char) }
+    if keymap.command_for(:char(char)) is some(:verb(verb)) { @choose(verb) } else { @write(char) }
   }
 }
 
