@@ -4,6 +4,7 @@ import ./branch { Branch, Route }
 import ./operation { Operation }
 import ./side { Side }
 import ./still { Mood, Still }
+import ./totals
 
 // Returns what to show when this many scenes have been played.
 pub fn still_at(film: Film, operation: Operation, played: Size) -> Still {
@@ -19,11 +20,9 @@ pub fn still_at(film: Film, operation: Operation, played: Size) -> Still {
 }
 
 fn ending(film: Film, operation: Operation) -> Still {
-  rotations = film.scenes.count(scene => scene.action.is_repair())
+  repairs = [(totals.rotations_in(film), "rotation")]
   near = route_of(film.scenes[film.scenes.size - 1].path)
-  still.settled(:avl(film.scenes[0].tree), :avl(film.end), near, operation, [
-    (rotations, "rotation"),
-  ])
+  still.settled(:avl(film.scenes[0].tree), :avl(film.end), near, operation, repairs)
 }
 
 fn describe(scene: Scene, operation: Operation) -> Still {

@@ -4,6 +4,7 @@ import ./btree { Action, Film, Order, Scene, max_keys, min_keys, separator }
 import ./operation { Operation }
 import ./side { Side }
 import ./still { Mood, Still }
+import ./totals
 
 // Returns what to show when this many scenes have been played.
 pub fn still_at(film: Film, operation: Operation, played: Size) -> Still {
@@ -23,9 +24,9 @@ pub fn still_at(film: Film, operation: Operation, played: Size) -> Still {
 
 fn ending(film: Film, operation: Operation) -> Still {
   repairs = [
-    (film.scenes.count(scene => scene.action is :split(_) | :split_root), "split"),
-    (film.scenes.count(scene => scene.action is :merge(_, _)), "merge"),
-    (film.scenes.count(scene => scene.action is :borrow(_, _)), "borrow"),
+    (totals.splits_in(film), "split"),
+    (totals.merges_in(film), "merge"),
+    (totals.borrows_in(film), "borrow"),
     (film.scenes.count(scene => scene.action is :drop_root), "dropped root"),
   ]
   near = film.scenes[film.scenes.size - 1].path

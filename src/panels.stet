@@ -3,6 +3,7 @@ import extra/term_ui as ui
 import extra/tui { Style }
 import ./app { App }
 import ./avl_story
+import ./border
 import ./branch { Branch }
 import ./btree { Order, max_keys, min_keys }
 import ./btree_story
@@ -90,9 +91,9 @@ fn panel(app: App, area: Area, tree: TreeKind, still: Still, columns: Size, rows
   room = Room.new(still, max(columns - borders, 0), max(rows - borders, 0))
   (shown, words) = contents(app, tree, still, room)
   color = picture.color(shown.mood)
-  border = if shown.mood is :repairing { Style { color } } else { Style { dim: true } }
-  name = title(tree, app.player.history.order(), words.tag)
-  ui.panel(name, width: :fill, height: :fill, border_style: border, children: () => {
+  style = if shown.mood is :repairing { Style { color } } else { Style { dim: true } }
+  name = border.title(tree, app.player.history.order(), words.tag)
+  ui.panel(name, width: :fill, height: :fill, border_style: style, children: () => {
     ui.canvas((edit frame) => picture.draw(edit frame, shown))
     ui.column(
       height: :at_most(words.most_rows),
@@ -106,7 +107,7 @@ fn panel(app: App, area: Area, tree: TreeKind, still: Still, columns: Size, rows
 // A panel has no title at the bottom, so this floats the totals over the row below its caption.
 fn bottom_border(app: App, tree: TreeKind, columns: Size) {
   totals = app.player.totals(tree) else return
-  text = totals.fitted(tree, columns - borders - 2 * caption.margin) else return
+  text = border.fitted_totals(totals, tree, columns - borders - 2 * caption.margin) else return
   ui.overlay(:below, () => ui.label(" {text} "))
 }
 
@@ -120,15 +121,5 @@ fn contents(app: App, tree: TreeKind, still: Still, room: Room) -> (Still, Capti
   } else {
     hidden = still.without_cure("Waiting for the AVL tree")
     (hidden, caption.usual(hidden, room))
-  }
-}
-
-// With a tag, the B-tree's title only just fits the narrowest panel.
-fn title(tree: TreeKind, order: Order, tag: Str) -> Text {
-  match (tree, tag) {
-    (:avl, "") => "AVL tree"
-    (:avl, _) => "AVL tree · {tag}"
-    (:btree, "") => "B-tree of order {order}"
-    (:btree, _) => "B-tree order {order} · {tag}"
   }
 }

@@ -94,15 +94,6 @@ test "at any size, the totals are in their own border, in words if those fit" {
   }
 }
 
-test "large totals have commas, and are shown whole or not at all" {
-  totals = Totals { rotations: 1204, splits: 10_000, borrows: 1000, merges: 1 }
-  expect totals.fitted(:avl, 15) == "1,204 rotations" and totals.fitted(:avl, 14) == "R 1,204"
-  expect totals.fitted(:avl, 7) == "R 1,204" and totals.fitted(:avl, 6) is none
-  expect totals.fitted(:btree, 39) == "10,000 splits · 1,000 borrows · 1 merge"
-  expect totals.fitted(:btree, 38) == "S 10,000 · B 1,000 · M 1"
-  expect totals.fitted(:btree, 23) is none
-}
-
 test "in the quiz, the totals don't tell a single rotation from a double one" {
   (line, digit, rotations) = each(("1 2 3", "1", "1 rotation"), ("1 3 2", "4", "2 rotations"))
   (before, split) = ("0 splits · 0 borrows · 0 merges", "1 split · 0 borrows · 0 merges")
