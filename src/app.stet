@@ -4,8 +4,9 @@ import ./btree { Order }
 import ./operation { Operation, Verb }
 import ./player { Player, first_order }
 import ./prompt { KeyMissing, NotAKey, Prompt }
-import ./question { Question, TreeKind }
+import ./question { Question }
 import ./samples
+import ./trees { TreeKind }
 
 pub type Zoom = both | avl | btree
 

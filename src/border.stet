@@ -1,8 +1,8 @@
 // The words in a panel's border: its title at the top, and its tree's totals at the bottom.
 import extra/tui
 import ./btree { Order }
-import ./question { TreeKind }
 import ./totals { Totals }
+import ./trees { TreeKind }
 
 // With a tag, the B-tree's title only just fits the narrowest panel.
 pub fn title(tree: TreeKind, order: Order, tag: Str) -> Text {

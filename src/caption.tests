@@ -8,10 +8,10 @@ import ./btree_story
 import ./examiner { Exercise }
 import ./keyboard { escape, ordering, pasting, spelled }
 import ./plain { OfferedOrder, Zeros }
-import ./question { Problem, TreeKind }
+import ./question { Problem }
 import ./reader { Row, panel_cells, text_of }
 import ./student { Student }
-import ./trees { Films }
+import ./trees { Films, TreeKind }
 
 // The ways to offer the choices, with the full one first.
 fn menus(exercise: Exercise) -> List<Text> {

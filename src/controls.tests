@@ -10,12 +10,12 @@ import ./keyboard {
 }
 import ./operation { Operation, Verb }
 import ./plain
-import ./question { Question, TreeKind }
+import ./question { Question }
 import ./reader
 import ./samples
 import ./student { Student }
 import ./totals { Totals }
-import ./trees { Films }
+import ./trees { Films, TreeKind }
 
 // With few keys, the operations often meet.
 type SmallKey = Int where -2 <= it < 10

@@ -2,9 +2,9 @@
 // never looks at the action that was recorded.
 import ./branch { Branch, Route }
 import ./plain { Plain }
-import ./question { Question, TreeKind }
+import ./question { Question }
 import ./totals { Totals }
-import ./trees { Films }
+import ./trees { Films, TreeKind }
 
 // A question, and the node of `tree` that it's about.
 pub data Exercise { question: Question, tree: Plain, route: Route }

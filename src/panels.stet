@@ -10,8 +10,8 @@ import ./btree_story
 import ./caption { Caption, Room }
 import ./help
 import ./picture
-import ./question { TreeKind }
 import ./still { Still }
+import ./trees { TreeKind }
 
 // Two panels side by side need this many columns to be worth reading.
 const narrowest_pair = 70

@@ -2,10 +2,10 @@
 import ./btree { Order }
 import ./history { History, same_question }
 import ./operation { Operation }
-import ./question { Question, TreeKind }
+import ./question { Question }
 import ./quiz { Answer, Quiz, Spot }
 import ./totals { Totals }
-import ./trees { Films }
+import ./trees { Films, TreeKind }
 
 // The B-tree's orders that are on offer. Nodes of higher orders are too wide to watch.
 pub const first_order = 3

@@ -2,9 +2,6 @@
 import ./avl
 import ./btree
 
-// They're listed in the order in which they ask.
-pub type TreeKind = avl | btree
-
 pub table Problem | title: Str {
   out_of_balance  | "Out of balance"
   too_full        | "Too full"

@@ -4,6 +4,7 @@ import ./history { History }
 import ./plain
 import ./quiz { Spot }
 import ./samples
+import ./trees { TreeKind }
 
 test "the tour asks about every kind of repair" {
   (tree, expected) = each<(TreeKind, List<Int>)>(

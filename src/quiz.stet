@@ -1,5 +1,6 @@
 // The answers that a student has given.
-import ./question { Question, TreeKind }
+import ./question { Question }
+import ./trees { TreeKind }
 
 // Where a question is: one tree, at one pause of the operation `at`.
 pub data Spot { at: Size, scene: Size, tree: TreeKind }

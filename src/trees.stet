@@ -5,6 +5,9 @@ import ./keys as sorted { has_no_effect, is_sorted, keys_after }
 import ./operation { Operation }
 import ./totals { Totals }
 
+// They're listed in the order of their panels, which is also the order in which the quiz asks.
+pub type TreeKind = avl | btree
+
 pub type Trees {
   pub readonly avl: avl.Tree = :empty,
   pub readonly btree: btree.Tree = :empty,
