@@ -63,11 +63,26 @@ const all_keys: List<Hint> = [
   ("q", "quit"),
 ]
 
-const key_columns = 12
+// A symbol as it's drawn, and what it means.
+const symbols: List<(Text, Style, Text)> = [
+  ("30", picture.focus_style(:searching), "where a search ends"),
+  ("30", picture.focus_style(:repairing), "out of balance, too full or too empty"),
+  ("30", picture.partner_style, "also takes part in this step"),
+  ("30", picture.moved_style, "just placed, moved or found"),
+  ("30⁺¹", Style {}, "the right side's height minus the left's, unless 0"),
+  ("△12  ⋮", dim, "12 keys folded away, or more levels above"),
+  ("+ ? ×", Style {}, "an addition, a search or a removal"),
+]
 
-// The size of the help, which is in the middle of the screen, when it needn't wrap or scroll.
-pub const dialog_columns = 71
-pub const dialog_rows = 23
+const key_columns = 12
+const meaning_columns = widest(all_keys.map(key => key.1) + symbols.map(symbol => symbol.2))
+
+// The size of the help when it needn't wrap or scroll. It has a border all round, a blank column on
+// each side, and a line between the keys and the symbols.
+pub const dialog_columns = key_columns + meaning_columns + 4
+pub const dialog_rows = all_keys.size + symbols.size + 3
+
+fn widest(texts: [Text]) -> Size { texts.map(text => tui.display_width(text)).max() else 0 }
 
 pub fn hints(app: App) {
   if app.is_playing { return ui.label(" Playing. Press any key to pause.", dim) }
@@ -93,13 +108,7 @@ pub fn dialog() {
   ui.dialog("help", "Keys and symbols", width: :at_most(dialog_columns), children: () => {
     for (key, meaning) in all_keys { explain(key, bold, meaning) }
     ui.separator()
-    explain("30", picture.focus_style(:searching), "where a search ends")
-    explain("30", picture.focus_style(:repairing), "out of balance, too full or too empty")
-    explain("30", picture.partner_style, "also takes part in this step")
-    explain("30", picture.moved_style, "just placed, moved or found")
-    explain("30⁺¹", Style {}, "the right side's height minus the left's, unless 0")
-    explain("△12  ⋮", dim, "12 keys folded away, or more levels above")
-    explain("+ ? ×", Style {}, "an addition, a search or a removal")
+    for (symbol, style, meaning) in symbols { explain(symbol, style, meaning) }
   })
 }
 

@@ -27,6 +27,11 @@ test "the help fits a standard screen, and any key closes it" {
   expect screen_after("t?x") == screen_after("t")
 }
 
+test "the help is as large as it's worked out to be, with none of its lines wrapped" {
+  rows = reader.panel_cells(frame_after("?", (200, 60)), "Keys and symbols")
+  expect (rows[0].size + 2, rows.size + 2) == (dialog_columns, dialog_rows)
+}
+
 test "the help scrolls on a short screen" {
   expect not frame_after("?", (80, 16)).text().contains("a search or a removal")
   expect frame_after("?{page_down}", (80, 16)).text().contains("a search or a removal")
