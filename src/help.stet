@@ -2,6 +2,7 @@
 import extra/term_ui as ui
 import extra/tui { Run, Style }
 import ./app { App }
+import ./arrangement { Area, Slot }
 import ./picture
 
 const bold = Style { bold: true }
@@ -79,8 +80,8 @@ const meaning_columns = widest(all_keys.map(key => key.1) + symbols.map(symbol =
 
 // The size of the help when it needn't wrap or scroll. It has a border all round, a blank column on
 // each side, and a line between the keys and the symbols.
-pub const dialog_columns = key_columns + meaning_columns + 4
-pub const dialog_rows = all_keys.size + symbols.size + 3
+const dialog_columns = key_columns + meaning_columns + 4
+const dialog_rows = all_keys.size + symbols.size + 3
 
 fn widest(texts: [Text]) -> Size { texts.map(text => tui.display_width(text)).max() else 0 }
 
@@ -110,6 +111,16 @@ pub fn dialog() {
     ui.separator()
     for (symbol, style, meaning) in symbols { explain(symbol, style, meaning) }
   })
+}
+
+// The columns of a panel's bottom border, from its left end, that the help can't cut across. The
+// help is in the middle of the screen, so it's above the last border if it fits in the area. One
+// that's taller because it wraps is as wide as the screen, so it hides a border whole or not at
+// all.
+pub fn clear_columns(area: Area, slot: Slot) -> Size {
+  if slot.is_at_bottom and area.rows >= dialog_rows { return slot.columns }
+  help_left = (area.columns - dialog_columns) / 2
+  (help_left - slot.left).clamp(0, slot.columns)
 }
 
 fn explain(symbol: Str, style: Style, meaning: Str) {

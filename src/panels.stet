@@ -2,6 +2,7 @@
 import extra/term_ui as ui
 import extra/tui { Style }
 import ./app { App }
+import ./arrangement { Area, Slot }
 import ./avl_story
 import ./border
 import ./branch { Branch }
@@ -10,71 +11,26 @@ import ./btree_story
 import ./caption { Caption, Room }
 import ./help
 import ./picture
+import ./player { Player }
 import ./still { Still }
 import ./trees { TreeKind }
-
-// Two panels side by side need this many columns to be worth reading.
-const narrowest_pair = 70
-
-// From this many rows, stacked panels are deep enough, and each tree gets the whole width.
-const roomy_stack = 36
-
-// With fewer rows than this, only one of two stacked panels can have two rows of choices. That's
-// the B-tree's, unless it gives way.
-const shortest_even_stack = 10
 
 // The columns, or the rows, that a panel's border takes.
 const borders = 2
 
-// The room for both panels. It includes the prompt's row, so that opening the prompt doesn't
-// rearrange them.
-data Area { columns: Size, rows: Size }
-
-fn Area.is_stacked(self) -> Bool { @columns < narrowest_pair or @rows >= roomy_stack }
-
-// The columns, from its left end, in which the help can't cut across a panel's bottom border.
-fn Area.clear_of_help(self, app: App, tree: TreeKind) -> Size {
-  is_upper = app.zoom is :both and @is_stacked() and tree is :avl
-  is_right = app.zoom is :both and not @is_stacked() and tree is :btree
-  if not app.shows_help or (@rows >= help.dialog_rows and not is_upper) { return @columns }
-  if is_right { 0 } else { max(@columns - help.dialog_columns, 0) / 2 }
+pub fn show(app: App, area: Area) {
+  area.lay_out(app, slot => {
+    panel(app, slot, if app.shows_help { help.clear_columns(area, slot) } else { slot.columns })
+  })
 }
 
-pub fn show(app: App, columns: Size, rows: Size) {
-  area = Area { columns, rows }
-  if area.is_stacked() {
-    gives_way = rows < shortest_even_stack and app.is_asking(:avl)
-    ui.column(
-      height: :fill,
-      () => panels(app, area, if gives_way { :fixed(rows / 2) } else { :fill }),
-    )
-  } else {
-    ui.row(height: :fill, () => panels(app, area, :fill))
-  }
-}
-
-fn panels(app: App, area: Area, btree_height: ui.Length) {
-  player = app.player
-  (avl_still, btree_still) = match player.films() {
-    some(films) => (
-      avl_story.still_at(films.avl, films.operation, player.scene),
-      btree_story.still_at(films.btree, films.operation, player.scene),
-    )
-    none => (
-      introduction(:avl(:empty), "A node's two sides may differ in height by 1 level at most."),
-      introduction(:btree(:empty), btree_rule(player.history.order())),
-    )
-  }
-
-  if app.zoom.shows(:avl) {
-    ui.with_size((columns, rows) => panel(app, area, :avl, avl_still, columns, rows))
-  }
-
-  if app.zoom.shows(:btree) {
-    ui.with_size(
-      height: btree_height,
-      (columns, rows) => panel(app, area, :btree, btree_still, columns, rows),
-    )
+fn still_of(player: Player, tree: TreeKind) -> Still {
+  match (tree, player.films()) {
+    (:avl, some(films)) => avl_story.still_at(films.avl, films.operation, player.scene)
+    (:btree, some(films)) => btree_story.still_at(films.btree, films.operation, player.scene)
+    (:avl, none) =>
+      introduction(:avl(:empty), "A node's two sides may differ in height by 1 level at most.")
+    (:btree, none) => introduction(:btree(:empty), btree_rule(player.history.order()))
   }
 }
 
@@ -87,8 +43,10 @@ fn btree_rule(order: Order) -> Text {
   "A node holds {min_keys(order)} to {max_keys(order)} keys{exception}. All leaves are on one level."
 }
 
-fn panel(app: App, area: Area, tree: TreeKind, still: Still, columns: Size, rows: Size) {
-  room = Room.new(still, max(columns - borders, 0), max(rows - borders, 0))
+// The totals have to fit in the first `clear_columns` of the bottom border.
+fn panel(app: App, slot: Slot, clear_columns: Size) {
+  (tree, still) = (slot.tree, still_of(app.player, slot.tree))
+  room = Room.new(still, max(slot.columns - borders, 0), max(slot.rows - borders, 0))
   (shown, words) = contents(app, tree, still, room)
   color = picture.color(shown.mood)
   style = if shown.mood is :repairing { Style { color } } else { Style { dim: true } }
@@ -100,7 +58,7 @@ fn panel(app: App, area: Area, tree: TreeKind, still: Still, columns: Size, rows
       padding: (caption.margin, 0),
       children: () => ui.styled_text(words.runs),
     )
-    bottom_border(app, tree, min(columns, area.clear_of_help(app, tree)))
+    bottom_border(app, tree, clear_columns)
   })
 }
 

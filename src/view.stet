@@ -2,6 +2,7 @@
 import extra/term_ui as ui
 import extra/tui { Run, Style }
 import ./app { App }
+import ./arrangement { Area }
 import ./controls
 import ./help
 import ./panels
@@ -46,7 +47,7 @@ fn show_trees(edit app: App) {
   })
 
   ui.with_size((columns, rows) => {
-    panels.show(app, columns, rows)
+    panels.show(app, Area { columns, rows })
     if app.prompt is some(prompt) {
       ui.canvas(height: :fixed(1), (edit frame) => {
         prompt_row.draw(edit frame, prompt, app.player.at)
