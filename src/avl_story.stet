@@ -6,6 +6,10 @@ import ./side { Side }
 import ./still { Mood, Still }
 import ./totals
 
+pub fn introduction() -> Still {
+  still.introduction(:avl(:empty), "A node's two sides may differ in height by 1 level at most.")
+}
+
 // Returns what to show when this many scenes have been played.
 pub fn still_at(film: Film, operation: Operation, played: Size) -> Still {
   done = film.scenes.first_items(played)

@@ -6,6 +6,12 @@ import ./side { Side }
 import ./still { Mood, Still }
 import ./totals
 
+pub fn introduction(order: Order) -> Still {
+  exception = if min_keys(order) > 1 { ", though the root may hold 1" } else { "" }
+  limits = "A node holds {min_keys(order)} to {max_keys(order)} keys{exception}."
+  still.introduction(:btree(:empty), "{limits} All leaves are on one level.")
+}
+
 // Returns what to show when this many scenes have been played.
 pub fn still_at(film: Film, operation: Operation, played: Size) -> Still {
   done = film.scenes.first_items(played)

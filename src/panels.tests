@@ -1,5 +1,7 @@
 // The pictures and captions, as they're drawn in the panels.
 import random
+import ./avl_story
+import ./btree_story
 import ./keyboard { adding, down, end, home, left, ordering, spelled }
 import ./plain { OfferedOrder, Zeros }
 import ./reader { colored, expect_panel, panel_cells }

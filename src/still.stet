@@ -28,6 +28,11 @@ pub fn Still.without_cure(self, headline: Str) -> Still {
   Still { ..self, partners: [], moved_keys: [], headline, sentence: @trouble }
 }
 
+// What an empty tree shows before there are any operations.
+pub fn introduction(tree: Branch, rule: Str) -> Still {
+  Still { tree, mood: :settled, focus: [], headline: "The rule to keep", sentence: rule }
+}
+
 // The search has reached the operation's key, and there's nothing more to do.
 pub fn found(tree: Branch, focus: Route, operation: Operation) -> Still {
   visits = (focus.size + 1).with_noun("node")
