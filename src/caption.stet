@@ -1,6 +1,6 @@
 // Chooses a panel's words for the room that it has.
 import extra/tui { Run, Style }
-import ./choices
+import ./choices { Menu }
 import ./picture
 import ./question { Problem }
 import ./quiz { Answer }
@@ -37,26 +37,50 @@ pub fn usual(still: Still, room: Room) -> Caption {
   Caption { runs: under_headline(still, [still.sentence]), most_rows: room.rows }
 }
 
-// A choice mustn't be cut off, so this takes the fullest wording that fits. The rule for ties only
-// gets rows that the clue and the choices don't need.
+// How much a question says of the node in trouble.
+type Facts = trouble_and_clue | clue | nothing
+
+// A question's wordings, fullest first, so each row shows what gives way next. The rule for ties
+// only gets rows that the clue and the choices don't need, so it may come back as they shorten.
+table Wording      | facts: Facts      | has_tie_rule: Bool | menu: Menu | has_headline: Bool {
+  whole            | :trouble_and_clue | true               | :full      | true
+  without_trouble  | :clue             | true               | :full      | true
+  without_rule     | :clue             | false              | :full      | true
+  short_with_rule  | :clue             | true               | :short     | true
+  short            | :clue             | false              | :short     | true
+  without_clue     | :nothing          | false              | :short     | true
+  without_headline | :nothing          | false              | :short     | false
+  one_row          | :nothing          | false              | :one_row   | false
+}
+
+// A choice mustn't be cut off, so this takes the fullest wording that fits.
 pub fn asking(still: Still, problem: Problem, room: Room) -> Caption {
   keys = still.tree.at(still.focus).own_keys()
-  (menus, rule) = (choices.menus(problem, keys, room.columns), choices.tie_rule(problem, keys))
-  (whole, most_rows) = ("{still.trouble} {still.clue}", room.tight_rows)
-  wordings = [
-    Caption {
-      runs: under_headline(still, [whole.trim_end(), rule, menus.full]),
-      most_rows: room.rows,
-    },
-    Caption { runs: under_headline(still, [still.clue, rule, menus.full]), most_rows },
-    Caption { runs: under_headline(still, [still.clue, menus.full]), most_rows },
-    Caption { runs: under_headline(still, [still.clue, rule, menus.short]), most_rows },
-    Caption { runs: under_headline(still, [still.clue, menus.short]), most_rows },
-    Caption { runs: under_headline(still, [menus.short]), most_rows },
-    Caption { runs: [Run { text: menus.short }], most_rows, tag: still.headline },
-  ]
-  if wordings.first_where(wording => room.holds(wording)) is some(fullest) { return fullest }
-  Caption { runs: [Run { text: menus.one_row }], most_rows, tag: still.headline }
+  for wording in Wording.all {
+    caption = wording.caption(still, problem, keys, room)
+    if room.holds(caption) { return caption }
+  }
+
+  Wording.one_row.caption(still, problem, keys, room)
+}
+
+fn Wording.caption(self, still: Still, problem: Problem, keys: [Int], room: Room) -> Caption {
+  menu = @menu.text(problem, keys, room.columns)
+
+  // The rows above and below the focus give way before anything but the trouble does.
+  most_rows = if self is :whole { room.rows } else { room.tight_rows }
+  if not @has_headline {
+    return Caption { runs: [Run { text: menu }], most_rows, tag: still.headline }
+  }
+
+  facts = match @facts {
+    :trouble_and_clue => "{still.trouble} {still.clue}"
+    :clue => still.clue
+    :nothing => ""
+  }
+
+  rule = if @has_tie_rule { choices.tie_rule(problem, keys) } else { "" }
+  Caption { runs: under_headline(still, [facts.trim_end(), rule, menu]), most_rows }
 }
 
 // The verdict only takes a row if that costs the usual caption nothing.

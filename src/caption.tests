@@ -255,15 +255,15 @@ test "the rule for ties never costs a choice's full wording, or the neighbors' n
   }
 
   columns = each(26, 36, 46, 76)
-  offers = choices.menus(:too_empty, [], columns)
+  offers = [Menu.full, :short].map(menu => menu.text(:too_empty, [], columns))
   for rows in 1..16 {
     words = asking(still, :too_empty, Room { columns, rows, tight_rows: rows }).runs
       .map(run => run.text)
       .join("")
-    has_room = [offers.full, offers.short].map(
+    has_room = offers.map(
       menu => tui.wrap([Run { text: "Too empty\n{facts}\n{menu}" }], columns).size <= rows
     )
-    expect words.ends_with(offers.full) == has_room[0]
+    expect words.ends_with(offers[0]) == has_room[0]
     expect words.contains(facts) == has_room[1]
   }
 }

@@ -18,31 +18,21 @@ const refills: List<Choice> = [
 ]
 
 // Three ways to offer the choices. The last takes one row of the narrowest panel.
-pub data Menus { full: Text, short: Text, one_row: Text }
+pub type Menu = full | short | one_row
 
 // `keys` are those of the node in trouble.
-pub fn menus(problem: Problem, keys: [Int], columns: Size) -> Menus {
-  match problem {
-    :out_of_balance => Menus {
-      full: full_menu(rotations, columns),
-      short: in_rows(["Rotate:"] + numbered(rotations.map(one => one.short_name)), columns),
-      one_row: "1 L  2 R  3 L-R  4 R-L",
-    }
-    :too_empty => Menus {
-      full: full_menu(refills, columns),
-      short: in_rows(numbered(refills.map(one => one.short_name)), columns),
-      one_row: "Borrow 1L 2R  Merge 3L 4R",
-    }
-    :too_full => {
-      // The bracket tells a digit from a key.
-      items = List.filled_by(keys.size, at => "{at + 1}) {keys[at]}")
-      digits = List.filled_by(keys.size, at => "{at + 1}").join(" ")
-      Menus {
-        full: "Which key goes up?\n{in_rows(items, columns)}",
-        short: in_rows(["Goes up?"] + items, columns),
-        one_row: "Which goes up? {digits}",
-      }
-    }
+pub fn Menu.text(self, problem: Problem, keys: [Int], columns: Size) -> Text {
+  match (problem, self) {
+    (:out_of_balance, :full) => full_menu(rotations, columns)
+    (:out_of_balance, :short) => in_rows(["Rotate:"] + short_items(rotations), columns)
+    (:out_of_balance, :one_row) => "1 L  2 R  3 L-R  4 R-L"
+    (:too_empty, :full) => full_menu(refills, columns)
+    (:too_empty, :short) => in_rows(short_items(refills), columns)
+    (:too_empty, :one_row) => "Borrow 1L 2R  Merge 3L 4R"
+    (:too_full, :full) => "Which key goes up?\n{in_rows(key_items(keys), columns)}"
+    (:too_full, :short) => in_rows(["Goes up?"] + key_items(keys), columns)
+    (:too_full, :one_row) =>
+      "Which goes up? {List.filled_by(keys.size, at => "{at + 1}").join(" ")}"
   }
 }
 
@@ -68,6 +58,11 @@ pub fn chosen(problem: Problem, keys: [Int], digit: Int) -> Text {
 fn full_menu(choices: [Choice], columns: Size) -> Text {
   "Which repair comes next?\n{in_rows(numbered(choices.map(one => one.name)), columns)}"
 }
+
+fn short_items(choices: [Choice]) -> List<Text> { numbered(choices.map(one => one.short_name)) }
+
+// The bracket tells a digit from a key.
+fn key_items(keys: [Int]) -> List<Text> { List.filled_by(keys.size, at => "{at + 1}) {keys[at]}") }
 
 fn numbered(names: [Text]) -> List<Text> {
   List.filled_by(names.size, at => "{at + 1} {names[at]}")
