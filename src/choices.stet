@@ -1,21 +1,21 @@
 // Puts a question's choices into words.
 import ./question { Problem }
+import ./wrapping
 
-data Choice { name: Text, short_name: Text }
+// Each table lists the choices in the order of their digits.
+table Rotation | full: Str         | short: Str   | deed: Str {
+  left         | "rotate left"     | "left"       | "rotate left"
+  right        | "rotate right"    | "right"      | "rotate right"
+  left_right   | "left then right" | "left-right" | "rotate left then right"
+  right_left   | "right then left" | "right-left" | "rotate right then left"
+}
 
-const rotations: List<Choice> = [
-  Choice { name: "rotate left", short_name: "left" },
-  Choice { name: "rotate right", short_name: "right" },
-  Choice { name: "left then right", short_name: "left-right" },
-  Choice { name: "right then left", short_name: "right-left" },
-]
-
-const refills: List<Choice> = [
-  Choice { name: "borrow from the left", short_name: "borrow L" },
-  Choice { name: "borrow from the right", short_name: "borrow R" },
-  Choice { name: "merge with the left", short_name: "merge L" },
-  Choice { name: "merge with the right", short_name: "merge R" },
-]
+table Refill   | full: Str               | short: Str {
+  borrow_left  | "borrow from the left"  | "borrow L"
+  borrow_right | "borrow from the right" | "borrow R"
+  merge_left   | "merge with the left"   | "merge L"
+  merge_right  | "merge with the right"  | "merge R"
+}
 
 // Three ways to offer the choices. The last takes one row of the narrowest panel.
 pub type Menu = full | short | one_row
@@ -23,11 +23,12 @@ pub type Menu = full | short | one_row
 // `keys` are those of the node in trouble.
 pub fn Menu.text(self, problem: Problem, keys: [Int], columns: Size) -> Text {
   match (problem, self) {
-    (:out_of_balance, :full) => full_menu(rotations, columns)
-    (:out_of_balance, :short) => in_rows(["Rotate:"] + short_items(rotations), columns)
+    (:out_of_balance, :full) => full_menu(Rotation.all.map(one => one.full), columns)
+    (:out_of_balance, :short) =>
+      in_rows(["Rotate:"] + numbered(Rotation.all.map(one => one.short)), columns)
     (:out_of_balance, :one_row) => "1 L  2 R  3 L-R  4 R-L"
-    (:too_empty, :full) => full_menu(refills, columns)
-    (:too_empty, :short) => in_rows(short_items(refills), columns)
+    (:too_empty, :full) => full_menu(Refill.all.map(one => one.full), columns)
+    (:too_empty, :short) => in_rows(numbered(Refill.all.map(one => one.short)), columns)
     (:too_empty, :one_row) => "Borrow 1L 2R  Merge 3L 4R"
     (:too_full, :full) => "Which key goes up?\n{in_rows(key_items(keys), columns)}"
     (:too_full, :short) => in_rows(["Goes up?"] + key_items(keys), columns)
@@ -49,35 +50,22 @@ pub fn tie_rule(problem: Problem, keys: [Int]) -> Str {
 // The words that follow "you chose to".
 pub fn chosen(problem: Problem, keys: [Int], digit: Int) -> Text {
   match problem {
-    :out_of_balance => "rotate {rotations[digit - 1].name.trim_prefix("rotate ")}"
+    :out_of_balance => Rotation.all[digit - 1].deed
     :too_full => "send {keys[digit - 1]} up"
-    :too_empty => refills[digit - 1].name
+    :too_empty => Refill.all[digit - 1].full
   }
 }
 
-fn full_menu(choices: [Choice], columns: Size) -> Text {
-  "Which repair comes next?\n{in_rows(numbered(choices.map(one => one.name)), columns)}"
+fn full_menu(names: [Str], columns: Size) -> Text {
+  "Which repair comes next?\n{in_rows(numbered(names), columns)}"
 }
-
-fn short_items(choices: [Choice]) -> List<Text> { numbered(choices.map(one => one.short_name)) }
 
 // The bracket tells a digit from a key.
 fn key_items(keys: [Int]) -> List<Text> { List.filled_by(keys.size, at => "{at + 1}) {keys[at]}") }
 
-fn numbered(names: [Text]) -> List<Text> {
-  List.filled_by(names.size, at => "{at + 1} {names[at]}")
-}
+fn numbered(names: [Str]) -> List<Text> { List.filled_by(names.size, at => "{at + 1} {names[at]}") }
 
 // A row only breaks between items, so that a digit stays with its choice.
 fn in_rows(items: [Text], columns: Size) -> Text {
-  var rows = List<Text>()
-  for item in items {
-    if edit rows.last() is some(row) and row.size + 2 + item.size <= columns {
-      row.add("  {item}")
-    } else {
-      rows.push(item)
-    }
-  }
-
-  rows.join("\n")
+  wrapping.pack(items.map(item => item[..]), "  ", columns).join("\n")
 }

@@ -1,21 +1,28 @@
-// Fits a node's label, or a line of keys, into fewer columns than it has.
+// Fits a node's label, a line of keys or a question's choices into fewer columns than it has.
 import extra/tui
 
 // Stands for the keys that there's no row for, and closes the node.
 const more_keys = " …]"
 
-// Breaks only between keys, since part of a key would read as another key. Whatever is left out is
-// marked by "…".
-pub fn wrap(label: Str, columns: Size, rows: Size) -> List<Text> {
+// Puts as many whole items on each line as fit, with `gap` between them.
+pub fn pack(items: [Str], gap: Str, columns: Size) -> List<Text> {
   var lines = List<Text>()
-  for word in label.words() {
-    if edit lines.last() is some(line) and line.size + 1 + word.size <= columns {
-      line.add(" {word}")
+  for item in items {
+    if edit lines.last() is some(line) and line.size + gap.size + item.size <= columns {
+      line.add(gap)
+      line.add(item)
     } else {
-      lines.push(word)
+      lines.push(item)
     }
   }
 
+  lines
+}
+
+// Breaks only between keys, since part of a key would read as another key. Whatever is left out is
+// marked by "…".
+pub fn wrap(label: Str, columns: Size, rows: Size) -> List<Text> {
+  var lines = pack(label.words().list(), " ", columns)
   if 0 < rows < lines.size {
     lines.truncate(rows)
     lines[rows - 1] = cut_short(lines[rows - 1], columns)
