@@ -5,13 +5,9 @@ import ./trees { Trees }
 
 // The caption at each pause of an operation on the tree that these additions make.
 fn captions(keys: [Int], verb: Verb, key: Int, order: Order = 3) -> List<Text> {
-  var trees = Trees.new(order)
-  for added in keys { trees = trees.after(Operation { verb: :add, key: added }) }
-  films = trees.films(Operation { verb, key })
-  List.filled_by(films.btree.scenes.size + 1, played => {
-    shown = still_at(films.btree, films.operation, played)
-    "{shown.headline}: {shown.sentence}"
-  })
+  operation = Operation { verb, key }
+  film = plain.grown(keys, order).films(operation).btree
+  List.filled_by(film.scenes.size + 1, at => plain.caption_of(still_at(film, operation, at)))
 }
 
 test "a split names the key that goes up" {
@@ -232,7 +228,7 @@ fn check_story(seed: u8, order: Order) -> Text {
     ending = plain.closing(pictures[0], pictures[steps.size], operation, repairs)
     stills = List.filled_by(pictures.size + 1, played => still_at(film, operation, played))
     plain.expect_told(stills, pictures, steps, ending)
-    for still in stills { told.add("{still.headline}: {still.sentence}\n") }
+    for still in stills { told.add("{plain.caption_of(still)}\n") }
   }
 
   told

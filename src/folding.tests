@@ -1,15 +1,9 @@
 import random
-import ./operation { Operation }
+import ./plain
 import ./trees { Trees }
 
-fn grown(count: Int) -> Trees {
-  var trees = Trees.new(3)
-  for key in 0..count {
-    trees = trees.after(Operation { verb: :add, key: key * 389 % 1009 })
-  }
-
-  trees
-}
+// Trees of this many keys, which were added in a scrambled order.
+fn scrambled(count: Int) -> Trees { plain.grown(List.filled_by(count, at => at * 389 % 1009)) }
 
 fn all_sprigs(sprig: Sprig) -> List<Sprig> {
   [sprig] + sprig.children.flat_map(child => all_sprigs(child))
@@ -24,13 +18,13 @@ fn keys_accounted_for(sprig: Sprig) -> Int {
 }
 
 test "a tree that fits isn't folded" {
-  tree = Branch.avl(grown(15).avl)
+  tree = Branch.avl(scrambled(15).avl)
   expect fold(tree, [[]], 70, 12).folded_routes().is_empty()
 }
 
 test "a large tree fits, shows the wanted node and loses no key" (seed: u8) {
   var rng = random.new(seed)
-  trees = grown(rng.between(1, 300))
+  trees = scrambled(rng.between(1, 300))
   tree = each<Branch>(:avl(trees.avl), :btree(trees.btree))
   (columns, rows) = (rng.between(20, 60), rng.between(4, 20))
   var route = Route()
@@ -49,11 +43,11 @@ test "a large tree fits, shows the wanted node and loses no key" (seed: u8) {
 }
 
 test "an empty place is shown if it's wanted" {
-  sprig = fold(:avl(grown(1).avl), [[1]], 20, 5)
+  sprig = fold(:avl(scrambled(1).avl), [[1]], 20, 5)
   expect sprig.children.map(child => child.label) == ["○"]
 }
 
 test "a far partner gives way, so that the first wanted node's surroundings can be seen" {
-  var sprig = fold(:avl(grown(200).avl), [[], [1, 0, 0, 0, 0]], 30, 5)
+  var sprig = fold(:avl(scrambled(200).avl), [[], [1, 0, 0, 0, 0]], 30, 5)
   expect fits(edit sprig, 30, 5) and sprig.children.all(child => not child.is_folded)
 }

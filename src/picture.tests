@@ -2,16 +2,8 @@ import random
 import ./avl_story
 import ./branch { Branch }
 import ./btree_story
-import ./operation { Operation }
-import ./plain { OfferedOrder, Zeros }
+import ./plain { OfferedOrder, Zeros, grown }
 import ./reader
-import ./trees { Trees }
-
-fn grown(keys: [Int]) -> Trees {
-  var trees = Trees.new(3)
-  for key in keys { trees = trees.after(Operation { verb: :add, key }) }
-  trees
-}
 
 fn drawn(tree: Branch, size: (Int, Int), focus: Route = []) -> Text {
   var frame = Frame.new(size)
@@ -115,8 +107,7 @@ test "that check meets every symbol" {
 }
 
 test "no count of folded keys is cut off, however many branches a node has" {
-  var trees = Trees.new(6)
-  for key in 0..1600 { trees = trees.after(Operation { verb: :add, key }) }
+  trees = grown(List.filled_by(1600, key => key), order: 6)
   still = Still {
     tree: :btree(trees.btree),
     mood: :searching,

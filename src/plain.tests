@@ -135,6 +135,8 @@ pub fn closing(before: Plain, after: Plain, operation: Operation, repairs: [Str]
   "{summary} {after.listed().size.with_noun("key")} on {after.levels().with_noun("level")}."
 }
 
+pub fn caption_of(still: Still) -> Text { "{still.headline}: {still.sentence}" }
+
 // `stills` has one pause for each step, and then those at which the tree waits for the other one.
 pub fn expect_told(stills: [Still], pictures: [Plain], steps: [Step], ending: Str) {
   for played, still in stills {
@@ -183,4 +185,11 @@ pub fn filmed(operations: [Operation], order: Order) -> List<Films> {
   }
 
   films
+}
+
+// The trees that adding these keys makes.
+pub fn grown(keys: [Int], order: Order = 3) -> Trees {
+  var trees = Trees.new(order)
+  for key in keys { trees = trees.after(Operation { verb: :add, key }) }
+  trees
 }
