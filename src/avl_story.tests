@@ -1,7 +1,6 @@
 import random
 import ./operation { Verb }
 import ./plain { Plain, Step }
-import ./trees { Trees }
 
 // The caption at each pause of an operation on the tree that these additions make.
 fn captions(keys: [Int], verb: Verb, key: Int) -> List<Text> {
@@ -45,59 +44,6 @@ test "an operation that changes nothing says so" {
     == "Found 6: The search reaches 6 after looking at 2 nodes. A key is only kept once, so nothing changes."
 }
 
-fn all_keys(tree: Branch) -> List<Int> {
-  (tree.own_keys() + tree.children().flat_map(child => all_keys(child))).sorted()
-}
-
-// Maps each key to its parent's, and the side of it that it's on.
-fn parents(tree: Branch) -> Map<Int, (Int, Text)> {
-  var found = Map<Int, (Int, Text)>()
-  for at, child in tree.children() {
-    if child.own_keys() is [key] {
-      found[key] = (tree.own_keys()[0], if at == 0 { "left" } else { "right" })
-    }
-
-    for key, parent in parents(child) { found[key] = parent }
-  }
-
-  found
-}
-
-test "the rotation that's named is the one between this picture and the next" (seed: u8) {
-  var rng = random.new(seed), trees = Trees.new(3)
-  for _ in 0..150 {
-    operation = Operation {
-      verb: if rng.below(5) < 3 { :add } else { :remove },
-      key: rng.below(50),
-    }
-
-    film = trees.films(operation).avl
-    for played in 0..film.scenes.size {
-      (shown, next) = (still_at(film, operation, played), still_at(film, operation, played + 1))
-      (before, after) = (parents(shown.tree), parents(next.tree))
-
-      // In a rotation, a node's child becomes its parent. Copying a successor can look like that,
-      // since nodes are only known by their keys here, but a rotation also keeps all the keys.
-      keeps_keys = all_keys(shown.tree) == all_keys(next.tree)
-      turns = after.filter_map((key, (parent, side)) => {
-        if keeps_keys and before.get(parent)?.0 == key { some((key, parent, side)) } else { none }
-      })
-
-      expect turns.size == if shown.mood is :repairing { 1 } else { 0 }
-      for (sinker, riser, side) in turns {
-        expect "{shown.headline} ".starts_with("Rotate {side} at {sinker} ")
-        expect shown.sentence.contains(" {riser} rises") and next.moved_keys == [sinker, riser]
-
-        troubled = shown.tree.at(shown.focus)
-        expect (troubled.children()[0].height() - troubled.children()[1].height()).abs() == 2
-        expect shown.sentence.starts_with("{troubled.label()} is ")
-      }
-    }
-
-    trees = trees.after(operation)
-  }
-}
-
 // The rest of this file works out every caption and highlight from the trees before and after its
 // step, without looking at what the scene was recorded as.
 const side_names: List<Text> = ["left", "right"]
@@ -134,16 +80,31 @@ fn seen_imbalance(tree: Plain, focus: Route) -> Text {
   "{node.keys[0]} is {rank}out of balance: its {taller} side is {node.tilt().abs()} levels taller."
 }
 
+// The tree with the node at the end of `route` sunk to its side `down`, and nothing else changed.
+fn turned(tree: Plain, route: [Size], down: Size) -> Plain {
+  var changed = copy tree
+  if route is [first, ..] {
+    changed.children[first] = turned(tree.children[first], route[1..], down)
+    return changed
+  }
+
+  var riser = copy tree.children[1 - down]
+  changed.children[1 - down] = riser.children[down]
+  riser.children[down] = changed
+  riser
+}
+
 fn seen_rotation(before: Plain, after: Plain, is_second_half: Bool) -> Step {
   top = plain.route_to_change(before, after)
   (sinker, riser) = (before.at(top).keys[0], after.at(top).keys[0])
   down = if sinker < riser { 0 } else { 1 }
   turn = "Rotate {side_names[down]} at {sinker}"
+  expect after == turned(before, top, down)
 
   // Only the first half of a double rotation turns a node that's in balance.
   if before.at(top).tilt().abs() < 2 {
     focus = above(top)
-    expect before.at(focus).tilt() * before.at(top).tilt() < 0
+    expect before.at(focus).tilt() * before.at(top).tilt() == -2
     return Step {
       headline: "{turn} (1/2)",
       sentence: "{seen_imbalance(before, focus)} But {sinker} leans the other way, so first {riser} rises above it.",
@@ -154,6 +115,7 @@ fn seen_rotation(before: Plain, after: Plain, is_second_half: Bool) -> Step {
     }
   }
 
+  expect before.at(top).tilt().abs() == 2
   had = before.at(top).children.flat_map(child => child.keys)
   has = after.at(top + [down]).children.flat_map(child => child.keys)
   handover = has.filter(key => not had.has(key)).map(key => " and adopts {key}").join("")
@@ -198,9 +160,9 @@ fn seen_step(before: Plain, after: Plain, operation: Operation, is_second_half: 
 }
 
 // Returns the captions that it checked.
-fn check_story(seed: u8) -> Text {
-  var rng = random.new(seed), told = ""
-  for films in plain.filmed(plain.rise_and_fall(edit rng, 60), 3) {
+fn check_story(operations: [Operation]) -> Text {
+  var told = ""
+  for films in plain.filmed(operations, 3) {
     (film, operation) = (films.avl, films.operation)
     pictures = film.scenes.map(scene => Plain.of(:avl(scene.tree))) + [Plain.of(:avl(film.end))]
     var steps = List<Step>()
@@ -219,12 +181,22 @@ fn check_story(seed: u8) -> Text {
   told
 }
 
+fn check_rise_and_fall(seed: u8) -> Text {
+  var rng = random.new(seed)
+  check_story(plain.rise_and_fall(edit rng, 60))
+}
+
 test "every word and highlight is true of the trees before and after its step" (seed: u8) {
-  _ = check_story(seed)
+  _ = check_rise_and_fall(seed)
+}
+
+test "so it is when additions and removals are mixed at random" (seed: u8) {
+  var rng = random.new(seed)
+  _ = check_story(plain.mixed(edit rng, 150, percents: (60, 60)))
 }
 
 test "that check meets every kind of caption" {
-  told = check_story(0) + check_story(1)
+  told = check_rise_and_fall(0) + check_rise_and_fall(1)
   phrases: List<Text> = [
     "left side is 2 levels taller. So",
     "right side is 2 levels taller. So",

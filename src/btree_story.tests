@@ -1,7 +1,6 @@
 import random
 import ./operation { Verb }
 import ./plain { Plain, Step }
-import ./trees { Trees }
 
 // The caption at each pause of an operation on the tree that these additions make.
 fn captions(keys: [Int], verb: Verb, key: Int, order: Order = 3) -> List<Text> {
@@ -42,51 +41,6 @@ test "an operation that changes nothing says so" {
   ]
 }
 
-// Works out, from the two pictures alone, what became of the highlighted node. Returns the headline
-// and a phrase that the caption should have.
-fn observed(before: Branch, after: Branch, focus: Route) -> (Text, Text) {
-  at = focus.last() else {
-    if after.height() < before.height() { return ("Drop the root", "too empty") }
-    return ("Split at {after.own_keys()[0]}", " {after.own_keys()[0]} goes up to a new root")
-  }
-
-  parent = focus[..focus.size - 1]
-  (was, now) = (before.at(parent).own_keys(), after.at(parent).own_keys())
-  (up, down) = (now.filter(key => not was.has(key)), was.filter(key => not now.has(key)))
-  side = if at > 0 and down.has(was[at - 1]) { "left" } else { "right" }
-  match (up, down) {
-    ([risen], []) => ("Split at {risen}", " {risen} goes up to its parent")
-    ([], [sunk]) => ("Merge with the {side}", " {sunk} comes down between")
-    ([risen], [sunk]) => ("Borrow from the {side}", " {risen} goes up and {sunk} comes down")
-    else => panic("that was no repair")
-  }
-}
-
-test "the repair that's named is the one between this picture and the next" (seed: u8) {
-  order = each(3, 4, 5, 6)
-  var rng = random.new(seed), trees = Trees.new(order)
-  for turn in 0..160 {
-    operation = Operation {
-      verb: if rng.below(160) > turn { :add } else { :remove },
-      key: rng.below(50),
-    }
-
-    film = trees.films(operation).btree
-    for played in 0..film.scenes.size {
-      (shown, next) = (still_at(film, operation, played), still_at(film, operation, played + 1))
-      if shown.mood is not :repairing { continue }
-      (headline, phrase) = observed(shown.tree, next.tree, shown.focus)
-      expect shown.headline == headline and shown.sentence.contains(phrase)
-
-      children = shown.tree.at(shown.focus).children().size
-      fewest = if shown.focus.is_empty() { 2 } else { order.ceil_div(2) }
-      expect children == if shown.sentence.contains("too full") { order + 1 } else { fewest - 1 }
-    }
-
-    trees = trees.after(operation)
-  }
-}
-
 // The rest of this file works out every caption and highlight from the trees before and after its
 // step, without looking at what the scene was recorded as.
 fn seen_search(tree: Plain, operation: Operation) -> Step {
@@ -113,7 +67,8 @@ fn seen_split(tree: Plain, focus: Route, risen: Int, order: Order) -> Step {
   }
 }
 
-fn seen_drop(after: Plain) -> Step {
+fn seen_drop(before: Plain, after: Plain) -> Step {
+  expect before.children == [after]
   reason = if after.is_empty() {
     "its last key has gone, and so the tree is empty."
   } else {
@@ -130,6 +85,7 @@ fn seen_repair(before: Plain, after: Plain, order: Order) -> Step {
   (was, now) = (before.at(top), after.at(top))
   if now.keys.size > was.keys.size {
     risen = plain.first_odd_key(now.keys, was.keys)
+    expect now.keys == (was.keys + [risen]).sorted()
     return seen_split(before, before.route_to(risen), risen, order)
   }
 
@@ -139,10 +95,12 @@ fn seen_repair(before: Plain, after: Plain, order: Order) -> Step {
   is_right_short = was.children[gap + 1].keys.size < was.children[gap].keys.size
   (at, other, side) = if is_right_short { (gap + 1, gap, "left") } else { (gap, gap + 1, "right") }
   (short, partner, fewest) = (was.children[at], was.children[other], order.ceil_div(2) - 1)
-  expect short.keys.size < fewest
+  expect short.keys.size == fewest - 1
   shortage = "{short.bracketed()} is too empty: it needs {fewest.with_noun("key")}."
   (focus, partners): (Route, List<Route>) = (top + [at], [top + [other]])
+  others = was.keys.filter(key => key != sunk)
   if now.keys.size < was.keys.size {
+    expect now.keys == others
     sentence = "{shortage} No neighbor can spare one, so it joins {partner.bracketed()}, and {sunk} comes down between them."
     return Step {
       headline: "Merge with the {side}",
@@ -155,6 +113,7 @@ fn seen_repair(before: Plain, after: Plain, order: Order) -> Step {
   }
 
   risen = now.keys[gap]
+  expect now.keys == (others + [risen]).sorted()
   gains_branch = now.children[at].listed().size > short.listed().size + 1
   handover = if gains_branch { " A branch moves across too." } else { "" }
   Step {
@@ -176,7 +135,7 @@ fn seen_step(before: Plain, after: Plain, operation: Operation, order: Order) ->
   }
 
   if after.levels() > before.levels() { return seen_split(before, [], after.keys[0], order) }
-  if after.levels() < before.levels() { return seen_drop(after) }
+  if after.levels() < before.levels() { return seen_drop(before, after) }
   if has == had { return seen_repair(before, after, order) }
 
   focus = plain.route_to_change(before, after)
@@ -211,9 +170,9 @@ const repair_names: List<(Text, Text)> = [
 ]
 
 // Returns the captions that it checked.
-fn check_story(seed: u8, order: Order) -> Text {
-  var rng = random.new(seed), told = ""
-  for films in plain.filmed(plain.rise_and_fall(edit rng, 15 * order), order) {
+fn check_story(operations: [Operation], order: Order) -> Text {
+  var told = ""
+  for films in plain.filmed(operations, order) {
     (film, operation) = (films.btree, films.operation)
     pictures = film.scenes.map(scene => Plain.of(:btree(scene.tree))) + [Plain.of(:btree(film.end))]
     steps = List.filled_by(
@@ -234,13 +193,23 @@ fn check_story(seed: u8, order: Order) -> Text {
   told
 }
 
+fn check_rise_and_fall(seed: u8, order: Order) -> Text {
+  var rng = random.new(seed)
+  check_story(plain.rise_and_fall(edit rng, 15 * order), order)
+}
+
 test "every word and highlight is true of the trees before and after its step" (seed: u8) {
-  _ = check_story(seed, each(3, 4, 5, 6))
+  _ = check_rise_and_fall(seed, each(3, 4, 5, 6))
+}
+
+test "so it is when additions and removals are mixed at random" (seed: u8) {
+  var rng = random.new(seed)
+  _ = check_story(plain.mixed(edit rng, 160, percents: (100, 0)), each(3, 4, 5, 6))
 }
 
 test "that check meets every kind of caption, in each order" {
   order = each(3, 4, 5, 6)
-  told = check_story(0, order) + check_story(1, order)
+  told = check_rise_and_fall(0, order) + check_rise_and_fall(1, order)
   phrases: List<Text> = [
     "its parent",
     "a new root",

@@ -172,6 +172,16 @@ pub fn rise_and_fall(edit rng: random.Rng, count: Size) -> List<Operation> {
   operations + [Operation { verb: :remove, key: 0 }]
 }
 
+// Additions and removals of keys below 50, mixed at random. The share that are additions goes
+// evenly from the first percentage to the second.
+pub fn mixed(edit rng: random.Rng, count: Size, percents: (Int, Int)) -> List<Operation> {
+  (first, last) = percents
+  List.filled_by(count, at => {
+    is_addition = rng.below(100) < first + (last - first) * at / count
+    Operation { verb: if is_addition { :add } else { :remove }, key: rng.below(50) }
+  })
+}
+
 // Puts zeros after each key.
 pub fn lengthened(operations: [Operation], zeros: Zeros) -> List<Operation> {
   operations.map(operation => Operation { ..operation, key: operation.key * Int(10).pow(zeros) })
