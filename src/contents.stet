@@ -5,11 +5,18 @@ import ./btree_story
 import ./caption { Caption, Room }
 import ./player { Player }
 import ./still { Still }
-import ./trees { TreeKind }
+import ./trees { Films, TreeKind }
 
-// Returns the picture and the words for the inside of a panel of this size.
-pub fn choose(app: App, tree: TreeKind, columns: Size, rows: Size) -> (Still, Caption) {
-  still = still_of(app.player, tree)
+// Returns the picture and the words for the inside of a panel of this size. `films` are the
+// player's, which the caller works out once for both panels.
+pub fn choose(
+  app: App,
+  films: Films?,
+  tree: TreeKind,
+  columns: Size,
+  rows: Size,
+) -> (Still, Caption) {
+  still = still_of(app.player, films, tree)
   room = Room.new(still, columns, rows)
   question = app.player.question(tree) else return (still, caption.usual(still, room))
   if app.player.given_answer(tree) is some(answer) {
@@ -23,10 +30,10 @@ pub fn choose(app: App, tree: TreeKind, columns: Size, rows: Size) -> (Still, Ca
   }
 }
 
-fn still_of(player: Player, tree: TreeKind) -> Still {
-  match (tree, player.films()) {
-    (:avl, some(films)) => avl_story.still_at(films.avl, films.operation, player.scene)
-    (:btree, some(films)) => btree_story.still_at(films.btree, films.operation, player.scene)
+fn still_of(player: Player, films: Films?, tree: TreeKind) -> Still {
+  match (tree, films) {
+    (:avl, some(both)) => avl_story.still_at(both.avl, both.operation, player.scene)
+    (:btree, some(both)) => btree_story.still_at(both.btree, both.operation, player.scene)
     (:avl, none) => avl_story.introduction()
     (:btree, none) => btree_story.introduction(player.history.order())
   }

@@ -8,21 +8,23 @@ import ./caption
 import ./contents
 import ./help
 import ./picture
-import ./trees { TreeKind }
+import ./trees { Films, TreeKind }
 
 // The columns, or the rows, that a panel's border takes.
 const borders = 2
 
 pub fn show(app: App, area: Area) {
+  films = app.player.films()
   area.lay_out(app, slot => {
-    panel(app, slot, if app.shows_help { help.clear_columns(area, slot) } else { slot.columns })
+    clear_columns = if app.shows_help { help.clear_columns(area, slot) } else { slot.columns }
+    panel(app, films, slot, clear_columns)
   })
 }
 
 // The totals have to fit in the first `clear_columns` of the bottom border.
-fn panel(app: App, slot: Slot, clear_columns: Size) {
+fn panel(app: App, films: Films?, slot: Slot, clear_columns: Size) {
   (columns, rows) = (max(slot.columns - borders, 0), max(slot.rows - borders, 0))
-  (shown, words) = contents.choose(app, slot.tree, columns, rows)
+  (shown, words) = contents.choose(app, films, slot.tree, columns, rows)
   color = picture.color(shown.mood)
   style = if shown.mood is :repairing { Style { color } } else { Style { dim: true } }
   name = border.title(slot.tree, app.player.history.order(), words.tag)
