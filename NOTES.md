@@ -91,14 +91,18 @@
 - The second half of a double rotation has no question and no mark. A hidden tree asks nothing, and
   the AVL tree asks first. `n` stops at every repair, even one that's answered or in a hidden tree.
 - The pauses after a skipped question are shown as usual, though they give its answer away.
+- The digits 1 to 4 choose to rotate left, right, left then right, or right then left. For a node
+  that's too empty, they borrow from the left or the right, or merge with the left or the right. For
+  one that's too full, a digit counts along its keys to the one that goes up.
 - At a question, `0` and any other digit that isn't a choice are refused. `-` and a paste open the
   prompt, and the question stays on show above it. With the quiz off, `m` does nothing.
 - An unanswered question marks only the node in trouble. Even the keys that just moved are plain,
   since one may be about to take part. It gives the taller child's balance, or the neighbors' numbers
   of keys, in words whenever they fit, even if the picture shows them too.
 - The rule for ties is in every question about a node that's too empty, and in orders 4 and 6, about
-  one that's too full. It's there tie or no tie, so it doesn't tell the answer. It comes and goes with
-  the choices, and never costs a choice or the neighbors' numbers of keys.
+  one that's too full. It's there tie or no tie, so it doesn't tell the answer. It comes and goes
+  with the choices. Below 80 by 24 it may go, and it never costs a choice or the neighbors' numbers
+  of keys.
 - In a short panel, a question gives up its sentences and then shortens its choices, as in
   `1 borrow L`. What's wrong with the node goes in the panel's title if there's no row for it.
 - "Correct", or "Incorrect" with what the student chose, goes above the usual caption if all of that

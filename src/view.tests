@@ -9,7 +9,9 @@ import ./keyboard {
 }
 import ./plain { OfferedOrder, Zeros }
 import ./reader { colored, expect_panel, panel_cells, prompt_text }
-import ./student { Student, screen_after }
+import ./student { Student, frame_after, screen_after }
+
+const readme: [u8] = embed "../README.md"
 
 fn words_on(frame: Frame) -> Text { frame.text().words().list().join(" ") }
 
@@ -19,6 +21,11 @@ fn expect_request_for_room(frame: Frame) {
   expect shown == whole or (shown.strip_suffix("…") is some(front) and whole.starts_with(front))
   if frame.columns >= 19 { expect words_on(frame).starts_with("30 by 12 is needed") }
   expect frame.cursor is none
+}
+
+test "the example in README.md runs as shown" {
+  screen = frame_after("a1 2 3 4 5 6 7\rr4\r  ", (80, 15)).text()
+  expect readme.contains("```text\n{screen.trim_end()}\n```")
 }
 
 test "a screen that's too small only asks for room, and then the pause and the line are back" {
